@@ -1,10 +1,11 @@
 // These tests run the real main on a simulated network, disk and clock.
-import server/scenarios { checkpoint, send_sigterm, write_bytes }
+import server/scenarios { checkpoint, send_sigterm, wait, write_bytes }
 
 with scenarios
 
 fn with_server(scenario: fn()) {
-  scenarios.run(main, settings: ["--listen", "127.0.0.1:8090"], scenario)
+  tokens = "TOKENS=ann:token-that-ann-uses,bo:token-that-bo-uses"
+  scenarios.run(main, settings: ["--listen", "127.0.0.1:8090", tokens], scenario)
 }
 
 // Sends a request on the named connection, which stays open. Returns the reply, which is empty if
@@ -13,17 +14,35 @@ fn send(connection: Str, request: Str) -> Text {
   write_bytes(connection, "{request}\n", 10s).bytes().utf8_lossy().trim_end()
 }
 
-test "a new server has no markers" {
+// Opens a connection that's named after the surveyor.
+fn log_in(surveyor: Str) {
+  expect send(surveyor, "LOGIN token-that-{surveyor}-uses") == "OK {surveyor}"
+}
+
+test "a connection that doesn't begin with a valid token is closed" {
   with_server(() => {
-    expect send("ann", "HEIGHT A") == "ERR no_such_marker A"
+    stranger = write_bytes("stranger", "HEIGHT A\nHEIGHT B\n", 1s)
+    expect stranger.bytes() == "ERR login_required\n" and stranger.is_closed()
+
+    guesser = write_bytes("guesser", "LOGIN token-that-cy-uses\nHEIGHT A\n", 1s)
+    expect guesser.bytes() == "ERR bad_token\n" and guesser.is_closed()
+  })
+}
+
+test "a session outlasts a bad line and a long pause" {
+  with_server(() => {
+    log_in("ann")
     expect send("ann", "HEIGHT A B") == "ERR bad_arguments"
     expect send("ann", "DEPTH A") == "ERR unknown_command"
+    expect send("ann", "x".repeat(5_000)) == "ERR line_too_long"
+    wait(2h, jumps: 2)
+    expect send("ann", "HEIGHT A") == "ERR no_such_marker A"
   })
 }
 
 test "a shutdown doesn't wait for an idle client" {
   with_server(() => {
-    expect send("ann", "HEIGHT A") == "ERR no_such_marker A"
+    log_in("ann")
     since = checkpoint()
     send_sigterm()
     expect since.exit_codes() == [0]

@@ -6,7 +6,7 @@ import ./state { State }
 pub fn answer(state: State, query: Query) -> Text {
   match query {
     :height(name) => {
-      marker = state.markers.get(name) else fail Refusal.no_such_marker(name)
+      marker = state.markers.get(name) else fail Refusal(:no_such_marker, name)
       if marker.height is some(height) { "OK {height}" } else { "OK none" }
     }
   }

@@ -1,13 +1,23 @@
 // Why a request was refused. A refused request changes nothing.
 import ./survey { Name }
 
-pub type Refusal = unknown_command | bad_arguments | no_such_marker(Name)
+// The client is sent the name of the case.
+pub type Reason =
+  | login_required   // The first line wasn't a LOGIN.
+  | bad_token        // No surveyor has that token.
+  | busy             // The request may work later.
+  | line_too_long    // The line was skipped.
+  | unknown_command  // The first word isn't a command.
+  | bad_arguments    // An argument is missing, extra, malformed or out of range.
+  | no_such_marker   // No edition has that marker.
 
-// Returns the words that follow "ERR" in the reply.
-pub fn Refusal.words(self) -> Text {
-  match self {
-    :unknown_command => "unknown_command"
-    :bad_arguments => "bad_arguments"
-    :no_such_marker(name) => "no_such_marker {name}"
-  }
+// The subject is the marker, the observation or the other thing that the reason is about.
+pub data Refusal { reason: Reason, subject: Name? }
+
+pub fn Refusal.new(reason: Reason, take subject: Name? = none) -> Refusal {
+  Refusal { reason, subject }
+}
+
+pub fn Refusal.reply(self) -> Text {
+  if @subject is some(name) { "ERR {@reason.name} {name}" } else { "ERR {@reason.name}" }
 }

@@ -1,23 +1,52 @@
 // Handles one connection: it reads each line, carries it out, and sends the reply.
 import net
+import server/auth_throttle
+import server/config
 import server/listener
 import ./protocol
 import ./queries
+import ./refusal { Refusal }
 import ./state { database }
 
 const max_line_size = 1_024
+
+// A session's work is lost when it ends, so a surveyor who has logged in may think for a long time.
+const session_idle_timeout = 8h
 
 pub const options: listener.Options = listener.Options {
   request_read_timeout: 60s,
   shutdown_timeout: 10s,
 }
 
-pub fn handle_connection(edit connection: listener.Connection) {
+pub fn handle_connection(edit connection: listener.Connection, tokens: config.Tokens) {
+  // A stranger may be speaking another protocol, so its later lines mustn't be read as commands.
+  surveyor = log_in(edit connection, tokens) catch Refusal(refusal) {
+    return connection.send("{refusal.reply()}\n")
+  }
+
+  connection.send("OK {surveyor}\n")
+  connection.idle_timeout = session_idle_timeout
   loop {
-    connection.mark_idle()  // A shutdown doesn't wait for a connection that is between requests.
-    line = connection.read_line(max_line_size)
-    reply = respond(line) catch refusal { "ERR {refusal.words()}" }
+    reply = respond(read_request(edit connection)) catch Refusal(refusal) { refusal.reply() }
     connection.send("{reply}\n")
+  }
+}
+
+// Returns the surveyor's name.
+fn log_in(edit connection: listener.Connection, tokens: config.Tokens) -> Text {
+  token = protocol.parse_login(read_request(edit connection)) else fail Refusal(:login_required)
+  match auth_throttle.verify_token_text(connection.socket, token, tokens) {
+    :valid(surveyor) => surveyor
+    :invalid => fail Refusal(:bad_token)
+    :try_later => fail Refusal(:busy)
+  }
+}
+
+fn read_request(edit connection: listener.Connection) -> List<u8> {
+  connection.mark_idle()  // A shutdown doesn't wait for a connection that is between requests.
+  connection.read_line(max_line_size) catch :too_long {
+    connection.skip_line()
+    fail Refusal(:line_too_long)
   }
 }
 
