@@ -50,3 +50,13 @@ test "a shutdown doesn't wait for an idle client" {
     expect elapsed_ms < 1000
   })
 }
+
+test "each connection has its own draft" {
+  with_server(() => {
+    for surveyor in ["ann", "bo"] { log_in(surveyor) }
+    expect send("ann", "OBS ab A B 1000 100\nFIX A 5000") == "OK\nOK"
+    expect send("ann", "STATUS") == "OK observations=1 excluded=0 holds=1"
+    expect send("bo", "STATUS") == "OK observations=0 excluded=0 holds=0"
+    expect send("bo", "HEIGHT A") == "ERR no_such_marker A"
+  })
+}

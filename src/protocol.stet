@@ -1,8 +1,20 @@
 // Parses a line into a request. README.md lists the commands.
 import ./refusal { Refusal }
-import ./survey { Name }
+import ./survey { Height, Name, Observation, Rise, Sigma }
 
-pub type Request = query(Query)
+pub type Request = query(Query) | command(Command)
+
+// A request that only concerns the session.
+pub type Command = revise(Revision) | abort | status
+
+// A change to the session's draft.
+pub type Revision =
+  | add(id: Name, observation: Observation)
+  | drop(id: Name)
+  | exclude(id: Name)
+  | include(id: Name)
+  | fix(marker: Name, height: Height)
+  | free(marker: Name)
 
 // A question about what has been published.
 pub type Query = height(marker: Name)
@@ -19,9 +31,38 @@ pub fn parse(line: [u8]) -> Request {
   command = words.first() else fail Refusal(:unknown_command)
   arguments = words[1..]
   match command {
+    "OBS" => :command(:revise(parse_observation(arguments)))
+    "DROP" => :command(:revise(:drop(only_name(arguments))))
+    "EXCLUDE" => :command(:revise(:exclude(only_name(arguments))))
+    "INCLUDE" => :command(:revise(:include(only_name(arguments))))
+    "FIX" => :command(:revise(parse_hold(arguments)))
+    "FREE" => :command(:revise(:free(only_name(arguments))))
+    "ABORT" => without(arguments, :command(:abort))
+    "STATUS" => without(arguments, :command(:status))
     "HEIGHT" => :query(:height(only_name(arguments)))
     else => fail Refusal(:unknown_command)
   }
+}
+
+fn parse_observation(arguments: [Str]) -> Revision {
+  [id, from, to, rise, sigma] = arguments else fail Refusal(:bad_arguments)
+  if from == to { fail Refusal(:bad_arguments) }
+  :add(parse_name(id), Observation {
+    from: parse_name(from),
+    to: parse_name(to),
+    rise: Rise.of(parse_number(rise)) else fail Refusal(:bad_arguments),
+    sigma: Sigma.of(parse_number(sigma)) else fail Refusal(:bad_arguments),
+  })
+}
+
+fn parse_hold(arguments: [Str]) -> Revision {
+  [marker, height] = arguments else fail Refusal(:bad_arguments)
+  :fix(parse_name(marker), Height.of(parse_number(height)) else fail Refusal(:bad_arguments))
+}
+
+fn without(arguments: [Str], take request: Request) -> Request {
+  if not arguments.is_empty() { fail Refusal(:bad_arguments) }
+  request
 }
 
 fn only_name(arguments: [Str]) -> Name {
@@ -30,3 +71,5 @@ fn only_name(arguments: [Str]) -> Name {
 }
 
 fn parse_name(word: Str) -> Name { Name.of(word) else fail Refusal(:bad_arguments) }
+
+fn parse_number(word: Str) -> Int { word.to_int() else fail Refusal(:bad_arguments) }

@@ -3,13 +3,17 @@ import ./survey { Name }
 
 // The client is sent the name of the case.
 pub type Reason =
-  | login_required   // The first line wasn't a LOGIN.
-  | bad_token        // No surveyor has that token.
-  | busy             // The request may work later.
-  | line_too_long    // The line was skipped.
-  | unknown_command  // The first word isn't a command.
-  | bad_arguments    // An argument is missing, extra, malformed or out of range.
-  | no_such_marker   // No edition has that marker.
+  | login_required       // The first line wasn't a LOGIN.
+  | bad_token            // No surveyor has that token.
+  | busy                 // The request may work later.
+  | line_too_long        // The line was skipped.
+  | unknown_command      // The first word isn't a command.
+  | bad_arguments        // An argument is missing, extra, malformed or out of range.
+  | no_such_marker       // No edition has that marker.
+  | no_such_observation  // No observation has that id.
+  | not_in_draft         // The session has no such observation or hold to take back.
+  | duplicate            // An observation already has that id.
+  | draft_full           // The session has as many changes as it may.
 
 // The subject is the marker, the observation or the other thing that the reason is about.
 pub data Refusal { reason: Reason, subject: Name? }

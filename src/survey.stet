@@ -2,8 +2,17 @@
 // it's read from a request or from the disk. All lengths are whole micrometers.
 
 const max_name_size = 32
+const max_rise = 10_000_000_000  // 10 km
+const max_sigma = 1_000_000      // 1 m
+
+pub type Height = Int where -max_rise <= it <= max_rise
+pub type Rise = Int where -max_rise <= it <= max_rise
+pub type Sigma = Int where 1 <= it <= max_sigma
 
 pub type Name = Text where is_name(it)
+
+// `to` was measured to be `rise` above `from`, with a standard deviation of `sigma`.
+pub data Observation { from: Name, to: Name, rise: Rise, sigma: Sigma } where from != to
 
 fn is_name(text: Str) -> Bool {
   1 <= text.size <= max_name_size

@@ -6,6 +6,7 @@ import server/listener
 import ./protocol
 import ./queries
 import ./refusal { Refusal }
+import ./session { Session }
 import ./state { database }
 
 const max_line_size = 1_024
@@ -26,8 +27,12 @@ pub fn handle_connection(edit connection: listener.Connection, tokens: config.To
 
   connection.send("OK {surveyor}\n")
   connection.idle_timeout = session_idle_timeout
+  var session = Session()
   loop {
-    reply = respond(read_request(edit connection)) catch Refusal(refusal) { refusal.reply() }
+    reply = respond(edit session, read_request(edit connection)) catch Refusal(refusal) {
+      refusal.reply()
+    }
+
     connection.send("{reply}\n")
   }
 }
@@ -50,9 +55,10 @@ fn read_request(edit connection: listener.Connection) -> List<u8> {
   }
 }
 
-fn respond(line: [u8]) -> Text {
+fn respond(edit session: Session, line: [u8]) -> Text {
   match protocol.parse(line) {
     :query(query) => queries.answer(database.state(), query)
+    :command(command) => session.run(command)
   }
 }
 
