@@ -4,6 +4,8 @@ import ./survey { Height, Name, Observation }
 
 // The most observations and holds, together, that one draft may have.
 pub const max_size = 100_000
+const max_undo_size = 2 * max_size
+const max_savepoints = 1_000
 
 // An excluded observation is kept on record, but takes no part in a fit.
 pub data Staged { observation: Observation, is_excluded: Bool = false }
@@ -11,7 +13,11 @@ pub data Staged { observation: Observation, is_excluded: Bool = false }
 pub type Draft {
   pub readonly observations: Map<Name, Staged> = Map(),
   pub readonly holds: Map<Name, Height> = Map(),
+  pub readonly savepoints: List<Savepoint> = [],
+  undo: List<Edit> = [],  // The opposite of each edit since the oldest savepoint.
 }
+
+pub type Savepoint { name: Name, undo_size: Size }
 
 pub fn Draft.new() -> Draft { Draft {} }
 
@@ -23,9 +29,16 @@ pub fn Draft.apply(edit self, change: Edit) {
     fail Refusal(:draft_full)
   }
 
+  if @undo.size >= max_undo_size { fail Refusal(:undo_full) }
+  opposite = @exchange(change)
+  if not @savepoints.is_empty() { @undo.push(opposite) }
+}
+
+// Makes an edit, and returns the one that undoes it.
+fn Draft.exchange(edit self, change: Edit) -> Edit {
   match change {
-    :observation(id, staged) => set(edit @observations, id, staged)
-    :hold(marker, height) => set(edit @holds, marker, height)
+    :observation(id, staged) => :observation(id, exchange_entry(edit @observations, id, staged))
+    :hold(marker, height) => :hold(marker, exchange_entry(edit @holds, marker, height))
   }
 }
 
@@ -36,6 +49,35 @@ fn Draft.would_grow(self, change: Edit) -> Bool {
   }
 }
 
-fn set<V: Copy + Owned>(edit entries: Map<Name, V>, name: Name, value: V?) {
-  if value is some(present) { entries[name] = present } else { entries.swap_remove(name) }
+fn exchange_entry<V: Copy + Owned>(edit entries: Map<Name, V>, name: Name, value: V?) -> V? {
+  previous = entries.swap_remove(name)
+  if value is some(present) { entries[name] = present }
+  previous
+}
+
+// ## Savepoints
+// As in SQL, a name can be used again, and then means the latest savepoint that has it.
+
+pub fn Draft.save(edit self, name: Name) {
+  if @savepoints.size >= max_savepoints { fail Refusal(:too_many_savepoints) }
+  @savepoints.push(Savepoint { name, undo_size: @undo.size })
+}
+
+// Undoes all that came after a savepoint, which stays.
+pub fn Draft.roll_back(edit self, name: Name) {
+  position = @find_savepoint(name)
+  @savepoints.truncate(position + 1)
+  undone = @undo.split_off(@savepoints[position].undo_size)
+  for change in reverse undone { _ = @exchange(change) }
+}
+
+// Forgets a savepoint and those after it, and keeps the edits.
+pub fn Draft.release(edit self, name: Name) {
+  @savepoints.truncate(@find_savepoint(name))
+  if @savepoints.is_empty() { @undo.clear() }
+}
+
+fn Draft.find_savepoint(self, name: Name) -> Size {
+  @savepoints.find_last_where(savepoint => savepoint.name == name)
+    else fail Refusal(:no_such_savepoint, name)
 }

@@ -5,7 +5,13 @@ import ./survey { Height, Name, Observation, Rise, Sigma }
 pub type Request = query(Query) | command(Command)
 
 // A request that only concerns the session.
-pub type Command = revise(Revision) | abort | status
+pub type Command =
+  | revise(Revision)
+  | savepoint(Name)
+  | rollback(Name)
+  | release(Name)
+  | abort
+  | status
 
 // A change to the session's draft.
 pub type Revision =
@@ -37,6 +43,9 @@ pub fn parse(line: [u8]) -> Request {
     "INCLUDE" => :command(:revise(:include(only_name(arguments))))
     "FIX" => :command(:revise(parse_hold(arguments)))
     "FREE" => :command(:revise(:free(only_name(arguments))))
+    "SAVEPOINT" => :command(:savepoint(only_name(arguments)))
+    "ROLLBACK" => :command(:rollback(only_name(arguments)))
+    "RELEASE" => :command(:release(only_name(arguments)))
     "ABORT" => without(arguments, :command(:abort))
     "STATUS" => without(arguments, :command(:status))
     "HEIGHT" => :query(:height(only_name(arguments)))

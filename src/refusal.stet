@@ -14,6 +14,9 @@ pub type Reason =
   | not_in_draft         // The session has no such observation or hold to take back.
   | duplicate            // An observation already has that id.
   | draft_full           // The session has as many changes as it may.
+  | no_such_savepoint    // The session has no savepoint of that name.
+  | too_many_savepoints  // Release one first.
+  | undo_full            // Too much was changed since the oldest savepoint, so release that.
 
 // The subject is the marker, the observation or the other thing that the reason is about.
 pub data Refusal { reason: Reason, subject: Name? }

@@ -12,6 +12,9 @@ pub fn Session.new() -> Session { Session {} }
 pub fn Session.run(edit self, command: Command) -> Text {
   match command {
     :revise(revision) => @draft.apply(edit_for(revision, @draft))
+    :savepoint(name) => @draft.save(name)
+    :rollback(name) => @draft.roll_back(name)
+    :release(name) => @draft.release(name)
     :abort => self = Session()
     :status => return @status()
   }

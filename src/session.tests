@@ -34,3 +34,18 @@ test "a revision has to name something that's there, and a new id has to be unus
   expect session.send("EXCLUDE bc") == "ERR no_such_observation bc"
   expect session.send("FREE A") == "ERR not_in_draft A"
 }
+
+test "savepoints nest, and one can be rolled back to again until it's released" {
+  var session = Session()
+  session.send_all(["OBS ab A B 5 1", "OBS bc B C 5 1", "SAVEPOINT outer", "EXCLUDE ab"])
+  session.send_all(["SAVEPOINT inner", "EXCLUDE bc", "ROLLBACK inner"])
+  expect session.send("STATUS") == "OK observations=2 excluded=1 holds=0"
+
+  session.send_all(["ROLLBACK outer", "DROP ab", "ROLLBACK outer"])
+  expect session.send("STATUS") == "OK observations=2 excluded=0 holds=0"
+  expect session.send("ROLLBACK inner") == "ERR no_such_savepoint inner"
+
+  session.send_all(["FIX A 0", "RELEASE outer"])
+  expect session.send("ROLLBACK outer") == "ERR no_such_savepoint outer"
+  expect session.send("STATUS") == "OK observations=2 excluded=0 holds=1"
+}
