@@ -5,6 +5,9 @@ const max_name_size = 32
 const max_rise = 10_000_000_000  // 10 km
 const max_sigma = 1_000_000      // 1 m
 
+// An error is put down to chance if it's within this many standard deviations.
+pub const allowed_sigmas = 3
+
 pub type Height = Int where -max_rise <= it <= max_rise
 pub type Rise = Int where -max_rise <= it <= max_rise
 pub type Sigma = Int where 1 <= it <= max_sigma
