@@ -1,0 +1,97 @@
+// The weighted least squares fit of a network.
+import ./forest { Forest, Place }
+import ./loops { Loop }
+import ./network { Edge, Network }
+import ./solver { Link, Solution }
+import ./survey { allowed_sigmas }
+
+// If less than this part of an observation's error would show in its residual, the others don't
+// really check it.
+const min_redundancy = 1e-6
+
+pub data Estimate { height: Int, sigma: Int }
+
+pub data Residual {
+  amount: Int,  // The fitted rise minus the observed one.
+  score: F64?,  // How many of its own standard deviations that is, if anything checks it.
+}
+
+pub fn Residual.is_suspect(self) -> Bool { @score is some(score) and score > F64(allowed_sigmas) }
+
+pub type Fit {
+  pub readonly network: Network,
+  pub readonly estimates: List<Estimate?>,  // One for each node, or none if it isn't tied.
+  pub readonly residuals: List<Residual>,   // One for each edge.
+  pub readonly loops: List<Loop>,
+  pub readonly sigma0: F64?,  // The errors' size as a multiple of what the sigmas promised.
+}
+
+// The solver only finds corrections to the provisional heights, which are exact. So its floats stay
+// as small as the loops' errors, however high the markers are.
+pub fn Fit.new(take network: Network) -> Fit {
+  forest = Forest(network)
+  (unknowns, unknown_count) = number_unknowns(forest.places)
+  links = network.edges.map(edge => link_for(edge, forest.places, unknowns))
+  solution = solver.solve(unknown_count, links)
+
+  var residuals = List<Residual>(), squares = 0.0
+  for i, link in links {
+    amount = solution.values[link.to] - solution.values[link.from] - link.rise
+    residuals.push(residual_of(amount, link.weight, solution.link_variances[i]))
+    squares += link.weight * amount * amount
+  }
+
+  estimates = List.filled_by(network.nodes.size, node => {
+    estimate_at(forest.places[node], solution, unknowns[node])
+  })
+
+  // There's a loop for each observation beyond those that the heights need.
+  found = loops.find_loops(network, forest.order)
+  sigma0: F64? = if found.is_empty() { none } else { (squares / F64(found.size)).sqrt() }
+  Fit { network, estimates, residuals, loops: found, sigma0 }
+}
+
+// Returns each node's number in the solver, and how many there are. Every root is the ground.
+fn number_unknowns(places: [Place]) -> (List<Size>, Size) {
+  var unknowns = List<Size>(), count = solver.ground + 1
+  for place in places {
+    unknowns.push(if place.is_root { solver.ground } else { count })
+    if not place.is_root { count += 1 }
+  }
+
+  (unknowns, count)
+}
+
+fn link_for(edge: Edge, places: [Place], unknowns: [Size]) -> Link {
+  provisional_rise = places[edge.to].provisional - places[edge.from].provisional
+  Link {
+    from: unknowns[edge.from],
+    to: unknowns[edge.to],
+    rise: F64(edge.rise - provisional_rise),
+    weight: 1.0 / F64(edge.sigma * edge.sigma),
+  }
+}
+
+fn estimate_at(place: Place, solution: Solution, unknown: Size) -> Estimate? {
+  if not place.is_tied { return none }
+  if place.is_root { return Estimate { height: place.provisional, sigma: 0 } }
+  Estimate {
+    height: place.provisional + nearest(solution.values[unknown]),
+    sigma: nearest(solution.value_variances[unknown].sqrt()),
+  }
+}
+
+// The score is Baarda's standardized residual. It's rounded as it will be shown, so that what's
+// shown is what's judged.
+fn residual_of(amount: F64, weight: F64, fitted_variance: F64) -> Residual {
+  redundancy = 1.0 - fitted_variance * weight
+  if redundancy < min_redundancy { return Residual { amount: nearest(amount), score: none } }
+  score = amount.abs() * (weight / redundancy).sqrt()
+  Residual { amount: nearest(amount), score: (score * 100.0).round() / 100.0 }
+}
+
+// A half is rounded up. Halves are common, as when a section is leveled twice, so the margin keeps
+// a float's last bits from moving such a height back and forth between editions.
+fn nearest(value: F64) -> Int {
+  (value + 0.500_001).floor().to_int() else panic("a fit is no larger than the sum of all rises")
+}

@@ -1,0 +1,40 @@
+import ./samples { network_of }
+
+fn Fit.heights(self) -> List<Int?> { @estimates.map(estimate => estimate?.height) }
+
+test "a loop's error is shared out in proportion to the variances" {
+  fit = Fit(network_of([1_000, none, none], [(0, 1, 500, 10), (1, 2, 300, 20), (2, 0, -710, 20)]))
+  expect fit.heights() == [1_000, 1_490, 1_750]
+  expect fit.estimates.map(estimate => estimate?.sigma) == [0, 9, 15]
+  expect fit.residuals.map(residual => residual.amount) == [-10, -40, -40]
+
+  // The error is exactly three sigmas, so the loop closes and nothing is suspect.
+  expect fit.residuals.all(residual => residual.score == 3.0 and not residual.is_suspect())
+  expect fit.loops[0].closes()
+  expect fit.sigma0 is some(sigma0) and (sigma0 - 3.0).abs() < 1e-9
+}
+
+test "fixed markers don't move, however badly the observations disagree with them" {
+  fit = Fit(network_of([0, none, 100], [(0, 1, 5_000, 1), (1, 2, 5_000, 1), (0, 2, -7, 1)]))
+  expect fit.heights() == [0, 50, 100]
+  expect fit.residuals[2] == Residual { amount: 107, score: 107.0 }
+}
+
+test "a part with no fixed marker gets no heights, but its observations are checked" {
+  fit = Fit(network_of([7, none, none], [(1, 2, 0, 1), (1, 2, 100, 1)]))
+  expect fit.heights() == [7, none, none]
+  expect fit.residuals.all(residual => residual.is_suspect())
+}
+
+test "an observation that nothing checks has no score" {
+  fit = Fit(network_of([0, none], [(0, 1, 123, 7)]))
+  expect fit.residuals == [Residual { amount: 0, score: none }] and fit.sigma0 is none
+}
+
+test "a half is rounded up, whichever observation comes first" {
+  for (first, second) in [(-10, -11), (-11, -10)] {
+    expect Fit(network_of([0, none], [(0, 1, first, 3), (0, 1, second, 3)])).heights() == [0, -10]
+  }
+}
+
+test "an empty network has an empty fit" { expect Fit(network_of([], [])).estimates.is_empty() }
