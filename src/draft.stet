@@ -10,14 +10,17 @@ const max_savepoints = 1_000
 // An excluded observation is kept on record, but takes no part in a fit.
 pub data Staged { observation: Observation, is_excluded: Bool = false }
 
+pub data Changes { observations: Map<Name, Staged> = Map(), holds: Map<Name, Height> = Map() }
+
+pub fn Changes.size(self) -> Int { @observations.size + @holds.size }
+
 pub type Draft {
-  pub readonly observations: Map<Name, Staged> = Map(),
-  pub readonly holds: Map<Name, Height> = Map(),
-  pub readonly savepoints: List<Savepoint> = [],
+  pub readonly changes: Changes = Changes {},
+  savepoints: List<Savepoint> = [],
   undo: List<Edit> = [],  // The opposite of each edit since the oldest savepoint.
 }
 
-pub type Savepoint { name: Name, undo_size: Size }
+type Savepoint { name: Name, undo_size: Size }
 
 pub fn Draft.new() -> Draft { Draft {} }
 
@@ -25,24 +28,22 @@ pub fn Draft.new() -> Draft { Draft {} }
 pub type Edit = observation(id: Name, staged: Staged?) | hold(marker: Name, height: Height?)
 
 pub fn Draft.apply(edit self, change: Edit) {
-  if @would_grow(change) and @observations.size + @holds.size >= max_size {
-    fail Refusal(:draft_full)
-  }
+  if @changes.would_grow(change) and @changes.size() >= max_size { fail Refusal(:draft_full) }
 
   if @undo.size >= max_undo_size { fail Refusal(:undo_full) }
-  opposite = @exchange(change)
+  opposite = @changes.exchange(change)
   if not @savepoints.is_empty() { @undo.push(opposite) }
 }
 
 // Makes an edit, and returns the one that undoes it.
-fn Draft.exchange(edit self, change: Edit) -> Edit {
+fn Changes.exchange(edit self, change: Edit) -> Edit {
   match change {
     :observation(id, staged) => :observation(id, exchange_entry(edit @observations, id, staged))
     :hold(marker, height) => :hold(marker, exchange_entry(edit @holds, marker, height))
   }
 }
 
-fn Draft.would_grow(self, change: Edit) -> Bool {
+fn Changes.would_grow(self, change: Edit) -> Bool {
   match change {
     :observation(id, staged) => staged is not none and not @observations.has(id)
     :hold(marker, height) => height is not none and not @holds.has(marker)
@@ -68,7 +69,7 @@ pub fn Draft.roll_back(edit self, name: Name) {
   position = @find_savepoint(name)
   @savepoints.truncate(position + 1)
   undone = @undo.split_off(@savepoints[position].undo_size)
-  for change in reverse undone { _ = @exchange(change) }
+  for change in reverse undone { _ = @changes.exchange(change) }
 }
 
 // Forgets a savepoint and those after it, and keeps the edits.

@@ -12,7 +12,7 @@ test "a full draft takes no more entries, but its entries can be changed or remo
   draft.apply(:hold("M0", 5))
   draft.apply(:hold("M1", none))
   draft.apply(:hold("extra", 0))
-  expect draft.holds.size == max_size
+  expect draft.changes.size() == max_size
 }
 
 test "savepoints and their undo list are limited, and a release makes room again" {
@@ -30,12 +30,11 @@ test "savepoints and their undo list are limited, and a release makes room again
 // With only two names, random steps often use the same one.
 type Word = a | b
 type Step = stage(Word, Staged?) | hold(Word, Height?) | save(Word) | back(Word) | release(Word)
-data Contents { observations: Map<Name, Staged> = Map(), holds: Map<Name, Height> = Map() }
 
 fn name_of(word: Word) -> Name { word.name }
 
 test "savepoints act like whole copies of the draft" (steps: List<Step>) {
-  var draft = Draft(), model = Contents {}, copies = List<(Word, Contents)>()
+  var draft = Draft(), model = Changes {}, copies = List<(Word, Changes)>()
   for step in steps {
     match step {
       :stage(id, staged) => {
@@ -67,6 +66,6 @@ test "savepoints act like whole copies of the draft" (steps: List<Step>) {
       }
     }
 
-    expect draft.observations == model.observations and draft.holds == model.holds
+    expect draft.changes == model
   }
 }

@@ -55,8 +55,37 @@ test "each connection has its own draft" {
   with_server(() => {
     for surveyor in ["ann", "bo"] { log_in(surveyor) }
     expect send("ann", "OBS ab A B 1000 100\nFIX A 5000") == "OK\nOK"
-    expect send("ann", "STATUS") == "OK observations=1 excluded=0 holds=1"
-    expect send("bo", "STATUS") == "OK observations=0 excluded=0 holds=0"
+    expect send("ann", "STATUS") == "OK observations=1 excluded=0 holds=1 fitted=no"
+    expect send("bo", "STATUS") == "OK observations=0 excluded=0 holds=0 fitted=no"
     expect send("bo", "HEIGHT A") == "ERR no_such_marker A"
+  })
+}
+
+// Sends commands that each get a plain OK.
+fn send_all(connection: Str, requests: [Text]) {
+  expect send(connection, requests.join("\n")).lines() == requests.map(_ => "OK")
+}
+
+// The loop is 30 too high, which is within its tolerance of 51.
+const triangle: List<Text> = [
+  "OBS ab A B 1010 10",
+  "OBS bc B C 510 10",
+  "OBS ca C A -1490 10",
+  "FIX A 5000",
+]
+
+test "a fit is current for as long as the draft is what was fitted" {
+  with_server(() => {
+    log_in("ann")
+    expect send("ann", "FIT") == "ERR empty_draft"
+    send_all("ann", triangle)
+    expect send("ann", "FIT")
+      == "OK markers=3 observations=3 untied=0 loops=1 failing=0 suspects=0 sigma0=1.73"
+    expect send("ann", "STATUS").ends_with("fitted=yes")
+
+    send_all("ann", ["SAVEPOINT s", "EXCLUDE ab"])
+    expect send("ann", "STATUS").ends_with("fitted=no")
+    send_all("ann", ["ROLLBACK s"])
+    expect send("ann", "STATUS").ends_with("fitted=yes")
   })
 }

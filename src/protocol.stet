@@ -2,7 +2,7 @@
 import ./refusal { Refusal }
 import ./survey { Height, Name, Observation, Rise, Sigma }
 
-pub type Request = query(Query) | command(Command)
+pub type Request = query(Query) | command(Command) | fit
 
 // A request that only concerns the session.
 pub type Command =
@@ -48,6 +48,7 @@ pub fn parse(line: [u8]) -> Request {
     "RELEASE" => :command(:release(only_name(arguments)))
     "ABORT" => without(arguments, :command(:abort))
     "STATUS" => without(arguments, :command(:status))
+    "FIT" => without(arguments, :fit)
     "HEIGHT" => :query(:height(only_name(arguments)))
     else => fail Refusal(:unknown_command)
   }

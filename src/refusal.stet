@@ -17,6 +17,10 @@ pub type Reason =
   | no_such_savepoint    // The session has no savepoint of that name.
   | too_many_savepoints  // Release one first.
   | undo_full            // Too much was changed since the oldest savepoint, so release that.
+  | empty_draft          // There's nothing to fit.
+  | too_large            // The network is more than one fit may cover.
+  | full                 // The server is short of memory or disk.
+  | internal_error       // The server has a bug, and its log says where.
 
 // The subject is the marker, the observation or the other thing that the reason is about.
 pub data Refusal { reason: Reason, subject: Name? }

@@ -16,14 +16,14 @@ fn Session.send_all(edit self, lines: [Str]) {
 test "observations and holds can be added and taken back" {
   var session = Session()
   session.send_all(["OBS ab A B 5 1", "OBS bc B C 5 1", "FIX A 1", "FIX A 2", "EXCLUDE bc"])
-  expect session.send("STATUS") == "OK observations=2 excluded=1 holds=1"
-  expect session.draft.holds.get("A") == 2
+  expect session.send("STATUS") == "OK observations=2 excluded=1 holds=1 fitted=no"
+  expect session.draft.changes.holds.get("A") == 2
 
   session.send_all(["INCLUDE bc", "DROP ab", "FREE A"])
-  expect session.send("STATUS") == "OK observations=1 excluded=0 holds=0"
+  expect session.send("STATUS") == "OK observations=1 excluded=0 holds=0 fitted=no"
 
   session.send_all(["ABORT"])
-  expect session.send("STATUS") == "OK observations=0 excluded=0 holds=0"
+  expect session.send("STATUS") == "OK observations=0 excluded=0 holds=0 fitted=no"
 }
 
 test "a revision has to name something that's there, and a new id has to be unused" {
@@ -39,13 +39,13 @@ test "savepoints nest, and one can be rolled back to again until it's released" 
   var session = Session()
   session.send_all(["OBS ab A B 5 1", "OBS bc B C 5 1", "SAVEPOINT outer", "EXCLUDE ab"])
   session.send_all(["SAVEPOINT inner", "EXCLUDE bc", "ROLLBACK inner"])
-  expect session.send("STATUS") == "OK observations=2 excluded=1 holds=0"
+  expect session.send("STATUS") == "OK observations=2 excluded=1 holds=0 fitted=no"
 
   session.send_all(["ROLLBACK outer", "DROP ab", "ROLLBACK outer"])
-  expect session.send("STATUS") == "OK observations=2 excluded=0 holds=0"
+  expect session.send("STATUS") == "OK observations=2 excluded=0 holds=0 fitted=no"
   expect session.send("ROLLBACK inner") == "ERR no_such_savepoint inner"
 
   session.send_all(["FIX A 0", "RELEASE outer"])
   expect session.send("ROLLBACK outer") == "ERR no_such_savepoint outer"
-  expect session.send("STATUS") == "OK observations=2 excluded=0 holds=1"
+  expect session.send("STATUS") == "OK observations=2 excluded=0 holds=1 fitted=no"
 }

@@ -3,9 +3,11 @@ import net
 import server/auth_throttle
 import server/config
 import server/listener
+import ./proposal
 import ./protocol
 import ./queries
 import ./refusal { Refusal }
+import ./reports
 import ./session { Session }
 import ./state { database }
 
@@ -59,6 +61,11 @@ fn respond(edit session: Session, line: [u8]) -> Text {
   match protocol.parse(line) {
     :query(query) => queries.answer(database.state(), query)
     :command(command) => session.run(command)
+    :fit => {
+      calculated = proposal.calculate(session.draft.changes)
+      session.adopt(calculated)
+      "OK {reports.summary(calculated.fit)}"
+    }
   }
 }
 

@@ -1,0 +1,42 @@
+// A fit, together with the changes that it was calculated for.
+import cores
+import tasks
+import server/config
+import server/slots
+import ./draft { Changes }
+import ./fit { Fit }
+import ./refusal { Refusal }
+import ./scope
+
+const max_fits_at_once = 4
+const max_wait_for_turn = 2m
+
+// The largest grid takes about a tenth of this time. A network whose observations join markers at
+// random, as no survey's do, could take hours.
+const fit_limits: tasks.Limits = tasks.Limits { cpu: :total(2m), memory: 1 << 30 }
+
+pub type Proposal { pub readonly changes: Changes, pub readonly fit: Fit }
+
+// Other sessions are served meanwhile.
+pub fn calculate(changes: Changes) -> Frozen<Proposal> {
+  if changes.size() == 0 { fail Refusal(:empty_draft) }
+  if not config.has_memory_for_growth() { fail Refusal(:full) }
+  slots.run_when_free("fits", () => max_fits_at_once, max_wait_for_turn, () => {
+    calculate_within_limits(changes)
+  }) else fail Refusal(:busy)
+}
+
+fn calculate_within_limits(changes: Changes) -> Frozen<Proposal> {
+  tasks.isolated(limits: fit_limits, () => {
+    network = cores.compute(() => scope.gather(changes)) else fail Refusal(:busy)
+    cores.compute(() => Frozen.of(Proposal { changes, fit: Fit(network) })) else fail Refusal(:busy)
+  }) catch tasks.StopReport(report) {
+    Log.line("a fit was stopped: {report}")
+    fail match report.reason {
+      :cpu => Refusal(:too_large)
+      :memory => Refusal(if report.out_of_shared_memory { :full } else { :too_large })
+      :canceled | :shutdown => Refusal(:busy)
+      :panic => Refusal(:internal_error)
+    }
+  }
+}
