@@ -89,3 +89,70 @@ test "a fit is current for as long as the draft is what was fitted" {
     expect send("ann", "STATUS").ends_with("fitted=yes")
   })
 }
+
+// Returns all the rows of a report.
+fn report(connection: Str, kind: Str) -> List<Text> {
+  opened = send(connection, "OPEN all {kind}")
+  lines = send(connection, "FETCH all 1000").lines().map(line => copy line)
+  expect lines[0] == opened
+  copy lines[1..]
+}
+
+test "cursors find a blunder, and excluding it mends the loops" {
+  with_server(() => {
+    log_in("ann")
+    send_all("ann", triangle)
+    send_all("ann", ["OBS bd B D 700 10", "OBS dc D C -200 10", "OBS ad A D 2700 10"])
+    send_all("ann", ["OBS xy X Y 5 10"])
+    expect send("ann", "FIT").contains("untied=2 loops=3 failing=1 suspects=5")
+    expect report("ann", "LOOPS") == [
+      "fails -990 51 B B +bd -ad +ab",
+      "closes 30 51 B B +bc +ca +ab",
+      "closes -10 51 D D +dc -bc +bd",
+    ]
+    expect report("ann", "SUSPECTS")[0] == "ad A D -500 70.71"
+
+    send_all("ann", ["EXCLUDE ad"])
+    expect send("ann", "FIT").contains("loops=2 failing=0 suspects=0")
+    expect report("ann", "HEIGHTS") == [
+      "A 5000 0 fixed",
+      "B 6000 8 fitted",
+      "C 6500 8 fitted",
+      "D 6700 10 fitted",
+      "X none none untied",
+      "Y none none untied",
+    ]
+    expect report("ann", "RESIDUALS").last() == "xy X Y 0 none"
+  })
+}
+
+test "a cursor gives each row once, and lasts through edits until the next fit" {
+  with_server(() => {
+    log_in("ann")
+    send_all("ann", triangle)
+    expect send("ann", "OPEN c HEIGHTS") == "ERR no_fit"
+    _ = send("ann", "FIT")
+    expect send("ann", "OPEN c HEIGHTS") == "OK 3"
+    expect send("ann", "FETCH c 2") == "OK 2\nA 5000 0 fixed\nB 6000 8 fitted"
+
+    send_all("ann", ["EXCLUDE ab"])
+    expect send("ann", "OPEN d HEIGHTS") == "ERR no_fit"
+    expect send("ann", "FETCH c 2") == "OK 1\nC 6500 8 fitted"
+    expect send("ann", "FETCH c 2") == "OK 0"
+
+    _ = send("ann", "FIT")
+    expect send("ann", "FETCH c 2") == "ERR no_such_cursor c"
+  })
+}
+
+test "a session may have sixteen cursors" {
+  with_server(() => {
+    log_in("ann")
+    send_all("ann", triangle)
+    _ = send("ann", "FIT")
+    for i in 0..16 { expect send("ann", "OPEN c{i} LOOPS") == "OK 1" }
+    expect send("ann", "OPEN extra LOOPS") == "ERR too_many_cursors"
+    expect send("ann", "CLOSE c0\nCLOSE c0") == "OK\nERR no_such_cursor c0"
+    expect send("ann", "OPEN extra LOOPS") == "OK 1"
+  })
+}

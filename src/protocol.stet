@@ -1,6 +1,12 @@
-// Parses a line into a request. README.md lists the commands.
+// Parses a line into a request, and lays out a reply that has rows. README.md lists the commands.
 import ./refusal { Refusal }
+import ./reports { Report }
 import ./survey { Height, Name, Observation, Rise, Sigma }
+
+// The most rows that one reply may have.
+pub const max_rows = 1_000
+
+pub type RowCount = Int where 1 <= it <= max_rows
 
 pub type Request = query(Query) | command(Command) | fit
 
@@ -10,6 +16,9 @@ pub type Command =
   | savepoint(Name)
   | rollback(Name)
   | release(Name)
+  | open(cursor: Name, report: Report)
+  | fetch(cursor: Name, count: RowCount)
+  | close(cursor: Name)
   | abort
   | status
 
@@ -46,6 +55,9 @@ pub fn parse(line: [u8]) -> Request {
     "SAVEPOINT" => :command(:savepoint(only_name(arguments)))
     "ROLLBACK" => :command(:rollback(only_name(arguments)))
     "RELEASE" => :command(:release(only_name(arguments)))
+    "OPEN" => :command(parse_open(arguments))
+    "FETCH" => :command(parse_fetch(arguments))
+    "CLOSE" => :command(:close(only_name(arguments)))
     "ABORT" => without(arguments, :command(:abort))
     "STATUS" => without(arguments, :command(:status))
     "FIT" => without(arguments, :fit)
@@ -70,6 +82,17 @@ fn parse_hold(arguments: [Str]) -> Revision {
   :fix(parse_name(marker), Height.of(parse_number(height)) else fail Refusal(:bad_arguments))
 }
 
+fn parse_open(arguments: [Str]) -> Command {
+  [cursor, word] = arguments else fail Refusal(:bad_arguments)
+  report = Report.from_name(word.lower_ascii()) else fail Refusal(:bad_arguments)
+  :open(parse_name(cursor), report)
+}
+
+fn parse_fetch(arguments: [Str]) -> Command {
+  [cursor, count] = arguments else fail Refusal(:bad_arguments)
+  :fetch(parse_name(cursor), RowCount.of(parse_number(count)) else fail Refusal(:bad_arguments))
+}
+
 fn without(arguments: [Str], take request: Request) -> Request {
   if not arguments.is_empty() { fail Refusal(:bad_arguments) }
   request
@@ -83,3 +106,10 @@ fn only_name(arguments: [Str]) -> Name {
 fn parse_name(word: Str) -> Name { Name.of(word) else fail Refusal(:bad_arguments) }
 
 fn parse_number(word: Str) -> Int { word.to_int() else fail Refusal(:bad_arguments) }
+
+// The first line says how many rows follow.
+pub fn listing(rows: [Text]) -> Text {
+  var reply = "OK {rows.size}"
+  for row in rows { reply.add("\n{row}") }
+  reply
+}

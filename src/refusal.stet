@@ -18,6 +18,9 @@ pub type Reason =
   | too_many_savepoints  // Release one first.
   | undo_full            // Too much was changed since the oldest savepoint, so release that.
   | empty_draft          // There's nothing to fit.
+  | no_fit               // The draft hasn't been fitted as it is now.
+  | no_such_cursor       // It was never opened, or has been closed.
+  | too_many_cursors     // Close one first.
   | too_large            // The network is more than one fit may cover.
   | full                 // The server is short of memory or disk.
   | internal_error       // The server has a bug, and its log says where.

@@ -1,5 +1,12 @@
 // What a surveyor is told about a fit.
 import ./fit { Fit }
+import ./loops { Loop }
+import ./network { Network }
+
+pub type Report = loops | suspects | residuals | heights
+
+// A position in a report. `rows` are the numbers of its loops, edges or nodes, in order.
+pub type Cursor { report: Report, rows: List<Size>, position: Size = 0 } where position <= rows.size
 
 pub fn summary(fit: Fit) -> Text {
   counts = [
@@ -12,6 +19,61 @@ pub fn summary(fit: Fit) -> Text {
     "sigma0={ratio_text(fit.sigma0)}",
   ]
   counts.join(" ")
+}
+
+// Nodes and edges are numbered in the order of their names, so that's how ties are broken.
+pub fn Cursor.new(fit: Fit, report: Report) -> Cursor {
+  rows = match report {
+    :loops => positions(fit.loops).sorted_by(number => -severity(fit.loops[number]))
+    :suspects => positions(fit.residuals)
+      .filter(edge => fit.residuals[edge].is_suspect())
+      .sorted_by(edge => -(fit.residuals[edge].score else panic("a suspect has a score")))
+    :residuals => positions(fit.residuals)
+    :heights => positions(fit.estimates)
+  }
+
+  Cursor { report, rows }
+}
+
+fn positions<T>(items: [T]) -> List<Size> { List.filled_by(items.size, i => i) }
+
+fn severity(found: Loop) -> F64 { F64(found.error.abs()) / F64(found.tolerance) }
+
+pub fn Cursor.size(self) -> Size { @rows.size }
+
+// Returns the next rows, which are fewer than `count` only at the end. `fit` has to be the one that
+// the cursor was opened on.
+pub fn Cursor.fetch(edit self, fit: Fit, count: Size) -> List<Text> {
+  lines = @rows[@position..].first_items(count).map(row => match @report {
+    :loops => loop_line(fit.network, fit.loops[row])
+    :suspects | :residuals => residual_line(fit, row)
+    :heights => height_line(fit, row)
+  })
+
+  @position += lines.size
+  lines
+}
+
+fn loop_line(network: Network, found: Loop) -> Text {
+  verdict = if found.closes() { "closes" } else { "fails" }
+  ends = "{network.nodes[found.start].name} {network.nodes[found.end].name}"
+  legs =
+    found.legs.map(leg => "{if leg.is_backward { "-" } else { "+" }}{network.edges[leg.edge].id}")
+  "{verdict} {found.error} {found.tolerance} {ends} {legs.join(" ")}"
+}
+
+fn residual_line(fit: Fit, number: Size) -> Text {
+  edge = fit.network.edges[number]
+  residual = fit.residuals[number]
+  ends = "{fit.network.nodes[edge.from].name} {fit.network.nodes[edge.to].name}"
+  "{edge.id} {ends} {residual.amount} {ratio_text(residual.score)}"
+}
+
+fn height_line(fit: Fit, number: Size) -> Text {
+  node = fit.network.nodes[number]
+  estimate = fit.estimates[number] else return "{node.name} none none untied"
+  kind = if node.fixed is none { "fitted" } else { "fixed" }
+  "{node.name} {estimate.height} {estimate.sigma} {kind}"
 }
 
 fn ratio_text(ratio: F64?) -> Text { ratio?.to_fixed(2) else "none" }

@@ -3,9 +3,16 @@ import ./draft { Changes, Draft, Edit, Staged }
 import ./proposal { Proposal }
 import ./protocol { Command, Revision }
 import ./refusal { Refusal }
+import ./reports { Cursor, Report }
 import ./survey { Name }
 
-pub type Session { pub readonly draft: Draft = Draft(), proposal: Frozen<Proposal>? = none }
+const max_cursors = 16
+
+pub type Session {
+  pub readonly draft: Draft = Draft(),
+  proposal: Frozen<Proposal>? = none,
+  cursors: Map<Name, Cursor> = Map(),  // They read the proposal, even once the draft has moved on.
+}
 
 pub fn Session.new() -> Session { Session {} }
 
@@ -16,6 +23,9 @@ pub fn Session.run(edit self, command: Command) -> Text {
     :savepoint(name) => @draft.save(name)
     :rollback(name) => @draft.roll_back(name)
     :release(name) => @draft.release(name)
+    :open(name, report) => return "OK {@open(name, report)}"
+    :fetch(name, count) => return protocol.listing(@fetch(name, count))
+    :close(name) => if @cursors.swap_remove(name) is none { fail Refusal(:no_such_cursor, name) }
     :abort => self = Session()
     :status => return @status()
   }
@@ -23,16 +33,37 @@ pub fn Session.run(edit self, command: Command) -> Text {
   "OK"
 }
 
-pub fn Session.adopt(edit self, take proposal: Frozen<Proposal>) { @proposal = proposal }
+pub fn Session.adopt(edit self, take proposal: Frozen<Proposal>) {
+  @proposal = proposal
+  @cursors.clear()
+}
 
-fn Session.has_current_fit(self) -> Bool {
-  @proposal is some(proposal) and proposal.changes == @draft.changes
+// Returns the last fit, if the draft is as it was then.
+fn Session.current_proposal(self) -> Frozen<Proposal>? {
+  proposal = try @proposal
+  if proposal.changes == @draft.changes { proposal } else { none }
+}
+
+// Returns the number of rows. A cursor of the same name is replaced.
+fn Session.open(edit self, name: Name, report: Report) -> Size {
+  proposal = @current_proposal() else fail Refusal(:no_fit)
+  if @cursors.size >= max_cursors and not @cursors.has(name) { fail Refusal(:too_many_cursors) }
+  cursor = Cursor(proposal.fit, report)
+  size = cursor.size()
+  @cursors[name] = cursor
+  size
+}
+
+fn Session.fetch(edit self, name: Name, count: Size) -> List<Text> {
+  edit cursor = @cursors.get(name) else fail Refusal(:no_such_cursor, name)
+  proposal = @proposal else panic("a cursor is opened on a fit")
+  cursor.fetch(proposal.fit, count)
 }
 
 fn Session.status(self) -> Text {
   Changes { observations, holds } = @draft.changes
   excluded = observations.count((_, staged) => staged.is_excluded)
-  fitted = if @has_current_fit() { "yes" } else { "no" }
+  fitted = if @current_proposal() is none { "no" } else { "yes" }
   "OK observations={observations.size} excluded={excluded} holds={holds.size} fitted={fitted}"
 }
 
