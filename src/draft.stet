@@ -7,8 +7,11 @@ pub const max_size = 100_000
 const max_undo_size = 2 * max_size
 const max_savepoints = 1_000
 
-// An excluded observation is kept on record, but takes no part in a fit.
-pub data Staged { observation: Observation, is_excluded: Bool = false }
+pub data Staged {
+  observation: Observation,
+  is_excluded: Bool = false,  // It's kept on record, but takes no part in a fit.
+  is_new: Bool = true,        // Otherwise it's a published one that's being excluded or included.
+}
 
 pub data Changes { observations: Map<Name, Staged> = Map(), holds: Map<Name, Height> = Map() }
 

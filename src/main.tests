@@ -156,3 +156,78 @@ test "a session may have sixteen cursors" {
     expect send("ann", "OPEN extra LOOPS") == "OK 1"
   })
 }
+
+// Fits the draft and commits it, and returns the reply to that.
+fn publish(connection: Str, requests: [Text]) -> Text {
+  send_all(connection, requests)
+  expect send(connection, "FIT").starts_with("OK")
+  send(connection, "COMMIT campaign")
+}
+
+test "a commit publishes the heights, and a later campaign is fitted together with it" {
+  with_server(() => {
+    for surveyor in ["ann", "bo"] { log_in(surveyor) }
+    expect publish("ann", triangle) == "OK 1"
+    expect send("ann", "STATUS") == "OK observations=0 excluded=0 holds=0 fitted=no"
+    expect send("bo", "HEIGHT A\nHEIGHT B") == "OK 5000 fixed 1\nOK 6000 fitted 1"
+
+    expect publish("bo", ["OBS ab2 A B 1050 10"]) == "OK 2"
+    expect send("ann", "HEIGHT B\nHEIGHT C") == "OK 6020 fitted 2\nOK 6510 fitted 2"
+  })
+}
+
+test "only a fit of the draft as it is now can be committed, and it has to change something" {
+  with_server(() => {
+    log_in("ann")
+    send_all("ann", triangle)
+    expect send("ann", "COMMIT first") == "ERR no_fit"
+    _ = send("ann", "FIT")
+    expect send("ann", "EXCLUDE ab\nCOMMIT first") == "OK\nERR no_fit"
+    expect publish("ann", ["INCLUDE ab"]) == "OK 1"
+    expect publish("ann", ["INCLUDE ab", "FIX A 5000"]) == "ERR unchanged"
+  })
+}
+
+test "a published hold and a published id are permanent" {
+  with_server(() => {
+    for surveyor in ["ann", "bo"] { log_in(surveyor) }
+    send_all("bo", ["FIX A 5001", "OBS ab X Y 1 1"])
+    expect publish("ann", triangle) == "OK 1"
+    expect send("ann", "FIX A 5001") == "ERR already_fixed A"
+    expect send("ann", "OBS ab X Y 1 1") == "ERR duplicate ab"
+    expect send("bo", "FIT") == "ERR duplicate ab"
+    expect send("bo", "DROP ab\nFIT") == "OK\nERR already_fixed A"
+  })
+}
+
+test "a fit is stale once its network has changed anywhere, but not if another network has" {
+  with_server(() => {
+    for surveyor in ["ann", "bo"] { log_in(surveyor) }
+    expect publish("ann", triangle) == "OK 1"
+    send_all("ann", ["OBS bd B D 100 10"])
+    _ = send("ann", "FIT")
+
+    // This moves no height, and isn't at a marker that Ann has mentioned.
+    expect publish("bo", ["OBS ce C E 100 10"]) == "OK 2"
+    expect send("ann", "COMMIT late") == "ERR stale C"
+    expect send("ann", "HEIGHT D") == "ERR no_such_marker D"
+
+    _ = send("ann", "FIT")
+    expect publish("bo", ["OBS xy X Y 100 10"]) == "OK 3"
+    expect send("ann", "COMMIT again") == "OK 4"
+  })
+}
+
+test "a marker has a height only while it's connected to a fixed one" {
+  with_server(() => {
+    log_in("ann")
+    expect publish("ann", ["OBS xy X Y 100 10", "FIX A 0"]) == "OK 1"
+    expect send("ann", "HEIGHT Y") == "OK none untied 1"
+    expect publish("ann", ["OBS ax A X 7 10"]) == "OK 2"
+    expect send("ann", "HEIGHT Y") == "OK 107 fitted 2"
+    expect publish("ann", ["EXCLUDE ax"]) == "OK 3"
+    expect send("ann", "HEIGHT Y") == "OK none untied 3"
+    expect publish("ann", ["INCLUDE ax"]) == "OK 4"
+    expect send("ann", "HEIGHT Y") == "OK 107 fitted 4"
+  })
+}

@@ -7,6 +7,7 @@ import ./draft { Changes }
 import ./fit { Fit }
 import ./refusal { Refusal }
 import ./scope
+import ./state { database }
 
 const max_fits_at_once = 4
 const max_wait_for_turn = 2m
@@ -15,7 +16,11 @@ const max_wait_for_turn = 2m
 // random, as no survey's do, could take hours.
 const fit_limits: tasks.Limits = tasks.Limits { cpu: :total(2m), memory: 1 << 30 }
 
-pub type Proposal { pub readonly changes: Changes, pub readonly fit: Fit }
+pub type Proposal {
+  pub readonly changes: Changes,
+  pub readonly base_edition: Int,  // The latest one when its network was gathered.
+  pub readonly fit: Fit,
+}
 
 // Other sessions are served meanwhile.
 pub fn calculate(changes: Changes) -> Frozen<Proposal> {
@@ -28,8 +33,13 @@ pub fn calculate(changes: Changes) -> Frozen<Proposal> {
 
 fn calculate_within_limits(changes: Changes) -> Frozen<Proposal> {
   tasks.isolated(limits: fit_limits, () => {
-    network = cores.compute(() => scope.gather(changes)) else fail Refusal(:busy)
-    cores.compute(() => Frozen.of(Proposal { changes, fit: Fit(network) })) else fail Refusal(:busy)
+    published = database.state()
+    base_edition = published.latest_edition()
+
+    // Work that reads the store has to stay on this core, so the long part is a call of its own.
+    network = cores.compute(() => scope.gather(published, changes)) else fail Refusal(:busy)
+    cores.compute(() => Frozen.of(Proposal { changes, base_edition, fit: Fit(network) }))
+      else fail Refusal(:busy)
   }) catch tasks.StopReport(report) {
     Log.line("a fit was stopped: {report}")
     fail match report.reason {

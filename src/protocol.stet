@@ -8,7 +8,7 @@ pub const max_rows = 1_000
 
 pub type RowCount = Int where 1 <= it <= max_rows
 
-pub type Request = query(Query) | command(Command) | fit
+pub type Request = query(Query) | command(Command) | fit | commit(title: Name)
 
 // A request that only concerns the session.
 pub type Command =
@@ -61,6 +61,7 @@ pub fn parse(line: [u8]) -> Request {
     "ABORT" => without(arguments, :command(:abort))
     "STATUS" => without(arguments, :command(:status))
     "FIT" => without(arguments, :fit)
+    "COMMIT" => :commit(only_name(arguments))
     "HEIGHT" => :query(:height(only_name(arguments)))
     else => fail Refusal(:unknown_command)
   }

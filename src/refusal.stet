@@ -1,4 +1,4 @@
-// Why a request was refused. A refused request changes nothing.
+// Why a request was refused. A refused request changes nothing, unless its outcome is unknown.
 import ./survey { Name }
 
 // The client is sent the name of the case.
@@ -22,6 +22,11 @@ pub type Reason =
   | no_such_cursor       // It was never opened, or has been closed.
   | too_many_cursors     // Close one first.
   | too_large            // The network is more than one fit may cover.
+  | already_fixed        // An edition has fixed that marker at another height.
+  | stale                // An edition has changed the network at that marker since the fit.
+  | unchanged            // The edition would be the same as the last one.
+  | not_saved            // The edition couldn't be saved.
+  | outcome_unknown      // The disk failed, and the edition may or may not have been saved.
   | full                 // The server is short of memory or disk.
   | internal_error       // The server has a bug, and its log says where.
 

@@ -4,6 +4,8 @@ import ./proposal { Proposal }
 import ./protocol { Command, Revision }
 import ./refusal { Refusal }
 import ./reports { Cursor, Report }
+import ./scope
+import ./state { State }
 import ./survey { Name }
 
 const max_cursors = 16
@@ -17,9 +19,9 @@ pub type Session {
 pub fn Session.new() -> Session { Session {} }
 
 // Returns the reply.
-pub fn Session.run(edit self, command: Command) -> Text {
+pub fn Session.run(edit self, state: State, command: Command) -> Text {
   match command {
-    :revise(revision) => @draft.apply(edit_for(revision, @draft.changes))
+    :revise(revision) => @draft.apply(edit_for(revision, state, @draft.changes))
     :savepoint(name) => @draft.save(name)
     :rollback(name) => @draft.roll_back(name)
     :release(name) => @draft.release(name)
@@ -39,7 +41,7 @@ pub fn Session.adopt(edit self, take proposal: Frozen<Proposal>) {
 }
 
 // Returns the last fit, if the draft is as it was then.
-fn Session.current_proposal(self) -> Frozen<Proposal>? {
+pub fn Session.current_proposal(self) -> Frozen<Proposal>? {
   proposal = try @proposal
   if proposal.changes == @draft.changes { proposal } else { none }
 }
@@ -68,19 +70,25 @@ fn Session.status(self) -> Text {
 }
 
 // Checks a revision, and returns the edit that makes it.
-fn edit_for(revision: Revision, changes: Changes) -> Edit {
+fn edit_for(revision: Revision, state: State, changes: Changes) -> Edit {
   match revision {
     :add(id, observation) => {
       if changes.observations.has(id) { fail Refusal(:duplicate, id) }
+      scope.check_new_id(state, id)
       :observation(id, Staged { observation })
     }
     :drop(id) => {
       if not changes.observations.has(id) { fail Refusal(:not_in_draft, id) }
       :observation(id, none)
     }
-    :exclude(id) => :observation(id, Staged { ..find_observation(id, changes), is_excluded: true })
-    :include(id) => :observation(id, Staged { ..find_observation(id, changes), is_excluded: false })
-    :fix(marker, height) => :hold(marker, height)
+    :exclude(id) =>
+      :observation(id, Staged { ..find_observation(id, state, changes), is_excluded: true })
+    :include(id) =>
+      :observation(id, Staged { ..find_observation(id, state, changes), is_excluded: false })
+    :fix(marker, height) => {
+      scope.check_hold(state, marker, height)
+      :hold(marker, height)
+    }
     :free(marker) => {
       if not changes.holds.has(marker) { fail Refusal(:not_in_draft, marker) }
       :hold(marker, none)
@@ -88,6 +96,8 @@ fn edit_for(revision: Revision, changes: Changes) -> Edit {
   }
 }
 
-fn find_observation(id: Name, changes: Changes) -> Staged {
-  changes.observations.get(id) else fail Refusal(:no_such_observation, id)
+fn find_observation(id: Name, state: State, changes: Changes) -> Staged {
+  if changes.observations.get(id) is some(staged) { return staged }
+  reading = state.readings.get(id) else fail Refusal(:no_such_observation, id)
+  Staged { observation: reading.observation, is_excluded: reading.is_excluded, is_new: false }
 }

@@ -2,7 +2,7 @@ import ./protocol
 
 fn Session.send(edit self, line: Str) -> Text {
   match protocol.parse(line) {
-    :command(command) => @run(command)
+    :command(command) => @run(State(), command)
     else => panic("that isn't a command for the session")
   } catch refusal {
     refusal.reply()

@@ -1,17 +1,75 @@
 // The published data, and the rules that every change to it has to follow.
 import server/saved_state
 import server/store
-import ./survey { Name }
+import ./survey { Height, Name, Observation }
 
-// A marker has no height until it's connected to a fixed one.
-pub data Marker { height: Int? }
+pub type Standing = untied | fitted(Int) | fixed(Height)
 
-pub type State { pub readonly markers: store.Table<Name, Marker> = store.Table() }
+pub fn Standing.height(self) -> Int? {
+  match self {
+    :untied => none
+    :fitted(height) => height
+    :fixed(height) => height
+  }
+}
+
+// `edition` is the last one that changed the marker, or any observation that touches it. That's how
+// a fit is known to be out of date.
+pub data Marker { standing: Standing, edition: Int }
+
+// `edition` is the last one that added, excluded or included the observation.
+pub data Reading { observation: Observation, is_excluded: Bool, edition: Int }
+
+// Editions are numbered from 1.
+pub data Edition { title: Name, surveyor: Text, time: Moment }
+
+// Finds the observations that touch a marker, apart from those that are excluded.
+pub data ReadingIndexes { marker: store.Index<Name> }
+
+pub ReadingIndexes is store.Indexes<Name, Reading> {
+  fn add_keys(edit self, _id: Name, reading: Reading) {
+    if reading.is_excluded { return }
+    @marker.add(reading.observation.from)
+    @marker.add(reading.observation.to)
+  }
+}
+
+pub type State {
+  pub readonly markers: store.Table<Name, Marker> = store.Table(),
+  pub readonly readings: store.Table<Name, Reading, store.InMemory, ReadingIndexes> = store.Table(),
+  pub readonly editions: store.Table<Int, Edition> = store.Table(),
+}
 
 pub State is store.Tables
 
 pub const database = saved_state.Database<State>.new()
 
+pub fn State.new() -> State { State {} }
+
 pub State is saved_state.Stored {
   fn rules(_before: State, _after: State, edit _tx: saved_state.Tx) {}
+}
+
+// This is 0 before the first one.
+pub fn State.latest_edition(self) -> Int { @editions.size() }
+
+pub fn State.standing_of(self, marker: Name) -> Standing? { @markers.get(marker)?.standing }
+
+pub fn State.fixed_height(self, marker: Name) -> Height? {
+  if @standing_of(marker) is some(:fixed(height)) { height } else { none }
+}
+
+// ## Writing an edition
+// Add the edition first, and the rows that are put after it are marked as part of it.
+
+pub fn State.add_edition(edit self, edition: Edition) {
+  @editions.insert(@latest_edition() + 1, edition)
+}
+
+pub fn State.put_marker(edit self, name: Name, standing: Standing) {
+  @markers.put(name, Marker { standing, edition: @latest_edition() })
+}
+
+pub fn State.put_reading(edit self, id: Name, observation: Observation, is_excluded: Bool) {
+  @readings.put(id, Reading { observation, is_excluded, edition: @latest_edition() })
 }

@@ -5,6 +5,7 @@ import server/config
 import server/listener
 import ./proposal
 import ./protocol
+import ./publishing
 import ./queries
 import ./refusal { Refusal }
 import ./reports
@@ -31,7 +32,7 @@ pub fn handle_connection(edit connection: listener.Connection, tokens: config.To
   connection.idle_timeout = session_idle_timeout
   var session = Session()
   loop {
-    reply = respond(edit session, read_request(edit connection)) catch Refusal(refusal) {
+    reply = respond(edit session, surveyor, read_request(edit connection)) catch Refusal(refusal) {
       refusal.reply()
     }
 
@@ -57,14 +58,20 @@ fn read_request(edit connection: listener.Connection) -> List<u8> {
   }
 }
 
-fn respond(edit session: Session, line: [u8]) -> Text {
+fn respond(edit session: Session, surveyor: Str, line: [u8]) -> Text {
   match protocol.parse(line) {
     :query(query) => queries.answer(database.state(), query)
-    :command(command) => session.run(command)
+    :command(command) => session.run(database.state(), command)
     :fit => {
       calculated = proposal.calculate(session.draft.changes)
       session.adopt(calculated)
       "OK {reports.summary(calculated.fit)}"
+    }
+    :commit(title) => {
+      fitted = session.current_proposal() else fail Refusal(:no_fit)
+      edition = publishing.commit(fitted, title, surveyor)
+      session = Session()
+      "OK {edition}"
     }
   }
 }
