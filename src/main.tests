@@ -80,7 +80,7 @@ test "a fit is current for as long as the draft is what was fitted" {
     expect send("ann", "FIT") == "ERR empty_draft"
     send_all("ann", triangle)
     expect send("ann", "FIT")
-      == "OK markers=3 observations=3 untied=0 loops=1 failing=0 suspects=0 sigma0=1.73"
+      == "OK markers=3 observations=3 untied=0 loops=1 failing=0 suspects=0 moves=3 sigma0=1.73"
     expect send("ann", "STATUS").ends_with("fitted=yes")
 
     send_all("ann", ["SAVEPOINT s", "EXCLUDE ab"])
@@ -229,5 +229,17 @@ test "a marker has a height only while it's connected to a fixed one" {
     expect send("ann", "HEIGHT Y") == "OK none untied 3"
     expect publish("ann", ["INCLUDE ax"]) == "OK 4"
     expect send("ann", "HEIGHT Y") == "OK 107 fitted 4"
+  })
+}
+
+test "the preview lists lost heights, then the largest moves, then new heights" {
+  with_server(() => {
+    log_in("ann")
+    expect publish("ann", triangle + ["OBS cz C Z 1 10"]) == "OK 1"
+    send_all("ann", ["OBS ac A C 1450 10", "OBS a0 A 0 5 10", "EXCLUDE cz"])
+    expect send("ann", "FIT").contains("moves=4")
+    expect report("ann", "MOVES")
+      == ["Z 6501 none none", "C 6500 6480 -20", "B 6000 5990 -10", "0 none 5005 none"]
+    expect send("ann", "HEIGHT C") == "OK 6500 fitted 1"
   })
 }

@@ -1,7 +1,12 @@
 // The markers and observations of one fit, as a graph whose nodes and edges are numbered from 0.
 import ./survey { Height, Name, Rise, Sigma }
 
-pub data Node { name: Name, fixed: Height? }
+pub data Node {
+  name: Name,
+  fixed: Height?,
+  published: Int? = none,  // Its height in the latest edition, which has no effect on a fit.
+}
+
 pub data Edge { id: Name, from: Size, to: Size, rise: Rise, sigma: Sigma }
 
 pub data Network { nodes: List<Node>, edges: List<Edge> }

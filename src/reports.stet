@@ -3,7 +3,7 @@ import ./fit { Fit }
 import ./loops { Loop }
 import ./network { Network }
 
-pub type Report = loops | suspects | residuals | heights
+pub type Report = loops | suspects | moves | residuals | heights
 
 // A position in a report. `rows` are the numbers of its loops, edges or nodes, in order.
 pub type Cursor { report: Report, rows: List<Size>, position: Size = 0 } where position <= rows.size
@@ -16,6 +16,7 @@ pub fn summary(fit: Fit) -> Text {
     "loops={fit.loops.size}",
     "failing={fit.loops.count(found => not found.closes())}",
     "suspects={fit.residuals.count(residual => residual.is_suspect())}",
+    "moves={moved_nodes(fit).size}",
     "sigma0={ratio_text(fit.sigma0)}",
   ]
   counts.join(" ")
@@ -28,6 +29,7 @@ pub fn Cursor.new(fit: Fit, report: Report) -> Cursor {
     :suspects => positions(fit.residuals)
       .filter(edge => fit.residuals[edge].is_suspect())
       .sorted_by(edge => -(fit.residuals[edge].score else panic("a suspect has a score")))
+    :moves => moved_nodes(fit).sorted_by(node => rank_of_move(fit, node))
     :residuals => positions(fit.residuals)
     :heights => positions(fit.estimates)
   }
@@ -39,6 +41,23 @@ fn positions<T>(items: [T]) -> List<Size> { List.filled_by(items.size, i => i) }
 
 fn severity(found: Loop) -> F64 { F64(found.error.abs()) / F64(found.tolerance) }
 
+fn moved_nodes(fit: Fit) -> List<Size> {
+  positions(fit.estimates).filter(node => {
+    fit.estimates[node]?.height != fit.network.nodes[node].published
+  })
+}
+
+// Markers that lose their height come first, then those that move furthest, and then those that get
+// their first height.
+fn rank_of_move(fit: Fit, node: Size) -> (Int, Int) {
+  if fit.estimates[node] is none { return (0, 0) }
+  if shift_at(fit, node) is some(shift) { (1, -shift.abs()) } else { (2, 0) }
+}
+
+fn shift_at(fit: Fit, node: Size) -> Int? {
+  (try fit.estimates[node]).height - (try fit.network.nodes[node].published)
+}
+
 pub fn Cursor.size(self) -> Size { @rows.size }
 
 // Returns the next rows, which are fewer than `count` only at the end. `fit` has to be the one that
@@ -47,6 +66,7 @@ pub fn Cursor.fetch(edit self, fit: Fit, count: Size) -> List<Text> {
   lines = @rows[@position..].first_items(count).map(row => match @report {
     :loops => loop_line(fit.network, fit.loops[row])
     :suspects | :residuals => residual_line(fit, row)
+    :moves => move_line(fit, row)
     :heights => height_line(fit, row)
   })
 
@@ -69,11 +89,21 @@ fn residual_line(fit: Fit, number: Size) -> Text {
   "{edge.id} {ends} {residual.amount} {ratio_text(residual.score)}"
 }
 
+fn move_line(fit: Fit, number: Size) -> Text {
+  node = fit.network.nodes[number]
+  heights = "{length_text(node.published)} {length_text(fit.estimates[number]?.height)}"
+  "{node.name} {heights} {length_text(shift_at(fit, number))}"
+}
+
 fn height_line(fit: Fit, number: Size) -> Text {
   node = fit.network.nodes[number]
   estimate = fit.estimates[number] else return "{node.name} none none untied"
   kind = if node.fixed is none { "fitted" } else { "fixed" }
   "{node.name} {estimate.height} {estimate.sigma} {kind}"
+}
+
+fn length_text(length: Int?) -> Text {
+  if length is some(known) { "{known}" } else { "none" }
 }
 
 fn ratio_text(ratio: F64?) -> Text { ratio?.to_fixed(2) else "none" }

@@ -35,8 +35,10 @@ pub fn gather(state: State, changes: Changes, max_size: Size = max_network_size)
 
   // They're numbered in the order of their names, so that a fit doesn't depend on the order in
   // which a campaign was loaded.
-  nodes = markers.keys().sorted().map(name => {
-    Node { name, fixed: state.fixed_height(name) else changes.holds.get(name) }
+  nodes = markers.keys().sorted().map(name => Node {
+    name,
+    fixed: state.fixed_height(name) else changes.holds.get(name),
+    published: state.standing_of(name)?.height(),
   })
 
   Network { nodes, edges: edges_between(nodes, used) }
