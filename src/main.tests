@@ -243,3 +243,22 @@ test "the preview lists lost heights, then the largest moves, then new heights" 
     expect send("ann", "HEIGHT C") == "OK 6500 fitted 1"
   })
 }
+
+test "every edition can still be read after later ones" {
+  with_server(() => {
+    for surveyor in ["ann", "bo"] { log_in(surveyor) }
+    expect send("ann", "EDITION") == "ERR no_such_edition"
+    expect publish("ann", triangle) == "OK 1"
+    expect publish("ann", ["OBS xy X Y 1 1"]) == "OK 2"
+    expect publish("bo", ["EXCLUDE ca"]) == "OK 3"
+
+    expect send("ann", "HEIGHT B 2\nHEIGHT B 3") == "OK 6000 fitted 1\nOK 6010 fitted 3"
+    expect send("ann", "HEIGHT X 1\nHEIGHT B 4") == "ERR no_such_marker X\nERR no_such_edition"
+    expect send("ann", "OBSERVATION ca 2") == "OK C A -1490 10 included 1"
+    expect send("ann", "OBSERVATION ca") == "OK C A -1490 10 excluded 3"
+    expect send("ann", "EDITION 1").ends_with("Z ann")
+    expect send("ann", "EDITION").starts_with("OK 3 campaign ")
+    expect send("ann", "MARKERS").starts_with("OK 5\nA 5000 fixed 3\n")
+    expect send("ann", "MARKERS B") == "OK 3\nC 6520 fitted 3\nX none untied 2\nY none untied 2"
+  })
+}

@@ -31,8 +31,12 @@ pub type Revision =
   | fix(marker: Name, height: Height)
   | free(marker: Name)
 
-// A question about what has been published.
-pub type Query = height(marker: Name)
+// A question about what has been published. Without an edition, it's about the latest.
+pub type Query =
+  | height(marker: Name, edition: Int?)
+  | observation(id: Name, edition: Int?)
+  | edition(number: Int?)
+  | markers(after: Name?)
 
 // Returns the token from a connection's first line, or none if that isn't a LOGIN.
 pub fn parse_login(line: [u8]) -> Text? {
@@ -62,7 +66,10 @@ pub fn parse(line: [u8]) -> Request {
     "STATUS" => without(arguments, :command(:status))
     "FIT" => without(arguments, :fit)
     "COMMIT" => :commit(only_name(arguments))
-    "HEIGHT" => :query(:height(only_name(arguments)))
+    "HEIGHT" => :query(:height(first_name(arguments), optional_number(arguments[1..])))
+    "OBSERVATION" => :query(:observation(first_name(arguments), optional_number(arguments[1..])))
+    "EDITION" => :query(:edition(optional_number(arguments)))
+    "MARKERS" => :query(:markers(if arguments.is_empty() { none } else { only_name(arguments) }))
     else => fail Refusal(:unknown_command)
   }
 }
@@ -102,6 +109,15 @@ fn without(arguments: [Str], take request: Request) -> Request {
 fn only_name(arguments: [Str]) -> Name {
   [word] = arguments else fail Refusal(:bad_arguments)
   parse_name(word)
+}
+
+fn first_name(arguments: [Str]) -> Name {
+  parse_name(arguments.first() else fail Refusal(:bad_arguments))
+}
+
+fn optional_number(arguments: [Str]) -> Int? {
+  if arguments.size > 1 { fail Refusal(:bad_arguments) }
+  parse_number(try arguments.first())
 }
 
 fn parse_name(word: Str) -> Name { Name.of(word) else fail Refusal(:bad_arguments) }

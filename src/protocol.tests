@@ -23,4 +23,9 @@ test "a name has up to 32 plain characters" {
   expect refuses("DROP {"n".repeat(33)}") and refuses("DROP é") and refuses("DROP a=b")
 }
 
+test "a query takes a name, and then an edition or nothing" {
+  expect refuses("HEIGHT") and refuses("HEIGHT A 1 2") and refuses("OBSERVATION")
+  expect parse("HEIGHT A 2") == :query(:height("A", 2))
+}
+
 test "any line is either parsed or refused" (line: List<u8>) { _ = refuses(line.utf8_lossy()) }

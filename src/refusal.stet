@@ -11,6 +11,7 @@ pub type Reason =
   | bad_arguments        // An argument is missing, extra, malformed or out of range.
   | no_such_marker       // No edition has that marker.
   | no_such_observation  // No observation has that id.
+  | no_such_edition      // No edition has that number.
   | not_in_draft         // The session has no such observation or hold to take back.
   | duplicate            // An observation already has that id.
   | draft_full           // The session has as many changes as it may.

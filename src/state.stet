@@ -38,6 +38,10 @@ pub type State {
   pub readonly markers: store.Table<Name, Marker> = store.Table(),
   pub readonly readings: store.Table<Name, Reading, store.InMemory, ReadingIndexes> = store.Table(),
   pub readonly editions: store.Table<Int, Edition> = store.Table(),
+
+  // A row that's replaced is kept here, under its name and its own edition.
+  past_markers: store.Table<(Name, Int), Marker> = store.Table(),
+  past_readings: store.Table<(Name, Int), Reading> = store.Table(),
 }
 
 pub State is store.Tables
@@ -59,6 +63,25 @@ pub fn State.fixed_height(self, marker: Name) -> Height? {
   if @standing_of(marker) is some(:fixed(height)) { height } else { none }
 }
 
+// Returns a marker as it was in an edition, or none if it came later.
+pub fn State.marker_in(self, name: Name, edition: Int) -> Marker? {
+  marker = try @markers.get(name)
+  if marker.edition <= edition { marker } else { last_version(@past_markers, name, edition) }
+}
+
+pub fn State.reading_in(self, id: Name, edition: Int) -> Reading? {
+  reading = try @readings.get(id)
+  if reading.edition <= edition { reading } else { last_version(@past_readings, id, edition) }
+}
+
+fn last_version<V: Copy + Owned>(
+  past: store.Table<(Name, Int), V>,
+  name: Name,
+  edition: Int,
+) -> V? {
+  past.all().under(name).through((name, edition)).reversed().limit(1).values().first()
+}
+
 // ## Writing an edition
 // Add the edition first, and the rows that are put after it are marked as part of it.
 
@@ -67,9 +90,11 @@ pub fn State.add_edition(edit self, edition: Edition) {
 }
 
 pub fn State.put_marker(edit self, name: Name, standing: Standing) {
+  if @markers.get(name) is some(last) { @past_markers.insert((name, last.edition), last) }
   @markers.put(name, Marker { standing, edition: @latest_edition() })
 }
 
 pub fn State.put_reading(edit self, id: Name, observation: Observation, is_excluded: Bool) {
+  if @readings.get(id) is some(last) { @past_readings.insert((id, last.edition), last) }
   @readings.put(id, Reading { observation, is_excluded, edition: @latest_edition() })
 }
