@@ -51,7 +51,53 @@ pub const database = saved_state.Database<State>.new()
 pub fn State.new() -> State { State {} }
 
 pub State is saved_state.Stored {
-  fn rules(_before: State, _after: State, edit _tx: saved_state.Tx) {}
+  // This runs after every change, and nothing is saved if a rule is broken.
+  fn rules(before: State, after: State, edit tx: saved_state.Tx) {
+    tx.guard_rule("a fixed height never moves", keeps_fixed_heights(before, after))
+    tx.guard_rule("what was measured never changes", keeps_measurements(before, after))
+    tx.guard_rule("every change marks the markers that it affects", marks_changes(before, after))
+    tx.guard_rule("an edition is never rewritten", keeps_history(before, after))
+  }
+}
+
+fn keeps_fixed_heights(before: State, after: State) -> Bool {
+  after.markers.all_changes(before.markers, (_, was, now) => {
+    was?.standing is not some(:fixed(_)) or now?.standing == was?.standing
+  })
+}
+
+fn keeps_measurements(before: State, after: State) -> Bool {
+  after.readings.all_changes(before.readings, (_, was, now) => {
+    was is none or now?.observation == was?.observation
+  })
+}
+
+// A commit relies on these marks to notice that its network has changed.
+fn marks_changes(before: State, after: State) -> Bool {
+  edition = after.latest_edition()
+  is_new = edition > before.latest_edition()
+  after.markers.all_changes(before.markers, (_, _, now) => is_new and now?.edition == edition)
+    and after.readings.all_changes(before.readings, (_, _, now) => {
+      is_new
+        and now is some(reading)
+        and reading.edition == edition
+        and after.markers.get(reading.observation.from)?.edition == edition
+        and after.markers.get(reading.observation.to)?.edition == edition
+    })
+}
+
+fn keeps_history(before: State, after: State) -> Bool {
+  after.editions.all_old_rows(before.editions, _ => false)
+    and after.past_markers.all_old_rows(before.past_markers, _ => false)
+    and after.past_readings.all_old_rows(before.past_readings, _ => false)
+    and after.markers.all_changes(before.markers, (name, was, _) => {
+      marker = was else return true
+      after.past_markers.get((name, marker.edition)) == marker
+    })
+    and after.readings.all_changes(before.readings, (id, was, _) => {
+      reading = was else return true
+      after.past_readings.get((id, reading.edition)) == reading
+    })
 }
 
 // This is 0 before the first one.
