@@ -1,5 +1,8 @@
 // These tests run the real main on a simulated network, disk and clock.
-import server/scenarios { checkpoint, send_sigterm, wait, write_bytes }
+import tasks
+import server/scenarios {
+  checkpoint, close, power_loss, send_sigterm, set_disk_fault, start, wait, write_bytes,
+}
 
 with scenarios
 
@@ -260,5 +263,93 @@ test "every edition can still be read after later ones" {
     expect send("ann", "EDITION").starts_with("OK 3 campaign ")
     expect send("ann", "MARKERS").starts_with("OK 5\nA 5000 fixed 3\n")
     expect send("ann", "MARKERS B") == "OK 3\nC 6520 fitted 3\nX none untied 2\nY none untied 2"
+  })
+}
+
+// ## Races and failures
+
+test "when two surveyors commit to one network at once, only one succeeds" {
+  with_server(() => {
+    for surveyor in ["ann", "bo"] { log_in(surveyor) }
+    expect publish("ann", triangle) == "OK 1"
+    for surveyor in ["ann", "bo"] {
+      send_all(surveyor, ["OBS {surveyor} A B 1050 10"])
+      _ = send(surveyor, "FIT")
+    }
+
+    replies = simulate(only: [], () => tasks.map(["ann", "bo"], who => send(who, "COMMIT race")))
+    expect replies.sorted() == ["ERR stale A", "OK 2"]
+    expect send("ann", "HEIGHT B") == "OK 6020 fitted 2"
+  })
+}
+
+test "a commit during another's fit is either part of that fit, or makes it stale" {
+  with_server(() => {
+    for surveyor in ["ann", "bo"] { log_in(surveyor) }
+    expect publish("ann", triangle) == "OK 1"
+    for surveyor in ["ann", "bo"] { send_all(surveyor, ["OBS {surveyor} A B 1050 10"]) }
+
+    _ = simulate(only: [], () => tasks.map(["ann", "bo"], who => send(who, "FIT\nCOMMIT race")))
+    expect send("ann", "HEIGHT B") is "OK 6020 fitted 2" | "OK 6029 fitted 3"
+  })
+}
+
+test "when two surveyors use one id in separate networks at once, only one succeeds" {
+  with_server(() => {
+    for surveyor in ["ann", "bo"] {
+      log_in(surveyor)
+      send_all(surveyor, ["OBS same {surveyor}1 {surveyor}2 5 10"])
+      _ = send(surveyor, "FIT")
+    }
+
+    replies = simulate(only: [], () => tasks.map(["ann", "bo"], who => send(who, "COMMIT race")))
+    expect replies.sorted() == ["ERR duplicate same", "OK 1"]
+  })
+}
+
+test "a session's work ends with its connection, and editions survive a power failure" {
+  with_server(() => {
+    log_in("ann")
+    expect publish("ann", triangle) == "OK 1"
+    send_all("ann", ["EXCLUDE ab"])
+    close("ann")
+    log_in("ann")
+    expect publish("ann", ["EXCLUDE ca"]) == "OK 2"
+
+    power_loss()
+    start([])
+    log_in("bo")
+    expect send("bo", "HEIGHT B 1\nHEIGHT B") == "OK 6000 fitted 1\nOK 6010 fitted 2"
+    expect publish("bo", ["INCLUDE ca"]) == "OK 3"
+    expect send("bo", "HEIGHT B") == "OK 6000 fitted 3"
+  })
+}
+
+test "a commit that finds the disk full publishes nothing, and can be sent again" {
+  with_server(() => {
+    log_in("ann")
+    set_disk_fault(:full)
+    expect publish("ann", triangle) == "ERR not_saved"
+    expect send("ann", "HEIGHT A") == "ERR no_such_marker A"
+
+    set_disk_fault(:ok)
+    expect send("ann", "COMMIT again") == "OK 1"
+  })
+}
+
+// This runs many times, each with a different crash, power loss or disk fault during the commit.
+test "whatever fails, an edition is saved whole or not at all, and the reply is true" {
+  with_server(() => {
+    log_in("ann")
+    send_all("ann", triangle)
+    _ = send("ann", "FIT")
+    reply = simulate(() => send("ann", "COMMIT first"))
+
+    log_in("bo")
+    found = send("bo", "MARKERS\nOBSERVATION ca")
+    was_saved =
+      found == "OK 3\nA 5000 fixed 1\nB 6000 fitted 1\nC 6500 fitted 1\nOK C A -1490 10 included 1"
+    was_dropped = found == "OK 0\nERR no_such_observation ca"
+    expect (was_saved and reply != "ERR not_saved") or (was_dropped and reply != "OK 1")
   })
 }
