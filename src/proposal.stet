@@ -5,6 +5,7 @@ import server/config
 import server/slots
 import ./draft { Changes }
 import ./fit { Fit }
+import ./network { Network }
 import ./refusal { Refusal }
 import ./scope
 import ./state { database }
@@ -20,6 +21,10 @@ pub type Proposal {
   pub readonly changes: Changes,
   pub readonly base_edition: Int,  // The latest one when its network was gathered.
   pub readonly fit: Fit,
+}
+
+pub fn Proposal.new(take changes: Changes, base_edition: Int, take network: Network) -> Proposal {
+  Proposal { changes, base_edition, fit: Fit(network) }
 }
 
 // Other sessions are served meanwhile.
@@ -38,7 +43,7 @@ fn calculate_within_limits(changes: Changes) -> Frozen<Proposal> {
 
     // Work that reads the store has to stay on this core, so the long part is a call of its own.
     network = cores.compute(() => scope.gather(published, changes)) else fail Refusal(:busy)
-    cores.compute(() => Frozen.of(Proposal { changes, base_edition, fit: Fit(network) }))
+    cores.compute(() => Frozen.of(Proposal(changes, base_edition, network)))
       else fail Refusal(:busy)
   }) catch tasks.StopReport(report) {
     Log.line("a fit was stopped: {report}")

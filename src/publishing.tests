@@ -1,0 +1,181 @@
+// Two surveyors work at random on a few markers, and every fit and commit is compared with a model.
+import random { Rng }
+import ./model { marker_count, Measurement, Survey }
+import ./protocol
+import ./queries
+import ./session { Session }
+
+data Surveyor {
+  session: Session = Session(),
+  changes: Survey = Survey {},
+  network: Set<Int> = Set(),  // The markers that the last fit had to cover.
+  is_stale: Bool = false,
+  preview: List<Text> = [],
+}
+
+data World {
+  state: State = State(),
+  published: Survey = Survey {},
+  surveyors: List<Surveyor> = [Surveyor {}, Surveyor {}],
+}
+
+fn World.send(edit self, who: Int, line: Str) -> Text {
+  edit session = @surveyors[who].session
+  match protocol.parse(line) {
+    :command(command) => session.run(@state, command)
+    :query(query) => queries.answer(@state, query)
+    :fit => {
+      network = scope.gather(@state, session.draft.changes)
+      session.adopt(Frozen.of(Proposal(session.draft.changes, @state.latest_edition(), network)))
+      "OK"
+    }
+    :commit(title) => {
+      fitted = session.current_proposal() else return "ERR no_fit"
+      var after = copy @state
+      _ = publish(edit after, fitted, Edition { title, surveyor: "", time: Moment.epoch() })
+      @state = after
+      "OK"
+    }
+  } catch refusal {
+    refusal.reply()
+  }
+}
+
+fn World.rows(edit self, who: Int, report: Str) -> List<Text> {
+  expect @send(who, "OPEN c {report}").starts_with("OK")
+  @send(who, "FETCH c 1000").lines()[1..].map(line => copy line)
+}
+
+fn World.height(self, marker: Int) -> Int? { @state.standing_of("{marker}")?.height() }
+
+fn World.revise(edit self, who: Int, edit rng: Rng, new_id: Str) {
+  marker = rng.below(marker_count)
+  known = @published.with_changes(@surveyors[who].changes).measurements
+  kind = rng.below(10)
+  if kind == 0 {
+    height = rng.below(1_000)
+    is_free = (@published.fixed.get(marker) else height) == height
+    expect (@send(who, "FIX {marker} {height}") == "OK") == is_free
+    if is_free { @surveyors[who].changes.fixed[marker] = height }
+  } else if kind < 6 and not known.is_empty() {
+    id = known.keys()[rng.below(known.size)]
+    is_excluded = kind < 5
+    expect @send(who, "{if is_excluded { "EXCLUDE" } else { "INCLUDE" }} {id}") == "OK"
+    measurement = known.get(id) else panic("that's one of its keys")
+    @surveyors[who].changes.measurements[id] = Measurement { ..measurement, is_excluded }
+  } else {
+    to = (marker + 1 + rng.below(2)) % marker_count
+    (rise, sigma) = (rng.below(2_000) - 1_000, 1 + rng.below(3))
+    expect @send(who, "OBS {new_id} {marker} {to} {rise} {sigma}") == "OK"
+    @surveyors[who].changes.measurements[new_id] = Measurement { from: marker, to, rise, sigma }
+  }
+}
+
+fn World.fit(edit self, who: Int) {
+  changes = @surveyors[who].changes
+  moves_a_hold =
+    changes.fixed.any((marker, height) => { (@published.fixed.get(marker) else height) != height })
+  if moves_a_hold {
+    expect @send(who, "FIT").starts_with("ERR already_fixed")
+    return @start_again(who)
+  }
+
+  expect @send(who, "FIT") == "OK"
+  survey = @published.with_changes(changes)
+  network = survey.connected_to(changes.mentioned())
+  expect @rows(who, "HEIGHTS").size == network.size
+
+  loops = @rows(who, "LOOPS")
+  expect loops.size == survey.redundancy(network)
+  for line in loops { check_loop(survey, line) }
+
+  preview = @rows(who, "MOVES")
+  @surveyors[who] = Surveyor { ..@surveyors[who], network, is_stale: false, preview }
+}
+
+// Walks a loop as it's printed.
+fn check_loop(survey: Survey, line: Str) {
+  words = line.words().list()
+  [error, tolerance, start, end] =
+    words[1..5].map(word => word.to_int() else panic("a number")) else panic("there are four")
+  var at = start, sum = 0, variance = 0
+  for leg in words[5..] {
+    it = survey.measurements.get(leg[1..]) else panic("a leg is an observation")
+    is_forward = leg.starts_with("+")
+    expect not it.is_excluded and at == if is_forward { it.from } else { it.to }
+    at = if is_forward { it.to } else { it.from }
+    sum += if is_forward { it.rise } else { -it.rise }
+    variance += it.sigma * it.sigma
+  }
+
+  expect at == end
+  if start == end {
+    expect error == sum
+  } else {
+    expect survey.fixed.get(start)?.checked_add(sum - error) == survey.fixed.get(end)
+    expect survey.fixed.has(end)
+  }
+
+  expect tolerance * tolerance <= 9 * variance < (tolerance + 1) * (tolerance + 1)
+  expect words[0] == if error * error > 9 * variance { "fails" } else { "closes" }
+}
+
+fn World.commit(edit self, who: Int) {
+  if @send(who, "STATUS").ends_with("fitted=no") { return }
+  surveyor = @surveyors[who]
+  heights_before = List.filled_by(marker_count, marker => @height(marker))
+  after = @published.with_changes(surveyor.changes)
+  reply = @send(who, "COMMIT campaign")
+  if surveyor.is_stale {
+    expect reply.starts_with("ERR stale")
+    return
+  }
+
+  expect reply == if after == @published { "ERR unchanged" } else { "OK" }
+  @check_heights(after)
+
+  // What moved is exactly what the preview said would.
+  moved = List
+    .filled_by(marker_count, marker => marker)
+    .filter(marker => { @height(marker) != heights_before[marker] })
+  expect surveyor.preview.size == moved.size
+  for marker in moved {
+    start = "{marker} {text_of(heights_before[marker])} {text_of(@height(marker))} "
+    expect surveyor.preview.any(row => row.starts_with(start))
+  }
+
+  edit other = @surveyors[1 - who]
+  if after.around(other.network) != @published.around(other.network) { other.is_stale = true }
+  if moved.any(marker => other.network.has(marker)) { other.is_stale = true }
+  @published = after
+  @start_again(who)
+}
+
+fn text_of(height: Int?) -> Text {
+  if height is some(known) { "{known}" } else { "none" }
+}
+
+// The published heights are always the fit of all that's published, not just of the last campaign.
+fn World.check_heights(self, survey: Survey) {
+  for marker, exact in survey.heights() {
+    match (@height(marker), exact) {
+      (some(height), some(best)) => expect (F64(height) - best).abs() < 0.501
+      (height, best) => expect height is none and best is none
+    }
+  }
+}
+
+fn World.start_again(edit self, who: Int) {
+  expect @send(who, "ABORT") == "OK"
+  @surveyors[who] = Surveyor {}
+}
+
+test "fits, previews and commits agree with a plain model" (seed: u32) {
+  var world = World {}, rng = random.new(seed)
+  for step in 0..60 {
+    who = rng.below(2)
+    if rng.below(2) == 0 { world.commit(who) }
+    if rng.below(4) > 0 { world.revise(who, edit rng, "obs{step}") }
+    if rng.below(4) > 0 { world.fit(who) }
+  }
+}
