@@ -1,5 +1,6 @@
 // Handles one connection: it reads each line, carries it out, and sends the reply.
 import net
+import tasks
 import server/auth_throttle
 import server/config
 import server/listener
@@ -18,6 +19,7 @@ const max_line_size = 1_024
 const session_idle_timeout = 8h
 
 pub const options: listener.Options = listener.Options {
+  limits: tasks.Limits { cpu: :per_slice(2m) },  // The largest edition takes seconds to write.
   request_read_timeout: 60s,
   shutdown_timeout: 10s,
 }

@@ -1,0 +1,163 @@
+#!/usr/bin/env python3
+# Runs the largest networks that the limits allow through the built server, with other clients at
+# work beside them, and reads the results back after a kill.
+import os, random, socket, subprocess, threading, time
+from concurrent.futures import ThreadPoolExecutor
+
+PORT = int(os.environ["PORT"])
+TOKEN = "token-for-this-test-only"
+MAX_DRAFT = 100_000
+MAX_NETWORK = 200_000
+
+
+def start_server():
+    server = subprocess.Popen(
+        [os.environ["PROGRAM"], "--listen", f"127.0.0.1:{PORT}"],
+        env={**os.environ, "TOKENS": f"ann:{TOKEN}"},
+        stdout=subprocess.PIPE,
+    )
+    assert server.stdout.readline().startswith(b"listening")
+    return server
+
+
+class Client:
+    def __init__(self):
+        self.socket = socket.create_connection(("127.0.0.1", PORT), timeout=300)
+        self.replies = self.socket.makefile()
+        assert self.ask(f"LOGIN {TOKEN}") == "OK ann"
+
+    def ask(self, line):
+        started = time.monotonic()
+        self.socket.sendall(f"{line}\n".encode())
+        reply = self.replies.readline().strip()
+        if time.monotonic() - started > 0.5:
+            print(f"{time.monotonic() - started:.1f}s {line[:20]}: {reply}", flush=True)
+        return reply
+
+    def load(self, lines):
+        text = "".join(f"{line}\n" for line in lines).encode()
+        threading.Thread(target=self.socket.sendall, args=[text], daemon=True).start()
+        for line in lines:
+            assert self.replies.readline() == "OK\n", line
+
+    def listing(self, line):
+        count = int(self.ask(line).removeprefix("OK "))
+        return [self.replies.readline().split() for _ in range(count)]
+
+    def report(self, kind):
+        size = int(self.ask(f"OPEN c {kind}").removeprefix("OK "))
+        rows = []
+        while page := self.listing("FETCH c 1000"):
+            rows += page
+        assert len(rows) == size
+        return rows
+
+    def publish(self, lines):
+        self.load(lines)
+        assert self.ask("FIT").startswith("OK")
+        assert self.ask("COMMIT campaign").startswith("OK")
+
+
+def name(prefix, number):
+    return f"{prefix}{number:031}"
+
+
+def in_drafts(lines):
+    return [lines[at : at + MAX_DRAFT] for at in range(0, len(lines), MAX_DRAFT)]
+
+
+def one_long_loop():
+    """Each of 200,000 sections is 1 too high, apart from the last, which closes the loop."""
+    client, size = Client(), MAX_NETWORK
+    sections = [
+        f"OBS {name('s', i)} {name('L', i)} {name('L', (i + 1) % size)} {rise} 1000000"
+        for i, rise in enumerate([6] * (size - 1) + [1 - 5 * (size - 1)])
+    ]
+    for draft in in_drafts(sections):
+        client.publish(draft)
+
+    client.load([f"FIX {name('L', 0)} 0"])
+    assert f"markers={size} observations={size} untied=0 loops=1" in client.ask("FIT")
+    [loop] = client.report("LOOPS")
+    assert abs(int(loop[1])) == size and len(loop) == 5 + size
+    assert [int(row[2]) for row in client.report("MOVES")] == [5 * i for i in range(size)]
+    assert client.ask("COMMIT tied").startswith("OK")
+
+    client.load([f"OBS extra {name('L', 0)} {name('L', 1)} 5 1"])
+    assert client.ask("FIT") == "ERR too_large"
+
+    # The largest edition rewrites every marker and a full draft of observations.
+    client.load(["ABORT"] + [f"EXCLUDE {name('s', i)}" for i in range(0, size, 2)])
+    assert client.ask("FIX X 0") == "ERR draft_full"
+    client.publish([])
+
+
+def grid_with_a_blunder():
+    """A mesh is the slowest shape that a survey can have. One reading in it is 5 cm out."""
+    client, side, rng = Client(), 316, random.Random(1)
+    truth = [rng.randrange(3_000_000_000) for _ in range(side * side)]
+    pairs = [(i - 1, i) for i in range(side * side) if i % side]
+    pairs += [(i - side, i) for i in range(side, side * side)]
+    blunder = 150_000
+    lines = [f"FIX {name('G', 0)} {truth[0]}"]
+    for k, (a, b) in enumerate(pairs):
+        rise = truth[b] - truth[a] + (50_000 if k == blunder else 0)
+        lines.append(f"OBS {name('g', k)} {name('G', a)} {name('G', b)} {rise} {300 + k % 700}")
+
+    first, second = in_drafts(lines)
+    client.publish(first)
+    client.load(second)
+    assert "failing=2 " in client.ask("FIT")
+    assert client.report("SUSPECTS")[0][0] == name("g", blunder)
+    assert len(client.report("LOOPS")) == (side - 1) ** 2
+    assert len(client.report("RESIDUALS")) == len(pairs)
+
+    client.load([f"EXCLUDE {name('g', blunder)}"])
+    assert "failing=0 suspects=0 " in client.ask("FIT")
+    assert [int(row[1]) for row in client.report("HEIGHTS")] == truth
+    assert client.ask("COMMIT grid").startswith("OK")
+
+
+def many_at_one_marker():
+    """Each client adds a spur to the same network, and fits again for as long as it's stale."""
+    Client().publish(["FIX hub 1000"])
+
+    def add_spur(i):
+        client = Client()
+        client.load([f"OBS spur{i} hub end{i} {i} 10"])
+        for _ in range(100):
+            assert client.ask("FIT").startswith("OK")
+            reply = client.ask("COMMIT spur")
+            if not reply.startswith("ERR stale"):
+                return reply
+
+    with ThreadPoolExecutor(30) as pool:
+        replies = set(pool.map(add_spur, range(30)))
+    assert len(replies) == 30 and all(reply.startswith("OK") for reply in replies)
+
+
+def read_back():
+    client = Client()
+    rows = client.listing("MARKERS")
+    while page := client.listing(f"MARKERS {rows[-1][0]}"):
+        rows += page
+    heights = {row[0]: row[1] for row in rows}
+    assert len(rows) == len(heights) == MAX_NETWORK + 316 * 316 + 31
+    assert heights[name("L", 7)] == "none"
+    assert all(heights[f"end{i}"] == str(1000 + i) for i in range(30))
+
+
+server = start_server()
+try:
+    with ThreadPoolExecutor() as pool:
+        for job in [pool.submit(f) for f in [one_long_loop, grid_with_a_blunder, many_at_one_marker]]:
+            job.result()
+
+    server.kill()
+    server.wait()
+    server = start_server()
+    read_back()
+    server.terminate()
+    assert server.wait(30) == 0
+finally:
+    server.kill()
