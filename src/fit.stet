@@ -1,7 +1,7 @@
 // The weighted least squares fit of a network.
 import ./forest { Forest, Place }
 import ./loops { Loop }
-import ./network { Edge, Network }
+import ./network { Edge, is_connected, Network }
 import ./solver { Link, Solution }
 import ./survey { allowed_sigmas }
 
@@ -25,6 +25,22 @@ pub type Fit {
   pub readonly loops: List<Loop>,
   pub readonly sigma0: F64?,  // The errors' size as a multiple of what the sigmas promised.
 }
+  claim @estimates.size == @network.nodes.size
+
+  // **Fixed heights never move.**
+  claim every number, node in @network.nodes {
+    if node.fixed is some(height) {
+      @estimates[number] is some(estimate) and estimate.height == height
+    }
+  }
+
+  // **A marker with no connection to a fixed one has no height.**
+  claim every node, estimate in @estimates { estimate is none or is_connected(@network, node) }
+
+  // Heights reach along every observation, so each marker that has a connection does get one.
+  claim every edge in @network.edges {
+    (@estimates[edge.from] is none) == (@estimates[edge.to] is none)
+  }
 
 // The solver only finds corrections to the provisional heights, which are exact. So its floats stay
 // as small as the loops' errors, however high the markers are.
@@ -41,8 +57,12 @@ pub fn Fit.new(take network: Network) -> Fit {
     squares += link.weight * amount * amount
   }
 
-  estimates = List.filled_by(network.nodes.size, node => {
-    estimate_at(forest.places[node], solution, unknowns[node])
+  estimates = List<Estimate?>.filled_by(network.nodes.size, node => {
+    if forest.is_tied[node] {
+      estimate_at(forest.places[node], solution, unknowns[node])
+    } else {
+      none
+    }
   })
 
   // There's a loop for each observation beyond those that the heights need.
@@ -72,8 +92,7 @@ fn link_for(edge: Edge, places: [Place], unknowns: [Size]) -> Link {
   }
 }
 
-fn estimate_at(place: Place, solution: Solution, unknown: Size) -> Estimate? {
-  if not place.is_tied { return none }
+fn estimate_at(place: Place, solution: Solution, unknown: Size) -> Estimate {
   if place.is_root { return Estimate { height: place.provisional, sigma: 0 } }
   Estimate {
     height: place.provisional + nearest(solution.values[unknown]),

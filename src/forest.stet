@@ -1,39 +1,71 @@
 // Walks outward from the fixed markers, to find the markers that are tied to them, and to give each
 // a provisional height by adding up the rises on the way.
-import ./network { Leg, Network }
-
-pub data Place {
-  provisional: Int,
-  is_root: Bool,  // A walk began here, so a fit doesn't move it.
-  is_tied: Bool,  // It's connected to a fixed marker.
+import ./network {
+  fixed_is_connected, has_both_legs, is_connected, Leg, leg_connects, lists_legs, Network,
 }
+
+// A walk begins at a root, so a fit doesn't move it.
+pub data Place { provisional: Int, is_root: Bool }
 
 // A part of the network that has no fixed marker is walked from its first node, as if that were at
 // 0. Its observations can then be checked against each other, though it gets no heights.
 pub data Forest {
   places: List<Place>,
-  order: List<Size>,  // The nodes, in the order that they were reached.
+  is_tied: List<Bool>,  // Whether each node is connected to a fixed marker.
+  order: List<Size>,    // The nodes, in the order that they were reached.
 }
 
 type Walk { places: List<Place?>, order: List<Size> = [], visited: Size = 0 }
 
 pub fn Forest.new(network: Network) -> Forest {
+  claim result.places.size == network.nodes.size and result.is_tied.size == network.nodes.size
+  claim every number, node in network.nodes {
+    if node.fixed is some(height) {
+      result.is_tied[number]
+        and result.places[number] == Place { provisional: height, is_root: true }
+    }
+  }
+
+  claim every node, is_tied in result.is_tied {
+    if is_tied { is_connected(network, node) }
+  }
+
+  claim every edge in network.edges { result.is_tied[edge.from] == result.is_tied[edge.to] }
+
   legs = network.legs_by_node()
   var walk = Walk { places: List.filled(network.nodes.size, none) }
   for number, node in network.nodes {
+    invariant walk.is_sound(network, legs) and walk.is_all_connected(network)
+    invariant every i in 0..network.nodes.size {
+      if i < number and network.nodes[i].fixed is some(height) {
+        walk.places[i] == Place { provisional: height, is_root: true }
+      } else {
+        walk.places[i] is none
+      }
+    }
+
     if node.fixed is some(height) {
-      walk.reach(number, Place { provisional: height, is_root: true, is_tied: true })
+      proof fixed_is_connected(network, number)
+      walk.reach(number, Place { provisional: height, is_root: true })
     }
   }
 
   walk.spread(network, legs)
+  is_tied = walk.places.map(place => place is not none)
+  prove every number, edge in network.edges { is_tied[edge.from] == is_tied[edge.to] } by {
+    prove has_both_legs(network, legs, number)
+  }
+
+  spec tied = walk
   for number in 0..network.nodes.size {
-    walk.reach(number, Place { provisional: 0, is_root: true, is_tied: false })
+    invariant walk.is_sound(network, legs) and walk.extends(tied)
+
+    walk.reach(number, Place { provisional: 0, is_root: true })
     walk.spread(network, legs)
   }
 
   places = walk.places.map(place => place else panic("the walk reaches every node"))
-  Forest { places, order: walk.order }
+  Forest { places, is_tied, order: walk.order }
 }
 
 // Does nothing if the node has been reached already.
@@ -45,14 +77,49 @@ fn Walk.reach(edit self, node: Size, place: Place) {
 
 // Reaches all that's connected to the nodes that have been reached, nearest first.
 fn Walk.spread(edit self, network: Network, legs: [List<Leg>]) {
+  proved require lists_legs(network, legs) and @is_sound(network, legs)
+  claim @is_sound(network, legs) and @extends(old self) and @visited == @order.size
+  claim if (old self).is_all_connected(network) { @is_all_connected(network) }
+
   while @visited < @order.size {
+    invariant @is_sound(network, legs) and @extends(old self)
+    invariant if (old self).is_all_connected(network) { @is_all_connected(network) }
+
     node = @order[@visited]
     place = @places[node] else panic("a node gets its place as it joins the order")
-    for leg in legs[node] {
+    for done, leg in legs[node] {
+      invariant @is_sound(network, legs) and @extends(old self)
+      invariant if (old self).is_all_connected(network) { @is_all_connected(network) }
+      invariant @visited < @order.size and @order[@visited] == node
+      invariant every i in 0..done { @places[legs[node][i].end] is not none }
+
+      proof leg_connects(network, leg)
       provisional = place.provisional + network.rise_along(leg)
-      @reach(leg.end, Place { provisional, is_root: false, is_tied: place.is_tied })
+      @reach(leg.end, Place { provisional, is_root: false })
     }
 
     @visited += 1
   }
+}
+
+// ## Terms for claims
+
+// The order lists just the nodes that have a place, and a visited node's neighbors all have one.
+spec fn Walk.is_sound(self, network: Network, legs: [List<Leg>]) -> Bool {
+  @places.size == network.nodes.size
+    and @visited <= @order.size
+    and every node in @order { @places.get(node) is some(some(_)) }
+    and every node, place in @places { place is none or @order.has(node) }
+    and every i in 0..@visited {
+      every leg in legs[@order[i]] { @places[leg.end] is not none }
+    }
+}
+
+spec fn Walk.extends(self, earlier: Walk) -> Bool {
+  @places.size == earlier.places.size
+    and every node, place in earlier.places { place is none or @places[node] == place }
+}
+
+spec fn Walk.is_all_connected(self, network: Network) -> Bool {
+  every node, place in @places { place is none or is_connected(network, node) }
 }

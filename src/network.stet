@@ -30,12 +30,77 @@ pub fn Network.rise_along(self, leg: Leg) -> Int {
 
 // Returns the legs that start at each node.
 pub fn Network.legs_by_node(self) -> List<List<Leg>> {
+  claim lists_legs(self, result)
+
   var legs = List.filled(@nodes.size, List<Leg>())
   for edge in 0..@edges.size {
+    invariant legs.size == @nodes.size
+    invariant every node, list in legs {
+      every leg in list { leg.start == node and is_leg(self, leg) }
+    }
+
+    invariant every done in 0..edge { has_both_legs(self, legs, done) }
+
     leg = @forward(edge)
     legs[leg.start].push(leg)
     legs[leg.end].push(leg.reversed())
   }
 
   legs
+}
+
+// ## Terms for claims
+
+pub spec fn is_leg(network: Network, leg: Leg) -> Bool {
+  edge = network.edges.get(leg.edge) else return false
+  if leg.is_backward {
+    leg.start == edge.to and leg.end == edge.from
+  } else {
+    leg.start == edge.from and leg.end == edge.to
+  }
+}
+
+pub spec fn lists_legs(network: Network, legs: [List<Leg>]) -> Bool {
+  legs.size == network.nodes.size
+    and every node, list in legs {
+      every leg in list { leg.start == node and is_leg(network, leg) }
+    }
+    and every edge in 0..network.edges.size { has_both_legs(network, legs, edge) }
+}
+
+pub spec fn has_both_legs(network: Network, legs: [List<Leg>], number: Int) -> Bool {
+  edge = network.edges[number]
+  any leg in legs[edge.from] { leg.end == edge.to }
+    and any leg in legs[edge.to] { leg.end == edge.from }
+}
+
+// A chain of observations leads from the node to a fixed marker.
+pub spec fn is_connected(network: Network, node: Int) -> Bool {
+  any steps: Steps { is_within(network, node, steps.count) }
+}
+
+pub spec data Steps { count: Int }
+
+spec fn is_within(network: Network, node: Int, steps: Int) -> Bool {
+  if network.nodes.get(node)?.fixed is not none { return true }
+  steps > 0 and any edge in network.edges {
+    (edge.to == node and is_within(network, edge.from, steps - 1))
+      or (edge.from == node and is_within(network, edge.to, steps - 1))
+  }
+}
+
+pub proof fn fixed_is_connected(network: Network, node: Int) {
+  require network.nodes.get(node)?.fixed is not none
+  claim is_connected(network, node)
+  prove is_within(network, node, Steps { count: 0 }.count)
+}
+
+pub proof fn leg_connects(network: Network, leg: Leg) {
+  require is_leg(network, leg)
+  claim if is_connected(network, leg.start) { is_connected(network, leg.end) }
+  prove every steps: Steps {
+    if is_within(network, leg.start, steps.count) {
+      is_within(network, leg.end, Steps { count: max(steps.count, 0) + 1 }.count)
+    }
+  }
 }
