@@ -42,6 +42,9 @@ pub type Fit {
     (@estimates[edge.from] is none) == (@estimates[edge.to] is none)
   }
 
+  // **A loop's error is an exact sum.**
+  claim every found in @loops { loops.is_exact(@network, found) }
+
 // The solver only finds corrections to the provisional heights, which are exact. So its floats stay
 // as small as the loops' errors, however high the markers are.
 pub fn Fit.new(take network: Network) -> Fit {

@@ -1,6 +1,6 @@
 // Finds a network's loops, and works out how far each is from closing. It only uses integers.
 import graph { UnionFind }
-import ./network { Leg, Network }
+import ./network { is_leg, Leg, Network }
 import ./survey { allowed_sigmas }
 
 // A loop ends where it starts, or else runs from one fixed marker to another, and is closed by the
@@ -13,8 +13,32 @@ pub type Loop {
   pub readonly tolerance: Int,  // The largest error that the sigmas of the legs account for.
 }
 
+// The legs lead from the start to the end, and the error is what their rises add up to, less the
+// difference between the fixed heights if the ends differ.
+pub spec fn is_exact(network: Network, found: Loop) -> Bool {
+  legs = found.legs
+  is_chain = legs.first()?.start == found.start
+    and legs.last()?.end == found.end
+    and every leg in legs { is_leg(network, leg) }
+    and every i in 1..legs.size { legs[i - 1].end == legs[i].start }
+  if not is_chain { return false }
+
+  sum = legs.sum(leg => signed_rise(network, leg))
+  if found.start == found.end { return found.error == sum }
+  network.nodes.get(found.start)?.fixed is some(start_height)
+    and network.nodes.get(found.end)?.fixed is some(end_height)
+    and found.error == sum - (end_height - start_height)
+}
+
+spec fn signed_rise(network: Network, leg: Leg) -> Int {
+  edge = network.edges.get(leg.edge) else return 0
+  if leg.is_backward { -edge.rise } else { edge.rise }
+}
+
 fn Loop.new(network: Network, take legs: List<Leg>) -> Loop {
   require not legs.is_empty(), every i in 1..legs.size { legs[i - 1].end == legs[i].start }
+  require legs.all(leg => network.has_leg(leg))
+  claim is_exact(network, result)
 
   start = legs[0].start
   end = legs[legs.size - 1].end
@@ -40,6 +64,8 @@ pub fn Loop.closes(self) -> Bool { @error.abs() <= @tolerance }
 // what's there so far. If the order is breadth-first, that keeps the loops small, so that a bad
 // observation spoils only those beside it.
 pub fn find_loops(network: Network, order: [Size]) -> List<Loop> {
+  claim every found in result { is_exact(network, found) }
+
   var loops = List<Loop>(), built = Built(network.nodes.size), parts = UnionFind.new()
   var has_fixed = network.nodes.map(node => node.fixed is not none)  // Read it at a part's root.
   for edge in edges_in_order(network, order) {

@@ -23,6 +23,12 @@ pub fn Leg.reversed(self) -> Leg {
   Leg { edge: @edge, start: @end, end: @start, is_backward: not @is_backward }
 }
 
+pub fn Network.has_leg(self, leg: Leg) -> Bool {
+  claim result == is_leg(self, leg)
+
+  leg.edge < @edges.size and (leg == @forward(leg.edge) or leg.reversed() == @forward(leg.edge))
+}
+
 // How much higher a leg's end was measured to be than its start.
 pub fn Network.rise_along(self, leg: Leg) -> Int {
   if leg.is_backward { -@edges[leg.edge].rise } else { @edges[leg.edge].rise }

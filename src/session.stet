@@ -42,6 +42,8 @@ pub fn Session.adopt(edit self, take proposal: Frozen<Proposal>) {
 
 // Returns the last fit, if the draft is as it was then.
 pub fn Session.current_proposal(self) -> Frozen<Proposal>? {
+  claim if result is some(current) { current.changes == @draft.changes }
+
   proposal = try @proposal
   if proposal.changes == @draft.changes { proposal } else { none }
 }
