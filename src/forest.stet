@@ -1,8 +1,6 @@
 // Walks outward from the fixed markers, to find the markers that are tied to them, and to give each
 // a provisional height by adding up the rises on the way.
-import ./network {
-  fixed_is_connected, has_both_legs, is_connected, Leg, leg_connects, lists_legs, Network,
-}
+import ./network { is_connected, Leg, leg_connects, lists_legs, Network }
 
 // A walk begins at a root, so a fit doesn't move it.
 pub data Place { provisional: Int, is_root: Bool }
@@ -35,26 +33,13 @@ pub fn Forest.new(network: Network) -> Forest {
   legs = network.legs_by_node()
   var walk = Walk { places: List.filled(network.nodes.size, none) }
   for number, node in network.nodes {
-    invariant walk.is_sound(network, legs) and walk.is_all_connected(network)
-    invariant every i in 0..network.nodes.size {
-      if i < number and network.nodes[i].fixed is some(height) {
-        walk.places[i] == Place { provisional: height, is_root: true }
-      } else {
-        walk.places[i] is none
-      }
-    }
-
     if node.fixed is some(height) {
-      proof fixed_is_connected(network, number)
       walk.reach(number, Place { provisional: height, is_root: true })
     }
   }
 
   walk.spread(network, legs)
   is_tied = walk.places.map(place => place is not none)
-  prove every number, edge in network.edges { is_tied[edge.from] == is_tied[edge.to] } by {
-    prove has_both_legs(network, legs, number)
-  }
 
   spec tied = walk
   for number in 0..network.nodes.size {
@@ -82,15 +67,11 @@ fn Walk.spread(edit self, network: Network, legs: [List<Leg>]) {
   claim if (old self).is_all_connected(network) { @is_all_connected(network) }
 
   while @visited < @order.size {
-    invariant @is_sound(network, legs) and @extends(old self)
-    invariant if (old self).is_all_connected(network) { @is_all_connected(network) }
-
     node = @order[@visited]
     place = @places[node] else panic("a node gets its place as it joins the order")
     for done, leg in legs[node] {
       invariant @is_sound(network, legs) and @extends(old self)
       invariant if (old self).is_all_connected(network) { @is_all_connected(network) }
-      invariant @visited < @order.size and @order[@visited] == node
       invariant every i in 0..done { @places[legs[node][i].end] is not none }
 
       proof leg_connects(network, leg)

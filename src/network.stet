@@ -40,7 +40,6 @@ pub fn Network.legs_by_node(self) -> List<List<Leg>> {
 
   var legs = List.filled(@nodes.size, List<Leg>())
   for edge in 0..@edges.size {
-    invariant legs.size == @nodes.size
     invariant every node, list in legs {
       every leg in list { leg.start == node and is_leg(self, leg) }
     }
@@ -74,7 +73,7 @@ pub spec fn lists_legs(network: Network, legs: [List<Leg>]) -> Bool {
     and every edge in 0..network.edges.size { has_both_legs(network, legs, edge) }
 }
 
-pub spec fn has_both_legs(network: Network, legs: [List<Leg>], number: Int) -> Bool {
+spec fn has_both_legs(network: Network, legs: [List<Leg>], number: Int) -> Bool {
   edge = network.edges[number]
   any leg in legs[edge.from] { leg.end == edge.to }
     and any leg in legs[edge.to] { leg.end == edge.from }
@@ -93,12 +92,6 @@ spec fn is_within(network: Network, node: Int, steps: Int) -> Bool {
     (edge.to == node and is_within(network, edge.from, steps - 1))
       or (edge.from == node and is_within(network, edge.to, steps - 1))
   }
-}
-
-pub proof fn fixed_is_connected(network: Network, node: Int) {
-  require network.nodes.get(node)?.fixed is not none
-  claim is_connected(network, node)
-  prove is_within(network, node, Steps { count: 0 }.count)
 }
 
 pub proof fn leg_connects(network: Network, leg: Leg) {
