@@ -21,3 +21,26 @@
 6. An edition is saved whole or not at all, and once it's confirmed it's never lost or rewritten.
 7. Nobody sees my work until I commit it, and rolling back to a savepoint restores exactly what I
    had then.
+
+## Other rules
+- A network is connected by its included observations, even through fixed markers. Any edition
+  that adds, excludes or includes an observation at one of its markers, or changes a height or a
+  hold there, makes a fit stale, even if a later edition undoes that.
+- An observation's id is unique across all editions, and what it measured never changes. To correct
+  one, exclude it and add another.
+- Excluded observations and untied markers are committed too, so that a later campaign can use them.
+- To review a published network without changing it, `INCLUDE` one of its observations and `FIT`.
+  A commit that would change nothing is refused.
+- A fit can be committed, or a cursor opened on it, only while the draft is as it was when it was
+  fitted. Rolling back to that point counts. An open cursor lasts through edits, until the next
+  `FIT`, `COMMIT` or `ABORT`. Opening a name that's in use replaces that cursor.
+- Heights are rounded to the nearest micrometer, and a half is rounded up. Their sigmas come from
+  the observations' own, and aren't scaled by `sigma0`.
+- An observation has no score if less than a millionth of an error in it would show in its residual.
+- A part with no fixed marker still gets loops, residuals and scores.
+- After `ERR outcome_unknown`, or no reply to `COMMIT`, look at `EDITION` or `OBSERVATION`. Sending
+  the commit or the campaign again can't publish it twice.
+- A connection is closed if its first line isn't a valid `LOGIN`, or after eight silent hours. Later
+  bad lines are only refused. A line may have 1,024 bytes.
+- A session may have 16 cursors and 1,000 savepoints, and make 200,000 edits while it has a savepoint.
+- Four fits run at once. Another waits for up to two minutes, and then gets `ERR busy`.

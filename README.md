@@ -2,3 +2,143 @@
 
 A survey server that fits new leveling observations into a network of markers, finds the loops that
 fail to close, and previews the changes to published heights before they're committed.
+
+    stet build
+    TOKENS=ann:a-long-random-secret tmp/main --listen 127.0.0.1:7000 --data data
+
+`TOKENS` is a comma-separated list of surveyors and their tokens. The protocol is lines of text over
+TCP, with no encryption, so keep it on a trusted network or behind a tunnel.
+
+## A session
+Connect with a tool such as `nc 127.0.0.1 7000`, and type the lines that begin with `>`. All lengths
+are whole micrometers. Here `ad` was misread by a centimeter.
+
+    > LOGIN a-long-random-secret
+    OK ann
+    > FIX A 50000000
+    OK
+    > OBS ab A B 1000300 500
+    OK
+    > OBS bc B C 500300 500
+    OK
+    > OBS ca C A -1499700 500
+    OK
+    > OBS bd B D 700000 500
+    OK
+    > OBS dc D C -200000 500
+    OK
+    > OBS ad A D 1710000 500
+    OK
+    > FIT
+    OK markers=4 observations=6 untied=0 loops=3 failing=1 suspects=5 moves=4 sigma0=8.19
+    > OPEN l LOOPS
+    OK 3
+    > FETCH l 1
+    OK 1
+    fails -9700 2598 B B +bd -ad +ab
+    > OPEN s SUSPECTS
+    OK 5
+    > FETCH s 2
+    OK 2
+    ad A D -5000 14.14
+    ca C A -2800 7.92
+    > SAVEPOINT before
+    OK
+    > EXCLUDE ad
+    OK
+    > FIT
+    OK markers=4 observations=5 untied=0 loops=2 failing=0 suspects=0 moves=4 sigma0=0.73
+    > COMMIT spring-2027
+    OK 1
+    > HEIGHT D
+    OK 51700000 fitted 1
+
+A later campaign is fitted together with what's published:
+
+    > OBS ab2 A B 1001300 500
+    OK
+    > FIT
+    OK markers=4 observations=6 untied=0 loops=3 failing=0 suspects=0 moves=3 sigma0=1.32
+    > OPEN m MOVES
+    OK 3
+    > FETCH m 1
+    OK 1
+    B 51000000 51000500 500
+    > ABORT
+    OK
+
+## Commands
+Each request is one line, and gets `OK …` or `ERR reason [name]`. src/refusal.stet explains the
+reasons. A listing is `OK n` and then n rows. You may send many requests without waiting, but each
+stands alone, so read the replies to a campaign before you commit it.
+
+| Command | What it does |
+|-|-|
+| `LOGIN token` | Has to come first. The session and its private draft last as long as the connection. |
+| `OBS id from to rise sigma` | Adds an observation that `to` is `rise` above `from`. Its weight is 1/sigma². |
+| `FIX marker height` | Holds a marker fixed. **Once that's committed, it's permanent.** |
+| `EXCLUDE id`, `INCLUDE id` | Leaves a new or published observation out of fits, or puts it back. |
+| `DROP id`, `FREE marker` | Takes an observation or a hold out of the draft. |
+| `SAVEPOINT name`, `ROLLBACK name`, `RELEASE name` | As in SQL. |
+| `STATUS`, `ABORT` | Counts what's in the draft, or starts the session afresh. |
+| `FIT` | Fits the markers that the draft mentions, and all that's connected to them. |
+| `OPEN cursor report` | Opens a cursor on the fit, and gives its number of rows. |
+| `FETCH cursor n`, `CLOSE cursor` | Lists the next n rows, up to 1,000, or closes the cursor. |
+| `COMMIT title` | Publishes the draft and its fit as one edition, and gives its number. After `ERR stale`, send `FIT` again, and review that. |
+| `HEIGHT marker [edition]` | Gives `height kind edition`, where that edition is the last to have touched the marker. |
+| `OBSERVATION id [edition]` | Gives `from to rise sigma included\|excluded edition`. |
+| `EDITION [number]` | Gives `number title time surveyor`. |
+| `MARKERS [after]` | Lists up to 1,000 published markers by name, as `marker height kind edition`. |
+
+| Report | Each row | Order |
+|-|-|-|
+| `LOOPS` | `fails\|closes error tolerance start end ±id …` | Worst first, by error over tolerance |
+| `SUSPECTS` | `id from to residual score`, for scores over 3 | Worst first |
+| `MOVES` | `marker published proposed shift` | Lost heights, then the largest shifts, then new heights |
+| `RESIDUALS` | `id from to residual score` | By id |
+| `HEIGHTS` | `marker height sigma kind` | By name |
+
+- A kind is `fixed`, `fitted` or `untied`. A value that doesn't exist, such as an untied marker's
+  height, is `none`.
+- A loop's error is the sum of its rises, with those marked `-` subtracted. Its tolerance is three
+  standard deviations. If its start and end differ, it's a line between two fixed markers, and the
+  difference of their heights is subtracted too. The loops are short ones from which all others
+  can be put together.
+- A residual is the fitted rise minus the observed one, and its score is how many of its own
+  standard deviations that is. One blunder raises its neighbors' scores too, so exclude just the
+  worst and fit again. `sigma0` is near 1 when the errors are as large as the sigmas said.
+
+## Limits
+A name or an id has up to 32 letters, digits and `-_./`. A rise or a fixed height is within 10 km of
+0, and a sigma is from 1 µm to 1 m. A draft holds 100,000 observations and holds, and a fit covers
+200,000 observations and as many markers. At that size, a long line is fitted in about a second and
+a square grid in about ten. A fit that needs over two minutes of CPU or 1 GiB is refused.
+
+## How sure it is
+**Proved,** for every fit that finishes, of the network that it was given:
+- A marker gets a height only if a chain of observations connects it to a fixed marker, and if one
+  end of an observation has a height, so has the other.
+- A fixed marker gets exactly the height that it's held at.
+- Each loop's error is the exact sum of its observations, less the fixed difference for a line.
+
+Two things are proved of a commit, taking the store's tables on trust. Each marker records the last
+edition that touched it, and a commit fails if that's later than the fit for any of the fit's
+markers. And any marker that a commit writes is one of the fit's, with the fit's height.
+
+**Checked at run time.** Each loop's legs join end to end. Nothing is saved that moves a fixed
+height, alters a measurement, rewrites an earlier edition, or changes a marker or an observation
+without recording that at the markers concerned.
+
+**Only tested.** That a fit is given the whole connected network, that its heights are the least
+squares ones, that no loop is missed, that a fresh fit is published in full, and that the preview
+matches it are compared with a plain model, as are savepoints. Scores, sigmas, the text of replies,
+sign-in, races between sessions and recovery from crashes have tests of their own. test/largest.py
+runs the largest networks.
+
+## The code
+- **main**, **talk** and **protocol** start the server, serve a connection and parse its lines.
+- **session** and **draft** hold a surveyor's private work, and **reports** has the cursors.
+- **proposal** runs a fit: **scope** gathers its **network**, and **fit** combines **forest** (ties
+  and provisional heights), **solver** and **ordering** (least squares), and **loops**.
+- **publishing** commits it to **state**, which has the stored tables and their rules, and
+  **queries** reads those.

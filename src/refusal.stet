@@ -28,7 +28,7 @@ pub type Reason =
   | unchanged            // The edition would be the same as the last one.
   | not_saved            // The edition couldn't be saved.
   | outcome_unknown      // The disk failed, and the edition may or may not have been saved.
-  | full                 // The server is short of memory or disk.
+  | full                 // The server is short of memory.
   | internal_error       // The server has a bug, and its log says where.
 
 // The subject is the marker, the observation or the other thing that the reason is about.
