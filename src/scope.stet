@@ -1,6 +1,6 @@
 // Works out which markers and observations a fit has to cover.
 import ./draft { Changes }
-import ./network { Edge, Network, Node }
+import ./network { Edge, Network, Node, Steps }
 import ./refusal { Refusal }
 import ./state { State }
 import ./survey { Height, Name, Observation }
@@ -8,40 +8,24 @@ import ./survey { Height, Name, Observation }
 // The most markers that one fit may cover, and the most observations.
 const max_network_size = 200_000
 
+// The markers that have been found so far, and the observations that are used between them.
+data Found { markers: Set<Name>, used: Map<Name, Observation> }
+
 // Returns the markers that the changes mention, and all that's connected to them, as it would be if
 // the changes were published. An excluded observation connects nothing.
 pub fn gather(state: State, changes: Changes, max_size: Size = max_network_size) -> Network {
+  // **A fit gets the whole connected network.**
+  claim if succeeds { is_network_of(result, state, changes) }
+
+  // It gets no other markers, so work elsewhere can't make it stale or too large.
+  claim if succeeds {
+    every node in result.nodes { is_reached(state, changes, node.name) }
+  }
+
   check_conflicts(state, changes)
-
-  var markers = Set.of(changes.holds.keys()), used = Map<Name, Observation>()
-  for id, staged in changes.observations {
-    markers.add(staged.observation.from)
-    markers.add(staged.observation.to)
-    if not staged.is_excluded { used[id] = staged.observation }
-  }
-
-  var unvisited = markers.keys()
-  while unvisited.pop() is some(marker) {
-    for row in state.readings.all_with_key(it => it.marker, marker) {
-      if changes.observations.has(row.key()) { continue }
-      observation = row.value().observation
-      used[row.key()] = observation
-      other = if observation.from == marker { observation.to } else { observation.from }
-      if markers.add(other) { unvisited.push(other) }
-    }
-
-    if markers.size > max_size or used.size > max_size { fail Refusal(:too_large) }
-  }
-
-  // They're numbered in the order of their names, so that a fit doesn't depend on the order in
-  // which a campaign was loaded.
-  nodes = markers.keys().sorted().map(name => Node {
-    name,
-    fixed: state.fixed_height(name) else changes.holds.get(name),
-    published: state.standing_of(name)?.height(),
-  })
-
-  Network { nodes, edges: edges_between(nodes, used) }
+  found = find_connected(state, changes, max_size)
+  nodes = nodes_for(state, changes, found.markers)
+  Network { nodes, edges: edges_between(nodes, found.used) }
 }
 
 // Each change was checked as it was made, but another session may have committed since.
@@ -63,9 +47,118 @@ pub fn check_hold(state: State, marker: Name, height: Height) {
   }
 }
 
+fn find_connected(state: State, changes: Changes, max_size: Size) -> Found {
+  claim if succeeds { result.is_sound(state, changes) }
+  claim if succeeds {
+    every marker in result.markers { result.has_all_at(state, changes, marker) }
+  }
+
+  var found = find_mentioned(state, changes), unvisited = found.markers.keys()
+  while unvisited.pop() is some(marker) {
+    invariant found.is_sound(state, changes)
+    invariant every name in unvisited { found.markers.has(name) }
+    invariant every name in found.markers {
+      unvisited.has(name) or found.has_all_at(state, changes, name)
+    }
+
+    found.visit(state, changes, marker, edit unvisited)
+    if found.markers.size > max_size or found.used.size > max_size { fail Refusal(:too_large) }
+  }
+
+  found
+}
+
+fn find_mentioned(state: State, changes: Changes) -> Found {
+  claim result.is_sound(state, changes)
+
+  var markers = Set.of(changes.holds.keys()), used = Map<Name, Observation>()
+  for id, staged in changes.observations {
+    invariant every name, _ in changes.holds { markers.has(name) }
+    invariant every name in markers { mentions(changes, name) }
+    invariant every done, it in changes.observations {
+      _rest.has(done)
+        or (markers.has(it.observation.from)
+          and markers.has(it.observation.to)
+          and (it.is_excluded or used.has(done)))
+    }
+
+    invariant every done, it in used {
+      used_as(state, changes, done) == it and markers.has(it.from) and markers.has(it.to)
+    }
+
+    markers.add(staged.observation.from)
+    markers.add(staged.observation.to)
+    if not staged.is_excluded { used[id] = staged.observation }
+  }
+
+  prove every name in markers { mentions(changes, name) }
+  prove every name in markers { is_reached(state, changes, name) } by {
+    mention_reaches(state, changes, name)
+  }
+
+  Found { markers, used }
+}
+
+// Adds the published observations at a marker, and the markers at their other ends.
+fn Found.visit(
+  edit self,
+  state: State,
+  changes: Changes,
+  marker: Name,
+  edit unvisited: List<Name>,
+) {
+  proved require @is_sound(state, changes) and @markers.has(marker)
+  claim @is_sound(state, changes) and @has_all_at(state, changes, marker)
+  claim @extends(old self, unvisited, old unvisited)
+
+  for row in state.readings.all_with_key(it => it.marker, marker) {
+    invariant @is_sound(state, changes) and @extends(old self, unvisited, old unvisited)
+    invariant every id: Name {
+      if used_as(state, changes, id) is some(observation) and observation.touches(marker) {
+        @used.has(id) or _rest.rows_left().has(id)
+      }
+    }
+
+    if changes.observations.has(row.key()) { continue }
+    observation = row.value().observation
+    @used[row.key()] = observation
+    other = observation.other_end(marker)
+    proof observation_reaches(state, changes, row.key(), marker, other)
+    if @markers.add(other) { unvisited.push(other) }
+  }
+}
+
+// They're numbered in the order of their names, so that a fit doesn't depend on the order in which
+// a campaign was loaded.
+fn nodes_for(state: State, changes: Changes, markers: Set<Name>) -> List<Node> {
+  claim result.all_distinct(node => node.name)
+  claim every name: Name { has_node(result, name) == markers.has(name) }
+  claim every node in result { is_node_of(node, state, changes) }
+
+  markers.keys().sorted().map(name => Node {
+    name,
+    fixed: state.fixed_height(name) else changes.holds.get(name),
+    published: state.standing_of(name)?.height(),
+  })
+}
+
 fn edges_between(nodes: [Node], used: Map<Name, Observation>) -> List<Edge> {
+  claim result.all_distinct(edge => edge.id)
+  claim every id, _ in used {
+    any edge in result { edge.id == id }
+  }
+
+  claim every edge in result {
+    used.get(edge.id) is some(observation) and stands_for(nodes, edge, observation)
+  }
+
   var numbers = Map<Name, Size>()
-  for number, node in nodes { numbers[node.name] = number }
+  for number, node in nodes {
+    invariant every name, at in numbers { nodes.get(at)?.name == name }
+
+    numbers[node.name] = number
+  }
+
   used
     .map((id, observation) => Edge {
       id,
@@ -75,4 +168,127 @@ fn edges_between(nodes: [Node], used: Map<Name, Observation>) -> List<Edge> {
       sigma: observation.sigma,
     })
     .sorted_by(edge => edge.id[..])
+}
+
+// ## Terms for claims
+
+// The network is a closed part of what would be published, and has all that the changes mention.
+pub spec fn is_network_of(network: Network, state: State, changes: Changes) -> Bool {
+  Network { nodes, edges } = network
+
+  // Nothing is counted twice.
+  nodes.all_distinct(node => node.name)
+    and edges.all_distinct(edge => edge.id)
+    // It has each marker that the changes mention, and holds just those that are fixed.
+    and every name: Name {
+      if mentions(changes, name) { has_node(nodes, name) }
+    }
+    and every node in nodes { is_node_of(node, state, changes) }
+    // Each edge is an observation that isn't excluded.
+    and every edge in edges {
+      used_as(state, changes, edge.id) is some(observation) and stands_for(nodes, edge, observation)
+    }
+    // Each such observation that touches one of its markers is an edge.
+    and every id: Name {
+      if used_as(state, changes, id) is some(observation)
+          and (has_node(nodes, observation.from) or has_node(nodes, observation.to)) {
+        any edge in edges { edge.id == id }
+      }
+    }
+}
+
+// The observation that would have this id if the changes were published, unless it's excluded.
+pub spec fn used_as(state: State, changes: Changes, id: Name) -> Observation? {
+  staged = changes.observations.get(id) else return state.included(id)
+  if staged.is_excluded { none } else { staged.observation }
+}
+
+pub spec fn has_node(nodes: [Node], name: Name) -> Bool {
+  any node in nodes { node.name == name }
+}
+
+spec fn is_node_of(node: Node, state: State, changes: Changes) -> Bool {
+  match state.markers.row(node.name)?.standing {
+    some(:fixed(height)) => node.published == height and node.fixed == height
+    some(:fitted(height)) => node.published == height and node.fixed == changes.holds.get(node.name)
+    some(:untied) | none => node.published is none and node.fixed == changes.holds.get(node.name)
+  }
+}
+
+pub spec fn stands_for(nodes: [Node], edge: Edge, observation: Observation) -> Bool {
+  nodes.get(edge.from)?.name == observation.from
+    and nodes.get(edge.to)?.name == observation.to
+    and edge.rise == observation.rise
+    and edge.sigma == observation.sigma
+}
+
+spec fn mentions(changes: Changes, name: Name) -> Bool {
+  changes.holds.has(name)
+    or any _, staged in changes.observations { staged.observation.touches(name) }
+}
+
+// A chain of observations that aren't excluded leads from the marker to one that's mentioned.
+spec fn is_reached(state: State, changes: Changes, name: Name) -> Bool {
+  any steps: Steps { is_reached_within(state, changes, name, steps.count) }
+}
+
+spec fn is_reached_within(state: State, changes: Changes, name: Name, steps: Int) -> Bool {
+  if mentions(changes, name) { return true }
+  steps > 0 and any id: Name {
+    used_as(state, changes, id) is some(observation)
+      and observation.touches(name)
+      and is_reached_within(state, changes, observation.other_end(name), steps - 1)
+  }
+}
+
+proof fn mention_reaches(state: State, changes: Changes, name: Name) {
+  claim if mentions(changes, name) { is_reached(state, changes, name) }
+  prove if mentions(changes, name) {
+    is_reached_within(state, changes, name, Steps { count: 0 }.count)
+  }
+}
+
+proof fn observation_reaches(state: State, changes: Changes, id: Name, near: Name, far: Name) {
+  require used_as(state, changes, id) is some(observation)
+    and observation.touches(near)
+    and observation.other_end(near) == far
+  require is_reached(state, changes, near)
+  claim is_reached(state, changes, far)
+  prove every steps: Steps {
+    if is_reached_within(state, changes, near, steps.count) {
+      is_reached_within(state, changes, far, Steps { count: max(steps.count, 0) + 1 }.count)
+    }
+  }
+}
+
+// It has all that the changes mention, and only observations that are used, with both their ends.
+spec fn Found.is_sound(self, state: State, changes: Changes) -> Bool {
+  every name: Name {
+    if mentions(changes, name) { @markers.has(name) }
+  }
+    and every name in @markers { is_reached(state, changes, name) }
+    and every id, staged in changes.observations { staged.is_excluded or @used.has(id) }
+    and every id, observation in @used {
+      used_as(state, changes, id) == observation
+        and @markers.has(observation.from)
+        and @markers.has(observation.to)
+    }
+}
+
+spec fn Found.has_all_at(self, state: State, changes: Changes, marker: Name) -> Bool {
+  every id: Name {
+    if used_as(state, changes, id) is some(observation) and observation.touches(marker) {
+      @used.has(id)
+    }
+  }
+}
+
+// Nothing has been lost, and just the new markers have joined those that are unvisited.
+spec fn Found.extends(self, earlier: Found, unvisited: [Name], was_unvisited: [Name]) -> Bool {
+  every id, _ in earlier.used { @used.has(id) }
+    and every name in earlier.markers { @markers.has(name) }
+    and every name: Name {
+      unvisited.has(name)
+        == (was_unvisited.has(name) or (@markers.has(name) and not earlier.markers.has(name)))
+    }
 }

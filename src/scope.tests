@@ -19,3 +19,29 @@ test "a network may be as large as the limit, but no larger" {
 
   expect gather(state, changes, max_size: 3) fails Refusal { reason: :too_large, .. }
 }
+
+test "a network reaches through fixed markers, and stops at excluded observations" {
+  var state = State(), changes = Changes {}
+  for id in ["AB", "CB", "CD", "BE", "BF", "FG", "XY"] {
+    observation = Observation { from: Name(id[..1]), to: Name(id[1..]), rise: 0, sigma: 1 }
+    is_excluded = id is "BE" | "CD"
+    state.put_reading(Name(id), observation, is_excluded)
+    if id is "CD" | "BF" {
+      changes.observations[Name(id)] = Staged {
+        observation,
+        is_excluded: not is_excluded,
+        is_new: false,
+      }
+    }
+  }
+
+  state.put_marker("A", :fitted(1))
+  state.put_marker("B", :fixed(2))
+  changes.holds["D"] = 4
+
+  // F is there although it's cut off, since it has to lose any height that it had.
+  network = gather(state, changes)
+  expect network.edges.map(edge => edge.id) == ["AB", "CB", "CD", "FG"]
+  expect network.nodes.map(node => node.name) == ["A", "B", "C", "D", "F", "G"]
+  expect network.nodes.map(node => node.fixed) == [none, 2, none, 4, none, none]
+}

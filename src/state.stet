@@ -144,3 +144,11 @@ pub fn State.put_reading(edit self, id: Name, observation: Observation, is_exclu
   if @readings.get(id) is some(last) { @past_readings.insert((id, last.edition), last) }
   @readings.put(id, Reading { observation, is_excluded, edition: @latest_edition() })
 }
+
+// ## Terms for claims
+
+// The published observation that has this id, unless it's excluded.
+pub spec fn State.included(self, id: Name) -> Observation? {
+  reading = try @readings.row(id)
+  if reading.is_excluded { none } else { reading.observation }
+}

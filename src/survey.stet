@@ -17,6 +17,15 @@ pub type Name = Text where is_name(it)
 // `to` was measured to be `rise` above `from`, with a standard deviation of `sigma`.
 pub data Observation { from: Name, to: Name, rise: Rise, sigma: Sigma } where from != to
 
+// `marker` has to be one of its ends.
+pub fn Observation.other_end(self, marker: Name) -> Name {
+  claim if marker == @from { result == @to } else { result == @from }
+
+  if @from == marker { @to } else { @from }
+}
+
+pub spec fn Observation.touches(self, marker: Name) -> Bool { @from == marker or @to == marker }
+
 fn is_name(text: Str) -> Bool {
   1 <= text.size <= max_name_size
     and text.bytes.all(c => c is 'a'..='z' | 'A'..='Z' | '0'..='9' | '-' | '_' | '.' | '/')
