@@ -48,6 +48,8 @@ pub type Fit {
 // The solver only finds corrections to the provisional heights, which are exact. So its floats stay
 // as small as the loops' errors, however high the markers are.
 pub fn Fit.new(take network: Network) -> Fit {
+  claim identical(result.network, network)
+
   forest = Forest(network)
   (unknowns, unknown_count) = number_unknowns(forest.places)
   links = network.edges.map(edge => link_for(edge, forest.places, unknowns))

@@ -5,10 +5,9 @@ import server/config
 import server/slots
 import ./draft { Changes }
 import ./fit { Fit }
-import ./network { Network }
 import ./refusal { Refusal }
-import ./scope
-import ./state { database }
+import ./scope { Scope }
+import ./state { database, State }
 
 const max_fits_at_once = 4
 const max_wait_for_turn = 2m
@@ -21,10 +20,14 @@ pub type Proposal {
   pub readonly changes: Changes,
   pub readonly base_edition: Int,  // The latest one when its network was gathered.
   pub readonly fit: Fit,
+  pub readonly base: ProofOnly<State>,  // What was published then.
 }
+  claim @base_edition == @base.edition_count()
+  claim scope.is_network_of(@fit.network, @base, @changes)
 
-pub fn Proposal.new(take changes: Changes, base_edition: Int, take network: Network) -> Proposal {
-  Proposal { changes, base_edition, fit: Fit(network) }
+pub fn Proposal.new(gathered: Scope) -> Proposal {
+  Scope { changes, base_edition, network, base } = gathered
+  Proposal { changes, base_edition, fit: Fit(network), base }
 }
 
 // Other sessions are served meanwhile.
@@ -39,12 +42,10 @@ pub fn calculate(changes: Changes) -> Frozen<Proposal> {
 fn calculate_within_limits(changes: Changes) -> Frozen<Proposal> {
   tasks.isolated(limits: fit_limits, () => {
     published = database.state()
-    base_edition = published.latest_edition()
 
     // Work that reads the store has to stay on this core, so the long part is a call of its own.
-    network = cores.compute(() => scope.gather(published, changes)) else fail Refusal(:busy)
-    cores.compute(() => Frozen.of(Proposal(changes, base_edition, network)))
-      else fail Refusal(:busy)
+    gathered = cores.compute(() => Frozen.of(Scope(published, changes))) else fail Refusal(:busy)
+    cores.compute(() => Frozen.of(Proposal(gathered))) else fail Refusal(:busy)
   }) catch tasks.StopReport(report) {
     Log.line("a fit was stopped: {report}")
     fail match report.reason {

@@ -1,6 +1,7 @@
 // Turns a proposal into an edition.
 import error
 import server/rules
+import ./draft { Changes, Staged }
 import ./fit { Fit }
 import ./proposal { Proposal }
 import ./refusal { Refusal }
@@ -21,46 +22,110 @@ pub fn commit(proposal: Frozen<Proposal>, title: Name, surveyor: Str) -> Int {
 // If this fails, the state has to be discarded, as the store does.
 pub fn publish(edit state: State, proposal: Proposal, edition: Edition) -> Int {
   // **A stale fit is never published.**
+  claim if succeeds { not is_stale(old state, proposal) }
+
+  // **All of the fit's heights and the draft's observations are published, and no others.**
+  claim if succeeds { writes_heights(old state, state, proposal.fit) }
+  claim if succeeds { writes_observations(old state, state, proposal.changes) }
   claim if succeeds {
-    every node in proposal.fit.network.nodes {
-      if (old state).markers.row(node.name) is some(marker) {
-        marker.edition <= proposal.base_edition
-      }
-    }
+    result == (old state).edition_count() + 1
+      and result == state.edition_count()
+      and state.editions.row(result) == edition
   }
 
-  // The only markers that it writes are the fit's, and it gives them the fit's heights.
-  claim every name: Name { is_kept_or_fitted(old state, state, proposal.fit, name) }
+  // A commit is refused for just three reasons.
+  claim fails
+    == (is_stale(old state, proposal)
+      or scope.has_conflict(old state, proposal.changes)
+      or (writes_heights(old state, old state, proposal.fit)
+        and writes_observations(old state, old state, proposal.changes)))
 
   check_is_fresh(state, proposal)
   scope.check_conflicts(state, proposal.changes)
   state.add_edition(edition)
+  touched = put_readings(edit state, proposal.changes)
+  has_changed = put_markers(edit state, proposal.fit, touched)
+  if not has_changed { fail Refusal(:unchanged) }
+  state.latest_edition()
+}
+
+// Returns the markers at the ends of the observations that it has added, excluded or included.
+fn put_readings(edit state: State, changes: Changes) -> Set<Name> {
+  proved require not scope.has_conflict(state, changes)
+  claim writes_observations(old state, state, changes)
+  claim identical(state.markers, old state.markers)
+    and identical(state.editions, old state.editions)
+  claim every name: Name {
+    result.has(name) == any id, staged in changes.observations {
+      staged.observation.touches(name) and not is_saved(old state, id, staged)
+    }
+  }
 
   var touched = Set<Name>()
-  for id, staged in proposal.changes.observations {
+  for id, staged in changes.observations {
+    invariant identical(state.markers, old state.markers)
+      and identical(state.editions, old state.editions)
+    invariant every other: Name {
+      if changes.observations.get(other) is some(it) and not _rest.has(other) {
+        is_saved(state, other, it)
+      } else {
+        state.readings.row(other) == (old state).readings.row(other)
+      }
+    }
+
+    invariant every name: Name {
+      touched.has(name) == any done, it in changes.observations {
+        not _rest.has(done) and it.observation.touches(name) and not is_saved(old state, done, it)
+      }
+    }
+
     if state.readings.get(id)?.is_excluded == staged.is_excluded { continue }
     state.put_reading(id, staged.observation, staged.is_excluded)
     touched.add(staged.observation.from)
     touched.add(staged.observation.to)
   }
 
-  var has_changed = false
-  for number, node in proposal.fit.network.nodes {
-    invariant every name: Name { is_kept_or_fitted(old state, state, proposal.fit, name) }
+  touched
+}
 
-    standing = standing_in(proposal.fit, number)
+// Writes the fit's markers that are touched or have a new standing. Returns whether there were any.
+fn put_markers(edit state: State, fit: Fit, touched: Set<Name>) -> Bool {
+  proved require fit.network.nodes.all_distinct(node => node.name)
+  claim writes_heights(old state, state, fit)
+  claim identical(state.readings, old state.readings)
+    and identical(state.editions, old state.editions)
+  claim result == any number, node in fit.network.nodes {
+    touched.has(node.name) or not has_height_of(old state, fit, number)
+  }
+
+  var has_changed = false
+  for number, node in fit.network.nodes {
+    invariant identical(state.readings, old state.readings)
+      and identical(state.editions, old state.editions)
+    invariant every done in 0..number { has_height_of(state, fit, done) }
+    invariant every name: Name {
+      state.markers.row(name) == (old state).markers.row(name)
+        or any done in 0..number { fit.network.nodes[done].name == name }
+    }
+
+    invariant has_changed == any done in 0..number {
+      touched.has(fit.network.nodes[done].name) or not has_height_of(old state, fit, done)
+    }
+
+    standing = standing_in(fit, number)
     if touched.has(node.name) or state.standing_of(node.name) != standing {
       state.put_marker(node.name, standing)
       has_changed = true
     }
   }
 
-  if not has_changed { fail Refusal(:unchanged) }
-  state.latest_edition()
+  has_changed
 }
 
 // Nothing can join a network, leave it or change within it without marking one of its markers.
 fn check_is_fresh(state: State, proposal: Proposal) {
+  claim fails == is_stale(state, proposal)
+
   for node in proposal.fit.network.nodes {
     if state.markers.get(node.name) is some(marker) and marker.edition > proposal.base_edition {
       fail Refusal(:stale, node.name)
@@ -73,14 +138,42 @@ fn standing_in(fit: Fit, node: Size) -> Standing {
   if fit.estimates[node] is some(estimate) { :fitted(estimate.height) } else { :untied }
 }
 
-spec fn is_kept_or_fitted(before: State, after: State, fit: Fit, name: Name) -> Bool {
-  if after.markers.row(name) == before.markers.row(name) { return true }
-  marker = after.markers.row(name) else return false
-  any number, node in fit.network.nodes {
-    node.name == name and match marker.standing {
-      :untied => fit.estimates[number] is none
-      :fitted(height) => node.fixed is none and fit.estimates[number]?.height == height
-      :fixed(height) => node.fixed == height
+// ## Terms for claims
+
+spec fn is_stale(state: State, proposal: Proposal) -> Bool {
+  any node in proposal.fit.network.nodes {
+    state.markers.row(node.name) is some(marker) and marker.edition > proposal.base_edition
+  }
+}
+
+spec fn writes_heights(before: State, after: State, fit: Fit) -> Bool {
+  every number in 0..fit.network.nodes.size { has_height_of(after, fit, number) }
+    and every name: Name {
+      scope.has_node(fit.network.nodes, name) or after.markers.row(name) == before.markers.row(name)
+    }
+}
+
+spec fn has_height_of(state: State, fit: Fit, number: Int) -> Bool {
+  node = fit.network.nodes.get(number) else return false
+  match state.markers.row(node.name)?.standing {
+    none => false
+    some(:untied) => fit.estimates[number] is none
+    some(:fitted(height)) => node.fixed is none and fit.estimates[number]?.height == height
+    some(:fixed(height)) => node.fixed == height
+  }
+}
+
+spec fn writes_observations(before: State, after: State, changes: Changes) -> Bool {
+  every id: Name {
+    match changes.observations.get(id) {
+      some(staged) => is_saved(after, id, staged)
+      none => after.readings.row(id) == before.readings.row(id)
     }
   }
+}
+
+spec fn is_saved(state: State, id: Name, staged: Staged) -> Bool {
+  state.readings.row(id) is some(reading)
+    and reading.observation == staged.observation
+    and reading.is_excluded == staged.is_excluded
 }

@@ -25,8 +25,7 @@ fn World.send(edit self, who: Int, line: Str) -> Text {
     :command(command) => session.run(@state, command)
     :query(query) => queries.answer(@state, query)
     :fit => {
-      network = scope.gather(@state, session.draft.changes)
-      session.adopt(Frozen.of(Proposal(session.draft.changes, @state.latest_edition(), network)))
+      session.adopt(Frozen.of(Proposal(scope.Scope(@state, session.draft.changes))))
       "OK"
     }
     :commit(title) => {

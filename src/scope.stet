@@ -8,12 +8,27 @@ import ./survey { Height, Name, Observation }
 // The most markers that one fit may cover, and the most observations.
 const max_network_size = 200_000
 
+// What one fit covers. Its claims carry what `gather` proves over to the core that does the fit.
+pub type Scope {
+  pub readonly changes: Changes,
+  pub readonly base_edition: Int,
+  pub readonly network: Network,
+  pub readonly base: ProofOnly<State>,
+}
+  claim @base_edition == @base.edition_count()
+  claim is_network_of(@network, @base, @changes)
+
+pub fn Scope.new(state: State, changes: Changes) -> Scope {
+  network = gather(state, changes)
+  Scope { changes, base_edition: state.latest_edition(), network, base: proof_only(state) }
+}
+
 // The markers that have been found so far, and the observations that are used between them.
 data Found { markers: Set<Name>, used: Map<Name, Observation> }
 
 // Returns the markers that the changes mention, and all that's connected to them, as it would be if
 // the changes were published. An excluded observation connects nothing.
-pub fn gather(state: State, changes: Changes, max_size: Size = max_network_size) -> Network {
+fn gather(state: State, changes: Changes, max_size: Size = max_network_size) -> Network {
   // **A fit gets the whole connected network.**
   claim if succeeds { is_network_of(result, state, changes) }
 
@@ -28,10 +43,14 @@ pub fn gather(state: State, changes: Changes, max_size: Size = max_network_size)
   Network { nodes, edges: edges_between(nodes, found.used) }
 }
 
-// Each change was checked as it was made, but another session may have committed since.
+// Each change was checked as it was made, but another session may have committed since. A draft's
+// copy of a published observation can't differ from it, but a proof only knows that from here.
 pub fn check_conflicts(state: State, changes: Changes) {
+  claim fails == has_conflict(state, changes)
+
   for id, staged in changes.observations {
-    if staged.is_new { check_new_id(state, id) }
+    published = state.readings.get(id) else continue
+    if staged.is_new or staged.observation != published.observation { fail Refusal(:duplicate, id) }
   }
 
   for marker, height in changes.holds { check_hold(state, marker, height) }
@@ -220,6 +239,17 @@ pub spec fn stands_for(nodes: [Node], edge: Edge, observation: Observation) -> B
     and nodes.get(edge.to)?.name == observation.to
     and edge.rise == observation.rise
     and edge.sigma == observation.sigma
+}
+
+// The changes would reuse a published id, or move a fixed height.
+pub spec fn has_conflict(state: State, changes: Changes) -> Bool {
+  any id, staged in changes.observations {
+    state.readings.row(id) is some(reading)
+      and (staged.is_new or reading.observation != staged.observation)
+  }
+    or any name, height in changes.holds {
+      state.markers.row(name)?.standing is some(:fixed(published)) and published != height
+    }
 }
 
 spec fn mentions(changes: Changes, name: Name) -> Bool {

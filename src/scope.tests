@@ -45,3 +45,18 @@ test "a network reaches through fixed markers, and stops at excluded observation
   expect network.nodes.map(node => node.name) == ["A", "B", "C", "D", "F", "G"]
   expect network.nodes.map(node => node.fixed) == [none, 2, none, 4, none, none]
 }
+
+test "a draft can't pass another measurement off as a published one" {
+  var state = State(), changes = Changes {}
+  observation = Observation { from: "A", to: "B", rise: 5, sigma: 1 }
+  state.put_reading("ab", observation, false)
+  changes.observations["ab"] = Staged { observation, is_excluded: true, is_new: false }
+  expect check_conflicts(state, changes) succeeds
+
+  changes.observations["ab"] = Staged {
+    observation: Observation { ..observation, rise: 6 },
+    is_new: false,
+  }
+
+  expect check_conflicts(state, changes) fails Refusal { reason: :duplicate, .. }
+}

@@ -147,6 +147,8 @@ pub fn State.put_reading(edit self, id: Name, observation: Observation, is_exclu
 
 // ## Terms for claims
 
+pub spec fn State.edition_count(self) -> Int { @editions.contents().size() }
+
 // The published observation that has this id, unless it's excluded.
 pub spec fn State.included(self, id: Name) -> Observation? {
   reading = try @readings.row(id)
