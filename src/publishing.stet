@@ -53,8 +53,11 @@ pub fn publish(edit state: State, proposal: Proposal, edition: Edition) -> Int {
 fn put_readings(edit state: State, changes: Changes) -> Set<Name> {
   proved require not scope.has_conflict(state, changes)
   claim writes_observations(old state, state, changes)
-  claim identical(state.markers, old state.markers)
-    and identical(state.editions, old state.editions)
+  claim state.has_put_readings(old state)
+  claim every id, staged in changes.observations {
+    if is_saved(old state, id, staged) { state.readings.row(id) == (old state).readings.row(id) }
+  }
+
   claim every name: Name {
     result.has(name) == any id, staged in changes.observations {
       staged.observation.touches(name) and not is_saved(old state, id, staged)
@@ -63,10 +66,11 @@ fn put_readings(edit state: State, changes: Changes) -> Set<Name> {
 
   var touched = Set<Name>()
   for id, staged in changes.observations {
-    invariant identical(state.markers, old state.markers)
-      and identical(state.editions, old state.editions)
+    invariant state.has_put_readings(old state)
     invariant every other: Name {
-      if changes.observations.get(other) is some(it) and not _rest.has(other) {
+      if changes.observations.get(other) is some(it)
+          and not _rest.has(other)
+          and not is_saved(old state, other, it) {
         is_saved(state, other, it)
       } else {
         state.readings.row(other) == (old state).readings.row(other)
@@ -92,16 +96,26 @@ fn put_readings(edit state: State, changes: Changes) -> Set<Name> {
 fn put_markers(edit state: State, fit: Fit, touched: Set<Name>) -> Bool {
   proved require fit.network.nodes.all_distinct(node => node.name)
   claim writes_heights(old state, state, fit)
-  claim identical(state.readings, old state.readings)
-    and identical(state.editions, old state.editions)
+  claim state.has_put_markers(old state)
+  claim every node in fit.network.nodes {
+    if touched.has(node.name) {
+      state.markers.row(node.name)?.edition == state.edition_count()
+    }
+  }
+
   claim result == any number, node in fit.network.nodes {
     touched.has(node.name) or not has_height_of(old state, fit, number)
   }
 
   var has_changed = false
   for number, node in fit.network.nodes {
-    invariant identical(state.readings, old state.readings)
-      and identical(state.editions, old state.editions)
+    invariant state.has_put_markers(old state)
+    invariant every done in fit.network.nodes[..number] {
+      if touched.has(done.name) {
+        state.markers.row(done.name)?.edition == state.edition_count()
+      }
+    }
+
     invariant every done in 0..number { has_height_of(state, fit, done) }
     invariant every name: Name {
       state.markers.row(name) == (old state).markers.row(name)
@@ -127,7 +141,11 @@ fn check_is_fresh(state: State, proposal: Proposal) {
   claim fails == is_stale(state, proposal)
 
   for node in proposal.fit.network.nodes {
-    if state.markers.get(node.name) is some(marker) and marker.edition > proposal.base_edition {
+    marker = state.markers.get(node.name) else continue
+
+    // A new hold marks its marker too, so it's only a proof that needs the second test.
+    if marker.edition > proposal.base_edition
+        or (marker.standing is :fixed(height) and node.fixed != height) {
       fail Refusal(:stale, node.name)
     }
   }
@@ -142,7 +160,9 @@ fn standing_in(fit: Fit, node: Size) -> Standing {
 
 spec fn is_stale(state: State, proposal: Proposal) -> Bool {
   any node in proposal.fit.network.nodes {
-    state.markers.row(node.name) is some(marker) and marker.edition > proposal.base_edition
+    state.markers.row(node.name) is some(marker)
+      and (marker.edition > proposal.base_edition
+        or (marker.standing is :fixed(height) and node.fixed != height))
   }
 }
 

@@ -51,12 +51,22 @@ pub const database = saved_state.Database<State>.new()
 pub fn State.new() -> State { State {} }
 
 pub State is saved_state.Stored {
-  // This runs after every change, and nothing is saved if a rule is broken.
+  // This runs after every change, and nothing is saved if a rule is broken. Where a rule has a
+  // `proved require`, it's also proved that no change in the program could break it.
   fn rules(before: State, after: State, edit tx: saved_state.Tx) {
-    tx.guard_rule("a fixed height never moves", keeps_fixed_heights(before, after))
-    tx.guard_rule("what was measured never changes", keeps_measurements(before, after))
-    tx.guard_rule("every change marks the markers that it affects", marks_changes(before, after))
-    tx.guard_rule("an edition is never rewritten", keeps_history(before, after))
+    kept_fixed = tx.keeps_rule("a fixed height never moves", keeps_fixed_heights(before, after))
+    proved require kept_fixed
+
+    kept_measurements =
+      tx.keeps_rule("what was measured never changes", keeps_measurements(before, after))
+    proved require kept_measurements
+
+    kept_marks =
+      tx.keeps_rule("every change marks the markers that it affects", marks_changes(before, after))
+    proved require kept_marks
+
+    kept_history = tx.keeps_rule("an edition is never rewritten", keeps_history(before, after))
+    proved require kept_history
   }
 }
 
@@ -153,4 +163,40 @@ pub spec fn State.edition_count(self) -> Int { @editions.contents().size() }
 pub spec fn State.included(self, id: Name) -> Observation? {
   reading = try @readings.row(id)
   if reading.is_excluded { none } else { reading.observation }
+}
+
+// Each observation is as it was, or has been replaced in the latest edition, as `put_reading` does.
+pub spec fn State.has_put_readings(self, before: State) -> Bool {
+  identical(@markers, before.markers)
+    and identical(@past_markers, before.past_markers)
+    and identical(@editions, before.editions)
+    and keeps_rows(before.past_readings, @past_readings)
+    and every id: Name {
+      @readings.row(id) == before.readings.row(id)
+        or (@readings.row(id)?.edition == @edition_count()
+          and if before.readings.row(id) is some(was) {
+            @past_readings.row((id, was.edition)) == was
+          })
+    }
+}
+
+pub spec fn State.has_put_markers(self, before: State) -> Bool {
+  identical(@readings, before.readings)
+    and identical(@past_readings, before.past_readings)
+    and identical(@editions, before.editions)
+    and keeps_rows(before.past_markers, @past_markers)
+    and every name: Name {
+      @markers.row(name) == before.markers.row(name)
+        or (@markers.row(name)?.edition == @edition_count()
+          and if before.markers.row(name) is some(was) {
+            @past_markers.row((name, was.edition)) == was
+          })
+    }
+}
+
+spec fn keeps_rows<V: Copy + Owned + Equal>(
+  before: store.Table<(Name, Int), V>,
+  after: store.Table<(Name, Int), V>,
+) -> Bool {
+  every key: (Name, Int) { before.row(key) is none or after.row(key) == before.row(key) }
 }
