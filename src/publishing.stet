@@ -3,10 +3,11 @@ import error
 import server/rules
 import ./draft { Changes, Staged }
 import ./fit { Fit }
+import ./network { Node }
 import ./proposal { Proposal }
 import ./refusal { Refusal }
 import ./scope
-import ./state { database, Edition, Standing, State }
+import ./state { database, Edition, Reading, Standing, State }
 import ./survey { Name }
 
 // Returns the edition's number once it's on disk.
@@ -21,8 +22,19 @@ pub fn commit(proposal: Frozen<Proposal>, title: Name, surveyor: Str) -> Int {
 
 // If this fails, the state has to be discarded, as the store does.
 pub fn publish(edit state: State, proposal: Proposal, edition: Edition) -> Int {
-  // **A stale fit is never published.**
+  // A proof can't see that the store's state is a later one than the fit read, so the claims that
+  // need that have it as a condition.
+  spec is_later = (old state).follows(proposal.base)
+
+  // **A fit is never published if its connected network has changed since it was calculated.**
   claim if succeeds { not is_stale(old state, proposal) }
+  claim if succeeds and is_later {
+    is_unchanged(proposal.base, old state, proposal.fit.network.nodes)
+  }
+
+  claim if succeeds and is_later {
+    scope.is_network_of(proposal.fit.network, old state, proposal.changes)
+  }
 
   // **All of the fit's heights and the draft's observations are published, and no others.**
   claim if succeeds { writes_heights(old state, state, proposal.fit) }
@@ -33,13 +45,26 @@ pub fn publish(edit state: State, proposal: Proposal, edition: Edition) -> Int {
       and state.editions.row(result) == edition
   }
 
-  // A commit is refused for just three reasons.
-  claim fails
-    == (is_stale(old state, proposal)
-      or scope.has_conflict(old state, proposal.changes)
-      or (writes_heights(old state, old state, proposal.fit)
-        and writes_observations(old state, old state, proposal.changes)))
+  // Afterward, the draft's holds are fixed, and the fit's observations are just those that are
+  // published and included at its markers.
+  claim if succeeds and is_later {
+    every name, height in proposal.changes.holds {
+      state.markers.row(name)?.standing == :fixed(height)
+    }
+  }
 
+  claim if succeeds and is_later { scope.has_edges_of(proposal.fit.network, state, Changes {}) }
+
+  // A commit is refused for just three reasons.
+  claim if is_later {
+    fails
+      == (is_stale(old state, proposal)
+        or scope.has_conflict(old state, proposal.changes)
+        or (writes_heights(old state, old state, proposal.fit)
+          and writes_observations(old state, old state, proposal.changes)))
+  }
+
+  proof fresh_is_current(state, proposal)
   check_is_fresh(state, proposal)
   scope.check_conflicts(state, proposal.changes)
   state.add_edition(edition)
@@ -138,7 +163,7 @@ fn put_markers(edit state: State, fit: Fit, touched: Set<Name>) -> Bool {
 
 // Nothing can join a network, leave it or change within it without marking one of its markers.
 fn check_is_fresh(state: State, proposal: Proposal) {
-  claim fails == is_stale(state, proposal)
+  claim fails == (is_stale(state, proposal) or moves_a_hold(state, proposal.fit.network.nodes))
 
   for node in proposal.fit.network.nodes {
     marker = state.markers.get(node.name) else continue
@@ -159,10 +184,41 @@ fn standing_in(fit: Fit, node: Size) -> Standing {
 // ## Terms for claims
 
 spec fn is_stale(state: State, proposal: Proposal) -> Bool {
-  any node in proposal.fit.network.nodes {
-    state.markers.row(node.name) is some(marker)
-      and (marker.edition > proposal.base_edition
-        or (marker.standing is :fixed(height) and node.fixed != height))
+  any node in proposal.fit.network.nodes { state.is_marked(node.name, proposal.base_edition) }
+}
+
+spec fn moves_a_hold(state: State, nodes: [Node]) -> Bool {
+  any node in nodes {
+    state.markers.row(node.name)?.standing is some(:fixed(height)) and node.fixed != height
+  }
+}
+
+// These markers are as they were, and so is each observation that touches one, or used to.
+spec fn is_unchanged(before: State, after: State, nodes: [Node]) -> Bool {
+  every node in nodes {
+    after.markers.row(node.name) == before.markers.row(node.name)
+  }
+    and every id: Name {
+      was = before.readings.row(id)
+      now = after.readings.row(id)
+      was == now or not (touches_any(was, nodes) or touches_any(now, nodes))
+    }
+}
+
+spec fn touches_any(reading: Reading?, nodes: [Node]) -> Bool {
+  observation = reading?.observation else return false
+  scope.has_node(nodes, observation.from) or scope.has_node(nodes, observation.to)
+}
+
+// The edition numbers are enough to show that nothing has changed.
+proof fn fresh_is_current(state: State, proposal: Proposal) {
+  spec is_fresh = state.follows(proposal.base) and not is_stale(state, proposal)
+  claim if is_fresh {
+    is_unchanged(proposal.base, state, proposal.fit.network.nodes)
+  }
+
+  claim if is_fresh {
+    scope.is_network_of(proposal.fit.network, state, proposal.changes)
   }
 }
 

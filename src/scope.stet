@@ -191,23 +191,24 @@ fn edges_between(nodes: [Node], used: Map<Name, Observation>) -> List<Edge> {
 
 // ## Terms for claims
 
-// The network is a closed part of what would be published, and has all that the changes mention.
+// The network has each marker that the changes mention, once, and holds just those that are fixed.
 pub spec fn is_network_of(network: Network, state: State, changes: Changes) -> Bool {
-  Network { nodes, edges } = network
-
-  // Nothing is counted twice.
-  nodes.all_distinct(node => node.name)
-    and edges.all_distinct(edge => edge.id)
-    // It has each marker that the changes mention, and holds just those that are fixed.
+  network.nodes.all_distinct(node => node.name)
     and every name: Name {
-      if mentions(changes, name) { has_node(nodes, name) }
+      if mentions(changes, name) { has_node(network.nodes, name) }
     }
-    and every node in nodes { is_node_of(node, state, changes) }
-    // Each edge is an observation that isn't excluded.
+    and every node in network.nodes { is_node_of(node, state, changes) }
+    and has_edges_of(network, state, changes)
+}
+
+// Its edges are the observations that touch its markers and aren't excluded, once each. An edge has
+// both its ends in the network, so nothing else is connected to it.
+pub spec fn has_edges_of(network: Network, state: State, changes: Changes) -> Bool {
+  Network { nodes, edges } = network
+  edges.all_distinct(edge => edge.id)
     and every edge in edges {
       used_as(state, changes, edge.id) is some(observation) and stands_for(nodes, edge, observation)
     }
-    // Each such observation that touches one of its markers is an edge.
     and every id: Name {
       if used_as(state, changes, id) is some(observation)
           and (has_node(nodes, observation.from) or has_node(nodes, observation.to)) {

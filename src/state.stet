@@ -67,6 +67,10 @@ pub State is saved_state.Stored {
 
     kept_history = tx.keeps_rule("an edition is never rewritten", keeps_history(before, after))
     proved require kept_history
+
+    if not tx.skips_proof {
+      proved require after.follows(before)
+    }
   }
 }
 
@@ -163,6 +167,34 @@ pub spec fn State.edition_count(self) -> Int { @editions.contents().size() }
 pub spec fn State.included(self, id: Name) -> Observation? {
   reading = try @readings.row(id)
   if reading.is_excluded { none } else { reading.observation }
+}
+
+// All that differs from the earlier state shows in the edition numbers of the markers concerned.
+pub spec fn State.follows(self, earlier: State) -> Bool {
+  since = earlier.edition_count()
+  @edition_count() >= since
+    and every name: Name {
+      @markers.row(name) == earlier.markers.row(name) or @is_marked(name, since)
+    }
+    and every id: Name {
+      was = earlier.readings.row(id)
+      @readings.row(id) == was
+        or (@readings.row(id) is some(now)
+          and (was is none or was?.observation == now.observation)
+          and @is_marked(now.observation.from, since)
+          and @is_marked(now.observation.to, since))
+    }
+}
+
+pub spec fn State.is_marked(self, name: Name, since: Int) -> Bool {
+  @markers.row(name) is some(marker) and marker.edition > since
+}
+
+// `rules` shows that each change follows the state before it. So a state follows any that came
+// before it, however many changes ago, or none.
+pub proof fn later_states_follow(first: State, second: State, third: State) {
+  claim first.follows(first)
+  claim if second.follows(first) and third.follows(second) { third.follows(first) }
 }
 
 // Each observation is as it was, or has been replaced in the latest edition, as `put_reading` does.
