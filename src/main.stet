@@ -8,8 +8,12 @@ import tasks
 import server/config
 import server/listener
 import server/saved_state
+import ./publishing
 import ./state { database }
 import ./talk
+
+// Any other change would need the claim that a commit's has, that it keeps every height tied.
+claim never uses saved_state.Database.change except [publishing.commit]
 
 data Options is cli.Cli {
   listen: net.Address,  // where surveyors connect

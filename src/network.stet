@@ -86,7 +86,7 @@ pub spec fn is_connected(network: Network, node: Int) -> Bool {
 
 pub spec data Steps { count: Int }
 
-spec fn is_within(network: Network, node: Int, steps: Int) -> Bool {
+pub spec fn is_within(network: Network, node: Int, steps: Int) -> Bool {
   if network.nodes.get(node)?.fixed is not none { return true }
   steps > 0 and any edge in network.edges {
     (edge.to == node and is_within(network, edge.from, steps - 1))

@@ -9,10 +9,17 @@ import ./refusal { Refusal }
 import ./scope
 import ./state { database, Edition, Reading, Standing, State }
 import ./survey { Name }
+import ./ties { heights_are_tied }
 
 // Returns the edition's number once it's on disk.
 pub fn commit(proposal: Frozen<Proposal>, title: Name, surveyor: Str) -> Int {
   database.change(rules.no_caller(), (state, tx) => {
+    // **A marker with no connection to a fixed one never has a published height.** This is the only
+    // change to the store. The rule isn't in `State.rules`, which can't name the fit's base.
+    claim if succeeds and (old state).follows(proposal.base) and heights_are_tied(old state) {
+      heights_are_tied(state)
+    }
+
     publish(edit state, proposal, Edition { title, surveyor, time: tx.now })
   }) catch error.Error(failure) {
     Log.line("can't save an edition: {failure}")
@@ -40,7 +47,7 @@ pub fn publish(edit state: State, proposal: Proposal, edition: Edition) -> Int {
   claim if succeeds { writes_heights(old state, state, proposal.fit) }
   claim if succeeds { writes_observations(old state, state, proposal.changes) }
   claim if succeeds {
-    result == (old state).edition_count() + 1
+    state.is_edition_after(old state)
       and result == state.edition_count()
       and state.editions.row(result) == edition
   }
@@ -54,6 +61,9 @@ pub fn publish(edit state: State, proposal: Proposal, edition: Edition) -> Int {
   }
 
   claim if succeeds and is_later { scope.has_edges_of(proposal.fit.network, state, Changes {}) }
+
+  // **Every published height is still connected to a fixed marker.**
+  claim if succeeds and is_later and heights_are_tied(old state) { heights_are_tied(state) }
 
   // A commit is refused for just three reasons.
   claim if is_later {
@@ -71,6 +81,11 @@ pub fn publish(edit state: State, proposal: Proposal, edition: Edition) -> Int {
   touched = put_readings(edit state, proposal.changes)
   has_changed = put_markers(edit state, proposal.fit, touched)
   if not has_changed { fail Refusal(:unchanged) }
+  prove if is_later and heights_are_tied(old state) { heights_are_tied(state) } by {
+    ties.network_is_tied(state, proposal.fit.network)
+    ties.others_stay_tied(old state, state, proposal.fit.network)
+  }
+
   state.latest_edition()
 }
 

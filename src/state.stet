@@ -197,6 +197,23 @@ pub proof fn later_states_follow(first: State, second: State, third: State) {
   claim if second.follows(first) and third.follows(second) { third.follows(first) }
 }
 
+// There's one more edition, and it has marked each row that differs, and each such observation's
+// ends.
+pub spec fn State.is_edition_after(self, before: State) -> Bool {
+  edition = @edition_count()
+  edition == before.edition_count() + 1
+    and every name: Name {
+      @markers.row(name) == before.markers.row(name) or @markers.row(name)?.edition == edition
+    }
+    and every id: Name {
+      @readings.row(id) == before.readings.row(id)
+        or (@readings.row(id) is some(reading)
+          and reading.edition == edition
+          and @markers.row(reading.observation.from)?.edition == edition
+          and @markers.row(reading.observation.to)?.edition == edition)
+    }
+}
+
 // Each observation is as it was, or has been replaced in the latest edition, as `put_reading` does.
 pub spec fn State.has_put_readings(self, before: State) -> Bool {
   identical(@markers, before.markers)
