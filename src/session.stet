@@ -20,6 +20,9 @@ pub fn Session.new() -> Session { Session {} }
 
 // Returns the reply.
 pub fn Session.run(edit self, state: State, command: Command) -> Text {
+  // A refused command changes nothing.
+  claim if fails { identical(self, old self) }
+
   match command {
     :revise(revision) => @draft.apply(edit_for(revision, state, @draft.changes))
     :savepoint(name) => @draft.save(name)
