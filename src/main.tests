@@ -1,4 +1,5 @@
 // These tests run the real main on a simulated network, disk and clock.
+import random
 import tasks
 import server/scenarios {
   checkpoint, close, power_loss, send_sigterm, set_disk_fault, start, wait, write_bytes,
@@ -264,6 +265,90 @@ test "every edition can still be read after later ones" {
     expect send("ann", "MARKERS").starts_with("OK 5\nA 5000 fixed 3\n")
     expect send("ann", "MARKERS B") == "OK 3\nC 6520 fitted 3\nX none untied 2\nY none untied 2"
   })
+}
+
+// ## Privacy
+// The same requests are sent to two servers. On just one of them, Ann is also working in private.
+
+// Every command and report, on names that overlap with each other and with what's published.
+const sample_lines: List<Text> = [
+  "OBS ad A D 700 10", "OBS ad D E 90 5", "OBS bd B D -900 10", "OBS xy X Y 3 1", "FIX D 5700",
+  "FIX X 1", "FIX X 2", "SAVEPOINT s", "EXCLUDE ab", "EXCLUDE ad", "STATUS", "FIT", "OPEN c LOOPS",
+  "OPEN c SUSPECTS", "OPEN c MOVES", "OPEN d RESIDUALS", "OPEN e HEIGHTS", "FETCH c 2", "FETCH d 9",
+  "FETCH e 9", "CLOSE d", "HEIGHT B", "HEIGHT D", "HEIGHT X 1", "OBSERVATION ab", "OBSERVATION ad",
+  "EDITION", "EDITION 2", "MARKERS", "MARKERS C", "COMMIT second", "INCLUDE ab", "INCLUDE ad",
+  "ROLLBACK s", "RELEASE s", "DROP ad", "FREE X", "ABORT",
+]
+
+// "private" and "ann" are two connections of the same surveyor.
+data Request { connection: Text, line: Text }
+
+// Returns the replies to all but the private requests, from a server that has a store of its own.
+fn public_replies(folder: Str, script: [Request]) -> List<Text> {
+  start(["--listen", "127.0.0.1:8090", "--data", folder])
+  for surveyor in ["ann", "bo"] { log_in(surveyor) }
+  expect send("private", "LOGIN token-that-ann-uses") == "OK ann"
+  expect publish("bo", triangle) == "OK 1"
+
+  var replies = List<Text>()
+  for Request { connection, line } in script {
+    reply = send(connection, line)
+    if connection == "private" {
+      expect not (line.starts_with("COMMIT") and reply.starts_with("OK"))
+    } else {
+      // The two servers run at different times, and only an edition's time has a colon.
+      replies.push("{line}: {reply.split(' ').filter(word => not word.contains(":")).join(" ")}")
+    }
+  }
+
+  for connection in ["ann", "bo", "private"] { close(connection) }
+  replies
+}
+
+fn expect_private(script: [Request]) {
+  with_server(() => {
+    alone = public_replies("alone", script.filter(request => request.connection != "private"))
+    expect public_replies("beside", script) == alone
+  })
+}
+
+fn sent_by(connection: Str, lines: [Text]) -> List<Request> {
+  lines.map(line => Request { connection, line })
+}
+
+test "no reply depends on another session's draft, savepoints, fit or cursors" {
+  secret = sample_lines[..sample_lines.find("FETCH c 2") else panic("it's in the list")]
+
+  // Each request gets to be first, since the outsider's own earlier ones could hide a leak.
+  lines = [each(sample_lines)] + sample_lines
+  expect_private(sent_by("private", secret) + sent_by(each("ann", "bo"), lines))
+}
+
+test "no reply depends on commits that were refused" {
+  expect_private(
+    sent_by("private", [
+      "INCLUDE ab", "FIT", "COMMIT unchanged", "OBS ad A D 1 1", "FIX X 7", "FIT",
+    ])
+      + sent_by("bo", ["EXCLUDE ca", "FIT", "COMMIT first"])
+      + sent_by("private", ["COMMIT stale"])
+      + sent_by("bo", sample_lines)
+  )
+}
+
+test "no reply depends on what another session does meanwhile" (seed: u32) {
+  var rng = random.new(seed), script = List<Request>()
+  for _ in 0..80 {
+    connection = ["ann", "bo", "private", "private"][rng.below(4)]
+    line = sample_lines[rng.below(sample_lines.size)]
+
+    // Much of a session needs a current fit, which a random order would seldom have.
+    if rng.below(3) == 0 { script.push(Request { connection, line: "FIT" }) }
+    if connection != "private" or not line.starts_with("COMMIT") {
+      script.push(Request { connection, line })
+    }
+  }
+
+  expect_private(script)
 }
 
 // ## Races and failures

@@ -4,6 +4,8 @@ import tasks
 import server/auth_throttle
 import server/config
 import server/listener
+import server/saved_state
+import server/slots
 import ./proposal
 import ./protocol
 import ./publishing
@@ -25,6 +27,9 @@ pub const options: listener.Options = listener.Options {
 }
 
 pub fn handle_connection(edit connection: listener.Connection, tokens: config.Tokens) {
+  // A request can only get to the store through `respond`.
+  claim never uses saved_state.Store except [respond]
+
   // A stranger may be speaking another protocol, so its later lines mustn't be read as commands.
   surveyor = log_in(edit connection, tokens) catch Refusal(refusal) {
     return connection.send("{refusal.reply()}\n")
@@ -60,7 +65,18 @@ fn read_request(edit connection: listener.Connection) -> List<u8> {
   }
 }
 
-fn respond(edit session: Session, surveyor: Str, line: [u8]) -> Text {
+// **Nobody sees a draft until it's committed.** A session belongs to one connection, and the store
+// is the only one of these ports that carries data between them. `Slots` only says when a fit may
+// run.
+fn respond(edit session: Session, surveyor: Str, line: [u8]) -> Text
+    uses saved_state.Store, slots.Slots, tasks, Clock, Log, Random {
+  claim never uses saved_state.Store except [saved_state.Database.state, publishing.commit]
+
+  // Only a COMMIT writes to it, and what it commits is this session's draft as it is now.
+  claim before publishing.commit(fitted, _, _) {
+    protocol.parse(line) returns :commit(_) and fitted.changes == (old session).draft.changes
+  }
+
   match protocol.parse(line) {
     :query(query) => queries.answer(database.state(), query)
     :command(command) => session.run(database.state(), command)
