@@ -17,6 +17,7 @@ data World {
   state: State = State(),
   published: Survey = Survey {},
   surveyors: List<Surveyor> = [Surveyor {}, Surveyor {}],
+  editions: List<List<Text>> = [],  // What each one said when it was new.
 }
 
 fn World.send(edit self, who: Int, line: Str) -> Text {
@@ -132,6 +133,7 @@ fn World.commit(edit self, who: Int) {
 
   expect reply == if after == @published { "ERR unchanged" } else { "OK" }
   @check_heights(after)
+  if after != @published { @editions.push(@read_edition("")) }
 
   // What moved is exactly what the preview said would.
   moved = List
@@ -164,6 +166,16 @@ fn World.check_heights(self, survey: Survey) {
   }
 }
 
+const step_count = 60
+
+// Asks about every marker and observation that there could be. With no number, it's the latest.
+fn World.read_edition(edit self, number: Str) -> List<Text> {
+  var replies: List<Text> = [@send(0, "EDITION {number}")]
+  for marker in 0..marker_count { replies.push(@send(0, "HEIGHT {marker} {number}")) }
+  for step in 0..step_count { replies.push(@send(0, "OBSERVATION obs{step} {number}")) }
+  replies
+}
+
 fn World.start_again(edit self, who: Int) {
   expect @send(who, "ABORT") == "OK"
   @surveyors[who] = Surveyor {}
@@ -171,10 +183,20 @@ fn World.start_again(edit self, who: Int) {
 
 test "fits, previews and commits agree with a plain model" (seed: u32) {
   var world = World {}, rng = random.new(seed)
-  for step in 0..60 {
+  for step in 0..step_count {
     who = rng.below(2)
     if rng.below(2) == 0 { world.commit(who) }
     if rng.below(4) > 0 { world.revise(who, edit rng, "obs{step}") }
     if rng.below(4) > 0 { world.fit(who) }
   }
+
+  // However many came after it, each edition reads as it did at first.
+  for i in 0..world.editions.size { expect world.read_edition("{i + 1}") == world.editions[i] }
+}
+
+test "a fit that would move a fixed marker is refused, even if nothing marked it" {
+  var world = World {}
+  for line in ["FIX A 0", "OBS ab A B 5 1", "FIT"] { expect world.send(0, line) == "OK" }
+  world.state.put_marker("B", :fixed(9))
+  expect world.send(0, "COMMIT campaign") == "ERR stale B"
 }

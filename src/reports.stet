@@ -24,6 +24,13 @@ pub fn summary(fit: Fit) -> Text {
 
 // Nodes and edges are numbered in the order of their names, so that's how ties are broken.
 pub fn Cursor.new(fit: Fit, report: Report) -> Cursor {
+  // The preview has a row for just those markers whose published height would change.
+  claim if report is :moves {
+    every number, node in fit.network.nodes {
+      result.rows.has(number) == (fit.estimates[number]?.height != node.published)
+    }
+  }
+
   rows = match report {
     :loops => positions(fit.loops).sorted_by(number => -severity(fit.loops[number]))
     :suspects => positions(fit.residuals)
