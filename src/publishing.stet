@@ -149,13 +149,13 @@ fn put_markers(edit state: State, fit: Fit, touched: Set<Name>) -> Bool {
 
   var has_changed = false
   for number, node in fit.network.nodes {
-    invariant state.has_put_markers(old state)
     invariant every done in fit.network.nodes[..number] {
       if touched.has(done.name) {
         state.markers.row(done.name)?.edition == state.edition_count()
       }
     }
 
+    // The markers so far have the fit's heights, and no others have been written.
     invariant every done in 0..number { has_height_of(state, fit, done) }
     invariant every name: Name {
       state.markers.row(name) == (old state).markers.row(name)

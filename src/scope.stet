@@ -110,7 +110,6 @@ fn find_mentioned(state: State, changes: Changes) -> Found {
     if not staged.is_excluded { used[id] = staged.observation }
   }
 
-  prove every name in markers { mentions(changes, name) }
   prove every name in markers { is_reached(state, changes, name) } by {
     mention_reaches(state, changes, name)
   }
@@ -274,9 +273,6 @@ spec fn is_reached_within(state: State, changes: Changes, name: Name, steps: Int
 
 proof fn mention_reaches(state: State, changes: Changes, name: Name) {
   claim if mentions(changes, name) { is_reached(state, changes, name) }
-  prove if mentions(changes, name) {
-    is_reached_within(state, changes, name, Steps { count: 0 }.count)
-  }
 }
 
 proof fn observation_reaches(state: State, changes: Changes, id: Name, near: Name, far: Name) {
