@@ -44,3 +44,5 @@
   bad lines are only refused. A line may have 1,024 bytes.
 - A session may have 16 cursors and 1,000 savepoints, and make 200,000 edits while it has a savepoint.
 - Four fits run at once. Another waits for up to two minutes, and then gets `ERR busy`.
+- Sessions share the server's time and memory. So a slow reply, `ERR busy` or `ERR full` can show
+  that others are at work, though not what's in their drafts.

@@ -115,25 +115,62 @@ A name or an id has up to 32 letters, digits and `-_./`. A rise or a fixed heigh
 a square grid in about ten. A fit that needs over two minutes of CPU or 1 GiB is refused.
 
 ## How sure it is
-**Proved,** for every fit that finishes, of the network that it was given:
+### Proved
+**Of every fit that finishes**
+- It covers the markers that the draft mentions and all that's connected to them, and no others. It
+  uses each of their observations once, leaves out just the excluded ones, and holds just the
+  markers that are fixed, in an edition or in the draft.
 - A marker gets a height only if a chain of observations connects it to a fixed marker, and if one
   end of an observation has a height, so has the other.
 - A fixed marker gets exactly the height that it's held at.
 - Each loop's error is the exact sum of its observations, less the fixed difference for a line.
+- `MOVES` has a row for just those markers whose published height would change.
 
-Two things are proved of a commit, taking the store's tables on trust. Each marker records the last
-edition that touched it, and a commit fails if that's later than the fit for any of the fit's
-markers. And any marker that a commit writes is one of the fit's, with the fit's height.
+**Of a commit**
+- It only succeeds if the fit's markers, their holds and every observation that touches them are
+  as they were when the fit was calculated. †
+- It writes all of the fit's heights and all of the draft's observations and exclusions, as the next
+  edition, and changes no other marker or observation.
+- Afterward, the draft's holds are fixed, and the observations that are included at the fit's
+  markers are exactly those that it used. †
+- Once it reaches the store, it's refused exactly when a later edition has touched one of the fit's
+  markers, it would reuse an id or move a fixed height, or it would change nothing. † The store may
+  still fail to save it.
 
-**Checked at run time.** Each loop's legs join end to end. Nothing is saved that moves a fixed
-height, alters a measurement, rewrites an earlier edition, or changes a marker or an observation
-without recording that at the markers concerned.
+**Of the saved data, through every change**
+- Each published height is connected to a fixed marker. †
+- A fixed height never moves, a measurement is never altered, and an earlier edition's records are
+  never rewritten. A change to a marker or an observation is recorded at the markers concerned.
 
-**Only tested.** That a fit is given the whole connected network, that its heights are the least
-squares ones, that no loop is missed, that a fresh fit is published in full, and that the preview
-matches it are compared with a plain model, as are savepoints. Scores, sigmas, the text of replies,
-sign-in, races between sessions and recovery from crashes have tests of their own. test/largest.py
-runs the largest networks.
+**Of a session**
+- A rollback restores exactly the draft that there was at that savepoint. A refused edit, savepoint
+  or cursor command changes nothing.
+- No request but `COMMIT` writes to the store, and that commits only its own session's draft. The
+  compiler also checks that a request uses no port but the store, the queue of fits, tasks, the
+  clock, the log and random numbers.
+
+### Where the proofs stop
+- They take on trust the store's tables and index, and that it saves a change whole or not at all.
+- † These also take on trust that a commit is given the state that its fit read, or one that later
+  changes have led to. Connection is proved of a new store and kept by each commit, and nothing
+  checks it as the server runs or starts.
+- They begin with a parsed request and end before the text of a reply. They say nothing of a
+  request that panics, or runs out of time or memory.
+
+### Checked at run time
+Each loop's legs join end to end. The rules on saved data, apart from connection, are checked on
+every save as well as proved.
+
+### Only tested
+- That the heights are the least squares ones, that no loop is missed, that a fit isn't refused
+  without cause, and that the preview's figures are what's published. These are compared with a
+  plain model, while two surveyors work at random.
+- That an old edition reads as it did when it was new.
+- That no reply depends on another session's work. The same requests are sent to two servers, and
+  only one has private work going on. That doesn't compare timing, or fill the server.
+- Scores, sigmas, parsing, that each command reaches the right part of a session, the text of
+  replies, sign-in, races between sessions and recovery from crashes. test/largest.py runs the
+  largest networks.
 
 ## The code
 - **main**, **talk** and **protocol** start the server, serve a connection and parse its lines.
@@ -141,4 +178,4 @@ runs the largest networks.
 - **proposal** runs a fit: **scope** gathers its **network**, and **fit** combines **forest** (ties
   and provisional heights), **solver** and **ordering** (least squares), and **loops**.
 - **publishing** commits it to **state**, which has the stored tables and their rules, and
-  **queries** reads those.
+  **queries** reads those. **ties** proves that a commit leaves every height connected.
