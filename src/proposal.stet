@@ -24,6 +24,7 @@ pub type Proposal {
 }
   claim @base_edition == @base.edition_count()
   claim scope.is_network_of(@fit.network, @base, @changes)
+  claim scope.is_all_reached(@fit.network, @base, @changes)
 
 pub fn Proposal.new(gathered: Scope) -> Proposal {
   Scope { changes, base_edition, network, base } = gathered

@@ -20,6 +20,12 @@ pub fn commit(proposal: Frozen<Proposal>, title: Name, surveyor: Str) -> Int {
       heights_are_tied(state)
     }
 
+    // What's saved is what `publish` wrote.
+    claim if succeeds {
+      writes_heights(old state, state, proposal.fit)
+        and writes_observations(old state, state, proposal.changes)
+    }
+
     publish(edit state, proposal, Edition { title, surveyor, time: tx.now })
   }) catch error.Error(failure) {
     Log.line("can't save an edition: {failure}")

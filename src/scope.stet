@@ -16,7 +16,7 @@ pub type Scope {
   pub readonly base: ProofOnly<State>,
 }
   claim @base_edition == @base.edition_count()
-  claim is_network_of(@network, @base, @changes)
+  claim is_network_of(@network, @base, @changes) and is_all_reached(@network, @base, @changes)
 
 pub fn Scope.new(state: State, changes: Changes) -> Scope {
   network = gather(state, changes)
@@ -33,9 +33,7 @@ fn gather(state: State, changes: Changes, max_size: Size = max_network_size) -> 
   claim if succeeds { is_network_of(result, state, changes) }
 
   // It gets no other markers, so work elsewhere can't make it stale or too large.
-  claim if succeeds {
-    every node in result.nodes { is_reached(state, changes, node.name) }
-  }
+  claim if succeeds { is_all_reached(result, state, changes) }
 
   check_conflicts(state, changes)
   found = find_connected(state, changes, max_size)
@@ -255,6 +253,10 @@ pub spec fn has_conflict(state: State, changes: Changes) -> Bool {
 spec fn mentions(changes: Changes, name: Name) -> Bool {
   changes.holds.has(name)
     or any _, staged in changes.observations { staged.observation.touches(name) }
+}
+
+pub spec fn is_all_reached(network: Network, state: State, changes: Changes) -> Bool {
+  every node in network.nodes { is_reached(state, changes, node.name) }
 }
 
 // A chain of observations that aren't excluded leads from the marker to one that's mentioned.
