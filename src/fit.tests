@@ -1,4 +1,6 @@
+import runtime
 import ./samples { network_of }
+import ./survey { Height, Rise, Sigma }
 
 fn Fit.heights(self) -> List<Int?> { @estimates.map(estimate => estimate?.height) }
 
@@ -38,3 +40,30 @@ test "a half is rounded up, whichever observation comes first" {
 }
 
 test "an empty network has an empty fit" { expect Fit(network_of([], [])).estimates.is_empty() }
+
+// ## Growth
+
+// A test's steps are counted, so this is the same on any machine.
+fn steps_to_fit(network: Network) -> Int {
+  before = runtime.read(:test_steps) else panic("this is a test")
+  expect Fit(network).residuals.size == network.edges.size
+  (runtime.read(:test_steps) else panic("this is a test")) - before
+}
+
+// Each day, a ring of four benchmarks is leveled again, through two new turning points a side.
+fn daily_runs(days: Size) -> Network {
+  var fixed: List<Height?> = [0, none, none, none], edges = List<(Size, Size, Rise, Sigma)>()
+  for run in 0..4 * days {
+    point = fixed.size
+    fixed.extend([none, none])
+    edges.push((run % 4, point, 0, 300))
+    edges.push((point, point + 1, 0, 300))
+    edges.push((point + 1, (run + 1) % 4, 0, 300))
+  }
+
+  network_of(fixed, edges)
+}
+
+test "four times as many runs between the same benchmarks take about four times the work" {
+  expect steps_to_fit(daily_runs(400)) < 6 * steps_to_fit(daily_runs(100))
+}
