@@ -1,3 +1,4 @@
+import random
 import runtime
 import ./samples { network_of }
 import ./survey { Height, Rise, Sigma }
@@ -66,4 +67,34 @@ fn daily_runs(days: Size) -> Network {
 
 test "four times as many runs between the same benchmarks take about four times the work" {
   expect steps_to_fit(daily_runs(400)) < 6 * steps_to_fit(daily_runs(100))
+}
+
+// Some random observations among up to four benchmarks and six points, any of which may be fixed.
+// Each repeat has the same benchmarks and new points. Their names are in a random order, or not.
+fn repeated_pattern(seed: u32, repeats: Size) -> Network {
+  var rng = random.new(seed)
+  (benchmarks, points) = (1 + rng.below(4), 1 + rng.below(6))
+  size = benchmarks + points
+  holds = List<Height?>.filled_by(size, _ => if rng.below(5) == 0 { 0 } else { none })
+  pairs = List.filled_by(points + rng.below(5), _ => {
+    from = rng.below(size)
+    (from, (from + 1 + rng.below(size - 1)) % size)
+  })
+
+  var numbers = List<Size>.filled_by(benchmarks + points * repeats, i => i)
+  if rng.below(2) == 0 { rng.shuffle(edit numbers) }
+
+  var fixed = List<Height?>.filled(numbers.size, none), edges = List<(Size, Size, Rise, Sigma)>()
+  for repeat in 0..repeats {
+    nodes = List.filled_by(size, i => numbers[if i < benchmarks { i } else { i + repeat * points }])
+    for i, node in nodes { fixed[node] = holds[i] }
+    for (from, to) in pairs { edges.push((nodes[from], nodes[to], 0, 300)) }
+  }
+
+  network_of(fixed, edges)
+}
+
+test "a fit's work grows in step with the repeats of any pattern" (seed: u32) {
+  set_time_limit(120s)
+  expect steps_to_fit(repeated_pattern(seed, 1_000)) < 6 * steps_to_fit(repeated_pattern(seed, 250))
 }
