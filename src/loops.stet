@@ -60,9 +60,9 @@ fn fixed_height(network: Network, node: Size) -> Int {
 pub fn Loop.closes(self) -> Bool { @error.abs() <= @tolerance }
 
 // Returns independent loops, from which all others can be put together. It builds the network up an
-// edge at a time, following the nodes in `order`, and closes each loop by the shortest way through
-// what's there so far. If the order is breadth-first, that keeps the loops small, so that a bad
-// observation spoils only those beside it.
+// edge at a time, following the nodes in `order`, and closes each loop by a short way through
+// what's there so far. The order has to be breadth-first from the fixed markers. That also keeps
+// the loops small, so that a bad observation spoils only those beside it.
 pub fn find_loops(network: Network, order: [Size]) -> List<Loop> {
   claim every found in result { is_exact(network, found) }
 
@@ -72,16 +72,17 @@ pub fn find_loops(network: Network, order: [Size]) -> List<Loop> {
     leg = network.forward(edge)
     (start_part, end_part) = (parts.find(leg.start), parts.find(leg.end))
     if start_part == end_part {
-      loops.push(Loop(network, [leg] + built.shortest_way(leg.end, node => node == leg.start)))
+      way = built.way_between(leg.end, leg.start)
+      for step in way { built.bring_forward(step) }
+      loops.push(Loop(network, [leg] + way))
     } else if has_fixed[start_part] and has_fixed[end_part] {
-      behind = built.shortest_way(leg.start, node => network.nodes[node].fixed is not none)
-      ahead = built.shortest_way(leg.end, node => network.nodes[node].fixed is not none)
-      loops.push(Loop(network, behind.reversed().map(back => back.reversed()) + [leg] + ahead))
+      behind = built.way_to_fixed(network, leg.start)
+      loops.push(Loop(network, joined(behind, leg, built.way_to_fixed(network, leg.end))))
     }
 
     _ = parts.union(leg.start, leg.end)
     has_fixed[parts.find(leg.start)] = has_fixed[start_part] or has_fixed[end_part]
-    built.add(leg)
+    built.bring_forward(leg)
   }
 
   loops
@@ -97,39 +98,83 @@ fn edges_in_order(network: Network, order: [Size]) -> List<Size> {
   })
 }
 
+// `behind` and `ahead` lead away from the leg's start and its end.
+fn joined(behind: [Leg], leg: Leg, ahead: [Leg]) -> List<Leg> {
+  behind.reversed().map(back => back.reversed()) + [leg] + ahead
+}
+
+// A benchmark may have thousands of legs, and a search can't afford to follow them all for each
+// loop. So it follows this many, latest first, and then gives the other nodes a turn.
+const legs_per_turn = 16
+
 // The edges that have been added so far. Searches share `arrivals`, and leave it empty, so that one
 // costs only as much as it visits.
-type Built { legs: List<List<Leg>>, arrivals: List<Leg?> }
+type Built { legs: List<List<Leg>>, arrivals: List<Arrival?> }
+
+// Where a search came to a node from, and the first leg of the way back there.
+data Arrival { origin: Size, back: Leg? }
 
 fn Built.new(node_count: Size) -> Built {
   Built { legs: List.filled(node_count, []), arrivals: List.filled(node_count, none) }
 }
 
-fn Built.add(edit self, leg: Leg) {
-  @legs[leg.start].push(leg)
-  @legs[leg.end].push(leg.reversed())
+// Makes sure that a search takes this leg in its first turn at either end. A leg that's new, or
+// that has just closed a loop, is the likeliest to close the next one.
+fn Built.bring_forward(edit self, leg: Leg) {
+  for outward in [leg, leg.reversed()] {
+    edit legs = @legs[outward.start]
+    if not legs.last_items(legs_per_turn).has(outward) { legs.push(outward) }
+  }
 }
 
-// Returns the fewest legs that lead from `start` to a goal. There has to be such a way.
-fn Built.shortest_way(edit self, start: Size, is_goal: fn(Size) -> Bool) -> List<Leg> {
-  var reached: List<Size> = [start], visited = 0
-  while not is_goal(reached[reached.size - 1]) {
-    for leg in reverse @legs[reached[visited]] {
-      if leg.end == start or @arrivals[leg.end] is not none { continue }
-      @arrivals[leg.end] = leg
-      reached.push(leg.end)
-      if is_goal(leg.end) { break }
+// In a breadth-first order, a tied node's first leg leads toward the nearest fixed marker.
+fn Built.way_to_fixed(self, network: Network, start: Size) -> List<Leg> {
+  var way = List<Leg>(), at = start
+  while network.nodes[at].fixed is none {
+    leg = @legs[at][0]
+    way.push(leg)
+    at = leg.end
+  }
+
+  way
+}
+
+// Searches from both ends, which have to be connected. The way that it finds has the fewest legs,
+// unless a node has more of them than one turn takes.
+fn Built.way_between(edit self, start: Size, end: Size) -> List<Leg> {
+  var turns = List<(Size, Size)>(), taken = 0  // Each has a node, and how many legs it has left.
+  for origin in [start, end] {
+    @arrivals[origin] = Arrival { origin, back: none }
+    turns.push((origin, @legs[origin].size))
+  }
+
+  loop {
+    (node, left) = turns[taken]
+    taken += 1
+    origin = @arrivals[node]?.origin else panic("a node is reached before it gets a turn")
+    rest = max(left - legs_per_turn, 0)
+    for leg in reverse @legs[node][rest..left] {
+      if @arrivals[leg.end] is none {
+        @arrivals[leg.end] = Arrival { origin, back: leg.reversed() }
+        turns.push((leg.end, @legs[leg.end].size))
+      } else if @arrivals[leg.end]?.origin != origin {
+        middle = if origin == start { leg } else { leg.reversed() }
+        way = joined(@way_back(middle.start), middle, @way_back(middle.end))
+        for (reached, _) in turns { @arrivals[reached] = none }
+        return way
+      }
     }
 
-    visited += 1
+    if rest > 0 { turns.push((node, rest)) }
   }
+}
 
-  var way = List<Leg>(), at = reached[reached.size - 1]
-  while @arrivals[at] is some(leg) {
+fn Built.way_back(self, start: Size) -> List<Leg> {
+  var way = List<Leg>(), at = start
+  while @arrivals[at]?.back is some(leg) {
     way.push(leg)
-    at = leg.start
+    at = leg.end
   }
 
-  for node in reached { @arrivals[node] = none }
-  way.reversed()
+  way
 }

@@ -1,6 +1,6 @@
 import ./forest { Forest }
 import ./samples { network_of }
-import ./survey { Rise, Sigma }
+import ./survey { Height, Rise, Sigma }
 
 fn loops_of(network: Network) -> List<Loop> { find_loops(network, Forest(network).order) }
 
@@ -43,4 +43,18 @@ test "a grid's loops are its squares, and a bad observation spoils the two besid
   loops = loops_of(network_of(List.filled(36, none), edges))
   expect loops.size == 25 and loops.all(found => found.legs.size == 4)
   expect loops.count(found => not found.closes()) == 2
+}
+
+test "among many runs between two benchmarks, a bad one spoils at most two loops" {
+  (bad, far_end) = (each(0..40), each(none, some(Height(0))))
+  var edges = List<(Size, Size, Rise, Sigma)>()
+  for run in 0..40 {
+    (first, second) = (2 + 2 * run, 3 + 2 * run)
+    edges.extend([(0, first, 0, 1), (second, 1, 0, 1)])
+    edges.push((first, second, if run == bad { 99 } else { 0 }, 1))
+  }
+
+  loops = loops_of(network_of([some(Height(0)), far_end] + List.filled(80, none), edges))
+  expect loops.all(found => found.legs.size <= 6)
+  expect 1 <= loops.count(found => not found.closes()) <= 2
 }
