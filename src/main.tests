@@ -410,6 +410,20 @@ test "a session's work ends with its connection, and editions survive a power fa
   })
 }
 
+test "a reply isn't held back by a slow request that was sent behind it" {
+  with_server(() => {
+    log_in("ann")
+    send_all("ann", triangle)
+    _ = send("ann", "FIT")
+    set_disk_fault(:slow(2s))
+
+    // The first reply ends the wait, while the second commit still has its sync to go.
+    replies = send("ann", "COMMIT first\nFIX X 1\nFIT\nCOMMIT second").lines()
+    expect replies.size == 3 and replies[0] == "OK 1"
+    expect send("ann", "STATUS").starts_with("OK 2\n")
+  })
+}
+
 test "a commit that finds the disk full publishes nothing, and can be sent again" {
   with_server(() => {
     log_in("ann")
