@@ -136,6 +136,18 @@ def many_at_one_marker():
     assert len(replies) == 30 and all(reply.startswith("OK") for reply in replies)
 
 
+def campaign_sent_before_any_reading():
+    """A simple client sends all of a campaign and then reads, even when each line is refused."""
+    client = Client()
+    ids = [name("c", i) for i in range(MAX_DRAFT)]
+    text = "".join(f"OBS {id} {name('C', 0)} {id} -10000000000 1000000\r\n" for id in ids).encode()
+    for replies in [["OK\n"] * MAX_DRAFT, [f"ERR duplicate {id}\n" for id in ids]]:
+        client.socket.sendall(text)
+        assert [client.replies.readline() for _ in ids] == replies
+
+    assert client.ask("STATUS").startswith(f"OK observations={MAX_DRAFT} ")
+
+
 def read_back():
     client = Client()
     rows = client.listing("MARKERS")
@@ -150,7 +162,8 @@ def read_back():
 server = start_server()
 try:
     with ThreadPoolExecutor() as pool:
-        for job in [pool.submit(f) for f in [one_long_loop, grid_with_a_blunder, many_at_one_marker]]:
+        jobs = [one_long_loop, grid_with_a_blunder, many_at_one_marker, campaign_sent_before_any_reading]
+        for job in [pool.submit(f) for f in jobs]:
             job.result()
 
     server.kill()
