@@ -17,6 +17,9 @@ import ./state { database }
 
 const max_line_size = 1_024
 
+// How much a client may send before it reads its replies. A full draft's lines take under 13 MB.
+const max_sent_ahead = 16 << 20
+
 // A session's work is lost when it ends, so a surveyor who has logged in may think for a long time.
 const session_idle_timeout = 8h
 
@@ -43,7 +46,9 @@ pub fn handle_connection(edit connection: listener.Connection, tokens: config.To
       refusal.reply()
     }
 
-    connection.send("{reply}\n")
+    // A plain `send` would hold the reply back behind a later FIT, and would wait for a client that
+    // is itself still sending.
+    connection.send_while_reading("{reply}\n", max_sent_ahead)
   }
 }
 
