@@ -1,6 +1,6 @@
 #!/usr/bin/env python3
 # Fills the memory of the built server. A request may then be refused, but no session may be lost.
-import os, socket, subprocess, tempfile
+import os, random, socket, subprocess, tempfile
 from contextlib import contextmanager
 
 PORT = int(os.environ["PORT"])
@@ -64,5 +64,37 @@ def drafts_fill_it():
     assert set(client.ask_all(line_of_sections(0, 50_000))) == {"OK"}
 
 
+def some_work(rng, first):
+    """Returns requests that take memory in one of the ways that a session can."""
+    count = rng.randrange(5_000, 30_000)
+    sections = line_of_sections(first, count)
+    return rng.choice([
+        sections,
+        [f"FIX F{i:031} 0" for i in range(first, first + count)],
+        ["SAVEPOINT s"] + sections + [f"EXCLUDE {line.split()[1]}" for line in sections],
+        ["SAVEPOINT s"] + sections + [f"DROP {line.split()[1]}" for line in sections] + ["ROLLBACK s"],
+        sections + ["FIT"] + [f"OPEN c{i} RESIDUALS" for i in range(16)],
+        sections + ["FIT", "COMMIT campaign"],
+    ])
+
+
+def any_work_fills_it(seed):
+    # Each of these can follow from `ERR full`, or from a limit on one session.
+    refusals = {"full", "not_saved", "no_fit", "empty_draft", "no_such_observation", "not_in_draft"}
+    refusals |= {"no_such_savepoint", "draft_full", "undo_full"}
+    rng, clients, seen = random.Random(seed), [Client() for _ in range(10)], set()
+    for step in range(30):
+        for reply in rng.choice(clients).ask_all(some_work(rng, step * 100_000)):
+            assert reply.startswith("OK") or reply.split()[1] in refusals, (seed, step, reply)
+            seen.add(reply)
+
+    assert "ERR full" in seen
+    assert all(client.ask("STATUS").startswith("OK") for client in clients)
+
+
 with small_server():
     drafts_fill_it()
+
+for seed in range(2):
+    with small_server():
+        any_work_fills_it(seed)
