@@ -1,10 +1,10 @@
 // A fit, together with the changes that it was calculated for.
 import cores
 import tasks
-import server/config
 import server/slots
 import ./draft { Changes }
 import ./fit { Fit }
+import ./memory
 import ./refusal { Refusal }
 import ./scope { Scope }
 import ./state { database, State }
@@ -14,7 +14,8 @@ const max_wait_for_turn = 2m
 
 // The largest grid takes about a tenth of this time. A network whose observations join markers at
 // random, as no survey's do, could take hours.
-const fit_limits: tasks.Limits = tasks.Limits { cpu: :total(2m), memory: 1 << 30 }
+const max_fit_time = 2m
+const max_fit_memory = 1 << 30
 
 pub type Proposal {
   pub readonly changes: Changes,
@@ -34,14 +35,15 @@ pub fn Proposal.new(gathered: Scope) -> Proposal {
 // Other sessions are served meanwhile.
 pub fn calculate(changes: Changes) -> Frozen<Proposal> {
   if changes.size() == 0 { fail Refusal(:empty_draft) }
-  if not config.has_memory_for_growth() { fail Refusal(:full) }
   slots.run_when_free("fits", () => max_fits_at_once, max_wait_for_turn, () => {
     calculate_within_limits(changes)
   }) else fail Refusal(:busy)
 }
 
 fn calculate_within_limits(changes: Changes) -> Frozen<Proposal> {
-  tasks.isolated(limits: fit_limits, () => {
+  allowance = min(max_fit_memory, memory.spare_bytes())
+  if allowance == 0 { fail Refusal(:full) }
+  tasks.isolated(limits: tasks.Limits { cpu: :total(max_fit_time), memory: allowance }, () => {
     published = database.state()
 
     // Work that reads the store has to stay on this core, so the long part is a call of its own.
@@ -51,7 +53,8 @@ fn calculate_within_limits(changes: Changes) -> Frozen<Proposal> {
     Log.line("a fit was stopped: {report}")
     fail match report.reason {
       :cpu => Refusal(:too_large)
-      :memory => Refusal(if report.out_of_shared_memory { :full } else { :too_large })
+      :memory if report.out_of_shared_memory or allowance < max_fit_memory => Refusal(:full)
+      :memory => Refusal(:too_large)
       :canceled | :shutdown => Refusal(:busy)
       :panic => Refusal(:internal_error)
     }

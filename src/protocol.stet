@@ -22,6 +22,14 @@ pub type Command =
   | abort
   | status
 
+// Even taking something back can need memory, to record how to undo that.
+pub fn Command.needs_memory(self) -> Bool {
+  match self {
+    :revise(_) | :savepoint(_) | :rollback(_) | :open(..) | :fetch(..) => true
+    :release(_) | :close(_) | :abort | :status => false
+  }
+}
+
 // A change to the session's draft.
 pub type Revision =
   | add(id: Name, observation: Observation)

@@ -1,5 +1,6 @@
 // Turns a proposal into an edition.
 import error
+import tasks
 import server/rules
 import ./draft { Changes, Staged }
 import ./fit { Fit }
@@ -11,8 +12,16 @@ import ./state { database, Edition, Reading, Standing, State }
 import ./survey { Name }
 import ./ties { heights_are_tied }
 
-// Returns the edition's number once it's on disk.
+// Returns the edition's number once it's on disk. It's isolated so that the session, and its draft,
+// outlast a commit that runs out of memory.
 pub fn commit(proposal: Frozen<Proposal>, title: Name, surveyor: Str) -> Int {
+  tasks.isolated(() => save(proposal, title, surveyor)) catch tasks.StopReport(report) {
+    Log.line("a commit was stopped: {report}")
+    fail Refusal(if report.had_side_effect { :outcome_unknown } else { :not_saved })
+  }
+}
+
+fn save(proposal: Frozen<Proposal>, title: Name, surveyor: Str) -> Int {
   database.change(rules.no_caller(), (state, tx) => {
     // **A marker with no connection to a fixed one never has a published height.** This is the only
     // change to the store. The rule isn't in `State.rules`, which can't name the fit's base.

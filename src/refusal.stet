@@ -27,7 +27,7 @@ pub type Reason =
   | stale                // An edition has changed the network at that marker since the fit.
   | unchanged            // The edition would be the same as the last one.
   | not_saved            // The edition couldn't be saved.
-  | outcome_unknown      // The disk failed, and the edition may or may not have been saved.
+  | outcome_unknown      // Saving failed partway, so the edition may or may not have been saved.
   | full                 // The server is short of memory.
   | internal_error       // The server has a bug, and its log says where.
 

@@ -6,6 +6,7 @@ import server/config
 import server/listener
 import server/saved_state
 import server/slots
+import ./memory
 import ./proposal
 import ./protocol
 import ./publishing
@@ -84,7 +85,10 @@ fn respond(edit session: Session, surveyor: Str, line: [u8]) -> Text
 
   match protocol.parse(line) {
     :query(query) => queries.answer(database.state(), query)
-    :command(command) => session.run(database.state(), command)
+    :command(command) => {
+      if command.needs_memory() and memory.spare_bytes() == 0 { fail Refusal(:full) }
+      session.run(database.state(), command)
+    }
     :fit => {
       calculated = proposal.calculate(session.draft.changes)
       session.adopt(calculated)

@@ -1,6 +1,6 @@
 #!/usr/bin/env python3
 # Fills the memory of the built server. A request may then be refused, but no session may be lost.
-import os, random, socket, subprocess, tempfile
+import os, random, socket, subprocess, tempfile, time
 from contextlib import contextmanager
 
 PORT = int(os.environ["PORT"])
@@ -61,6 +61,7 @@ def drafts_fill_it():
         assert client.ask("STATUS").startswith(f"OK observations={count} ")
         assert client.ask("ABORT") == "OK"
 
+    time.sleep(0.5)  # The server measures its memory every 10 ms or so.
     assert set(client.ask_all(line_of_sections(0, 50_000))) == {"OK"}
 
 
@@ -79,9 +80,9 @@ def some_work(rng, first):
 
 
 def any_work_fills_it(seed):
-    # Each of these can follow from `ERR full`, or from a limit on one session.
+    # Each of these can follow from a lack of memory, or from a limit on one session.
     refusals = {"full", "not_saved", "no_fit", "empty_draft", "no_such_observation", "not_in_draft"}
-    refusals |= {"no_such_savepoint", "draft_full", "undo_full"}
+    refusals |= {"no_such_savepoint", "draft_full", "undo_full", "outcome_unknown"}
     rng, clients, seen = random.Random(seed), [Client() for _ in range(10)], set()
     for step in range(30):
         for reply in rng.choice(clients).ask_all(some_work(rng, step * 100_000)):
@@ -95,6 +96,7 @@ def any_work_fills_it(seed):
 with small_server():
     drafts_fill_it()
 
-for seed in range(2):
+# With 9, a fit needs all the memory that's left, and with 16, a commit runs out of it.
+for seed in [0, 1, 9, 16]:
     with small_server():
         any_work_fills_it(seed)
