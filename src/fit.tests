@@ -34,6 +34,11 @@ test "an observation that nothing checks has no score" {
   expect fit.residuals == [Residual { amount: 0, score: none }] and fit.sigma0 is none
 }
 
+test "two precise runs that disagree are suspects, even with a rough one between them" {
+  fit = Fit(network_of([0, none], [(0, 1, 0, 100), (0, 1, 5_000, 5_000), (0, 1, 10_000, 100)]))
+  expect fit.residuals.map(residual => residual.is_suspect()) == [true, false, true]
+}
+
 test "a half is rounded up, whichever observation comes first" {
   for (first, second) in [(-10, -11), (-11, -10)] {
     expect Fit(network_of([0, none], [(0, 1, first, 3), (0, 1, second, 3)])).heights() == [0, -10]

@@ -452,3 +452,31 @@ test "whatever fails, an edition is saved whole or not at all, and the reply is 
     expect (was_saved and reply != "ERR not_saved") or (was_dropped and reply != "OK 1")
   })
 }
+
+// The proofs take on trust that a commit is given the state that its fit read, or a later one.
+test "whatever fails, a fit never rests on an edition that wasn't saved" {
+  with_server(() => {
+    for surveyor in ["ann", "bo"] { log_in(surveyor) }
+    expect publish("ann", ["FIX A 0", "OBS ab A B 0 1"]) == "OK 1"
+    send_all("ann", ["OBS ann A B 60 1"])
+    _ = send("ann", "FIT")
+    send_all("bo", ["OBS bo A B 600 1"])
+    _ = simulate(() => tasks.all(() => send("ann", "COMMIT first"), () => send("bo", "FIT")))
+
+    // If Ann's edition was lost, this one takes its number.
+    expect send("other", "LOGIN token-that-ann-uses") == "OK ann"
+    expect publish("other", ["FIX X 0"]).starts_with("OK")
+    _ = send("bo", "COMMIT second")
+
+    [has_ann, has_bo] = ["ann", "bo"].map(id => send("other", "OBSERVATION {id}").starts_with("OK"))
+      else panic("there are two")
+    mean = match (has_ann, has_bo) {
+      (false, false) => 0
+      (true, false) => 30
+      (false, true) => 300
+      (true, true) => 220
+    }
+
+    expect send("other", "HEIGHT B").starts_with("OK {mean} ")
+  })
+}
