@@ -1,6 +1,17 @@
 # Notes
 
 ## Open questions
+- **Which loops have to be judged?** The spec says to find loops that fail to close, and a network
+  has too many to try them all. So only short, independent ones are, and others can fail unseen:
+  - Three runs of one section read 0, 5 and 10 mm, with sigmas of 0.1, 5 and 0.1 mm. Each precise
+    run is compared with the rough one, so `failing=0`. `SUSPECTS` does list both.
+  - In a 10 by 10 grid with sigmas of 1 mm, every square is 0.3 mm out the same way. The boundary
+    is then 30 mm out, with a tolerance of 19, and there's no failing loop and no suspect.
+
+  Loops could be chosen by precision, or a surveyor could name a loop to have it judged.
+- **Should an `INCLUDE` that changed nothing undo another surveyor's later `EXCLUDE`?** It stays in
+  the draft, so it does, if the draft is fitted again and committed. The preview shows any heights
+  that move, but not why. `DROP` takes it out. It could instead be refused as a conflict.
 - **For how long is a marker fixed?** The spec says that fixed heights never move, so a hold that's
   committed is permanent, and every later fit uses it. No command changes or releases it. If one
   was wrong, all that a surveyor can do is exclude its observations and use a new marker.
@@ -9,7 +20,8 @@
 - **What if an exclusion cuts a published marker off from every fixed one?** The spec says that it
   can't receive a height, so the edition withdraws the one that it had. The preview shows that first.
 - **Who may use the server?** The spec doesn't say. Anyone with a token may do everything, and
-  nobody else may do anything.
+  nobody else may do anything. There are no quotas, so one surveyor can use all of the memory or all
+  four places for fits.
 
 ## Rules that must always hold
 1. A marker with no connection to a fixed marker never receives a height.
@@ -34,8 +46,9 @@
 - A fit can be committed, or a cursor opened on it, only while the draft is as it was when it was
   fitted. Rolling back to that point counts. An open cursor lasts through edits, until the next
   `FIT`, `COMMIT` or `ABORT`. Opening a name that's in use replaces that cursor.
-- Heights are rounded to the nearest micrometer, and a half is rounded up. Their sigmas come from
-  the observations' own, and aren't scaled by `sigma0`.
+- Heights are rounded to the nearest micrometer. A half is rounded up, and so is anything within a
+  millionth of it. Their sigmas come from the observations' own, and aren't scaled by `sigma0`.
+- Each page of `MARKERS` is from the latest edition, so a commit between pages gives a mixed list.
 - An observation has no score if less than a millionth of an error in it would show in its residual.
 - A part with no fixed marker still gets loops, residuals and scores.
 - After `ERR outcome_unknown`, or no reply to `COMMIT`, look at `EDITION` or `OBSERVATION`. Sending
@@ -44,5 +57,8 @@
   bad lines are only refused. A line may have 1,024 bytes.
 - A session may have 16 cursors and 1,000 savepoints, and make 200,000 edits while it has a savepoint.
 - Four fits run at once. Another waits for up to two minutes, and then gets `ERR busy`.
+- When memory is short, an edit, `SAVEPOINT`, `ROLLBACK`, `FIT`, `OPEN` or `FETCH` gets `ERR full`,
+  and the draft is kept. A commit may get `ERR not_saved` or `ERR outcome_unknown`. If fits and
+  commits together still reach the limit, the runtime may end a large session, and its draft is lost.
 - Sessions share the server's time and memory. So a slow reply, `ERR busy` or `ERR full` can show
   that others are at work, though not what's in their drafts.

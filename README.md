@@ -69,8 +69,8 @@ A later campaign is fitted together with what's published:
 
 ## Commands
 Each request is one line, and gets `OK …` or `ERR reason [name]`. src/refusal.stet explains the
-reasons. A listing is `OK n` and then n rows. You may send many requests without waiting, but each
-stands alone, so read the replies to a campaign before you commit it.
+reasons. A listing is `OK n` and then n rows. You may send up to 16 MiB of requests without reading,
+but each stands alone, so read the replies to a campaign before you commit it.
 
 | Command | What it does |
 |-|-|
@@ -103,7 +103,8 @@ stands alone, so read the replies to a campaign before you commit it.
 - A loop's error is the sum of its rises, with those marked `-` subtracted. Its tolerance is three
   standard deviations. If its start and end differ, it's a line between two fixed markers, and the
   difference of their heights is subtracted too. The loops are short ones from which all others
-  can be put together.
+  can be put together. **Only those are judged,** so `failing=0` doesn't mean that every loop
+  closes. Look at `SUSPECTS` and `sigma0` too.
 - A residual is the fitted rise minus the observed one, and its score is how many of its own
   standard deviations that is. One blunder raises its neighbors' scores too, so exclude just the
   worst and fit again. `sigma0` is near 1 when the errors are as large as the sigmas said.
@@ -114,6 +115,9 @@ A name or an id has up to 32 letters, digits and `-_./`. A rise or a fixed heigh
 200,000 observations and as many markers. At that size, a long line is fitted in about a second and
 a square grid in about ten. A fit that needs over two minutes of CPU or 1 GiB is refused.
 
+Work gets `ERR full` while three fifths of the server's memory is in use. That's the machine's or
+the container's memory, unless `STET_MEMORY` is set. Four of the largest fits at once need 8 GB.
+
 ## How sure it is
 ### Proved
 **Of every fit that finishes**
@@ -123,7 +127,8 @@ a square grid in about ten. A fit that needs over two minutes of CPU or 1 GiB is
 - A marker gets a height only if a chain of observations connects it to a fixed marker, and if one
   end of an observation has a height, so has the other.
 - A fixed marker gets exactly the height that it's held at.
-- Each loop's error is the exact sum of its observations, less the fixed difference for a line.
+- Each listed loop's error is the exact sum of its observations, less the fixed difference for a
+  line.
 - `MOVES` has a row for just those markers whose published height would change.
 
 **Of a commit**
@@ -162,18 +167,23 @@ Each loop's legs join end to end. The rules on saved data, apart from connection
 every save as well as proved.
 
 ### Only tested
-- That the heights are the least squares ones, that no loop is missed, that a fit isn't refused
+- That the heights are the least squares ones, that there's a loop for each observation beyond those
+  that the heights need, that each loop's tolerance and verdict are right, that a fit isn't refused
   without cause, and that the preview's figures are what's published. These are compared with a
   plain model, while two surveyors work at random.
+- That a fit's work grows in step with repeated runs between the same benchmarks.
 - That an old edition reads as it did when it was new.
 - That no reply depends on another session's work. The same requests are sent to two servers, and
   only one has private work going on. That doesn't compare timing, or fill the server.
-- Scores, sigmas, parsing, that each command reaches the right part of a session, the text of
-  replies, sign-in, races between sessions and recovery from crashes. test/largest.py runs the
-  largest networks.
+- That sessions outlast a lack of memory. test/memory.py fills a small server, with sessions that
+  take turns.
+- Scores, sigmas, parsing, that each command reaches the right part of a session, that a cursor
+  gives each row once, the text of replies, sign-in, races between sessions and recovery from
+  crashes. test/largest.py runs the largest networks.
 
 ## The code
 - **main**, **talk** and **protocol** start the server, serve a connection and parse its lines.
+  **memory** says when the server is too full for more work.
 - **session** and **draft** hold a surveyor's private work, and **reports** has the cursors.
 - **proposal** runs a fit: **scope** gathers its **network**, and **fit** combines **forest** (ties
   and provisional heights), **solver** and **ordering** (least squares), and **loops**.
