@@ -267,6 +267,52 @@ test "every edition can still be read after later ones" {
   })
 }
 
+// ## Sections that were leveled more than once
+
+// A loop may start anywhere and go either way, so this leaves out its ends and its signs.
+fn loop_rows(connection: Str) -> List<Text> {
+  report(connection, "LOOPS").map(row => {
+    words = row.words().list()
+    ids = words[5..].map(leg => copy leg[1..]).sorted()
+    "{words[0]} {words[1].trim_prefix("-")} {words[2]} {ids.join(" ")}"
+  })
+}
+
+test "two precise runs are compared with each other, wherever a rough one was sent" {
+  var runs: List<Text> = ["OBS r1 A B 1000000 100", "OBS r2 A B 1005000 5000"]
+  if each(false, true) { runs.reverse() }
+  runs.insert(each(0..3), "OBS r3 B A -1010000 100")
+  with_server(() => {
+    log_in("ann")
+    send_all("ann", ["FIX A 0"])
+    send_all("ann", runs)
+    expect send("ann", "FIT").contains(" loops=2 failing=1 ")
+    expect loop_rows("ann") == ["fails 10000 424 r1 r3", "closes 5000 15002 r2 r3"]
+  })
+}
+
+test "a precise releveling has to close by itself, until one of its runs is excluded" {
+  with_server(() => {
+    log_in("ann")
+    expect publish("ann", [
+      "FIX A 0",
+      "OBS a1 A B 1000000 5000",
+      "OBS a2 B C 1000000 5000",
+      "OBS a3 C A -2000000 5000",
+    ]) == "OK 1"
+    send_all("ann", ["OBS m1 A B 1000000 100", "OBS m2 B C 1000000 100", "OBS m3 C A -1995000 100"])
+    expect send("ann", "FIT").contains(" loops=4 failing=1 ")
+    rows = loop_rows("ann")
+    expect rows[..2] == ["fails 5000 519 m1 m2 m3", "closes 5000 15002 a3 m3"]
+    expect rows[2..].sorted() == ["closes 0 15002 a1 m1", "closes 0 15002 a2 m2"]
+
+    send_all("ann", ["EXCLUDE m3"])
+    expect send("ann", "FIT").contains(" loops=3 failing=0 ")
+    expect loop_rows("ann").sorted()
+      == ["closes 0 15002 a1 m1", "closes 0 15002 a2 m2", "closes 0 15005 a3 m1 m2"]
+  })
+}
+
 // ## Privacy
 // The same requests are sent to two servers. On just one of them, Ann is also working in private.
 
