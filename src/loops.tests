@@ -45,6 +45,24 @@ test "a grid's loops are its squares, and a bad observation spoils the two besid
   expect loops.count(found => not found.closes()) == 2
 }
 
+test "a blunder anywhere in the precise releveling of a rough grid is in a loop that fails" {
+  var sections = List<(Size, Size)>()
+  for node in 0..36 {
+    if node % 6 > 0 { sections.push((node - 1, node)) }
+    if node >= 6 { sections.push((node - 6, node)) }
+  }
+
+  bad = each(0..60)
+  var edges = List<(Size, Size, Rise, Sigma)>()
+  for (from, to) in sections { edges.push((from, to, 0, 4_000)) }
+  for i, (from, to) in sections {
+    edges.push((to, from, if i == bad { 5_000 } else { 0 }, 300))
+  }
+
+  loops = loops_of(network_of([some(Height(0))] + List.filled(35, none), edges))
+  expect loops.any(found => not found.closes() and found.legs.any(leg => leg.edge == 60 + bad))
+}
+
 test "among many runs between two benchmarks, a bad one spoils at most two loops" {
   (bad, far_end) = (each(0..40), each(none, some(Height(0))))
   var edges = List<(Size, Size, Rise, Sigma)>()

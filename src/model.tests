@@ -40,6 +40,17 @@ pub fn Survey.around(self, markers: Set<Int>) -> Survey {
   part
 }
 
+// The ids of the included observations that join the same two markers as this one, in rank order.
+pub fn Survey.runs_beside(self, run: Measurement) -> List<Text> {
+  @measurements
+    .filter_map((id, it) => {
+      is_beside = Set.of([it.from, it.to]) == Set.of([run.from, run.to])
+      if is_beside and not it.is_excluded { some((it.sigma, copy id)) } else { none }
+    })
+    .sorted()
+    .map(ranked => ranked.1)
+}
+
 // The least squares heights are those at which each free marker is at the weighted average of what
 // its observations say, so this moves each one there until they settle.
 pub fn Survey.heights(self) -> List<F64?> {

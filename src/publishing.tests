@@ -64,11 +64,16 @@ fn World.revise(edit self, who: Int, edit rng: Rng, new_id: Str) {
     measurement = known.get(id) else panic("that's one of its keys")
     @surveyors[who].changes.measurements[id] = Measurement { ..measurement, is_excluded }
   } else {
-    to = (marker + 1 + rng.below(2)) % marker_count
-    (rise, sigma) = (rng.below(2_000) - 1_000, 1 + rng.below(3))
-    expect @send(who, "OBS {new_id} {marker} {to} {rise} {sigma}") == "OK"
-    @surveyors[who].changes.measurements[new_id] = Measurement { from: marker, to, rise, sigma }
+    @observe(who, edit rng, new_id)
   }
+}
+
+fn World.observe(edit self, who: Int, edit rng: Rng, id: Str) {
+  from = rng.below(marker_count)
+  to = (from + [1, 2, -1, -2][rng.below(4)]).floor_mod(marker_count)
+  (rise, sigma) = (rng.below(2_000) - 1_000, 1 + rng.below(3))
+  expect @send(who, "OBS {id} {from} {to} {rise} {sigma}") == "OK"
+  @surveyors[who].changes.measurements[id] = Measurement { from, to, rise, sigma }
 }
 
 fn World.fit(edit self, who: Int) {
@@ -88,6 +93,7 @@ fn World.fit(edit self, who: Int) {
   loops = @rows(who, "LOOPS")
   expect loops.size == survey.redundancy(network)
   for line in loops { check_loop(survey, line) }
+  check_runs(survey.around(network), loops)
 
   preview = @rows(who, "MOVES")
   @surveyors[who] = Surveyor { ..@surveyors[who], network, is_stale: false, preview }
@@ -118,6 +124,24 @@ fn check_loop(survey: Survey, line: Str) {
 
   expect tolerance * tolerance <= 9 * variance < (tolerance + 1) * (tolerance + 1)
   expect words[0] == if error * error > 9 * variance { "fails" } else { "closes" }
+}
+
+fn ids_in(line: Str) -> List<Text> { line.words().list()[5..].map(leg => copy leg[1..]).sorted() }
+
+// Each run but the first is in a loop with the one ranked before it. Other loops use first runs.
+fn check_runs(survey: Survey, lines: [Text]) {
+  var others = lines.map(line => ids_in(line)), first_runs = Set<Text>()
+  for _, run in survey.measurements {
+    runs = survey.runs_beside(run)
+    if runs.is_empty() or not first_runs.add(runs[0]) { continue }
+    for rank in 1..runs.size {
+      pair = runs[rank - 1..rank + 1].sorted()
+      expect others.has(pair)
+      _ = others.remove(others.find(pair) else panic("it's there"))
+    }
+  }
+
+  for ids in others { expect ids.all(id => first_runs.has(id)) }
 }
 
 fn World.commit(edit self, who: Int) {
@@ -192,6 +216,16 @@ test "fits, previews and commits agree with a plain model" (seed: u32) {
 
   // However many came after it, each edition reads as it did at first.
   for i in 0..world.editions.size { expect world.read_edition("{i + 1}") == world.editions[i] }
+}
+
+test "loops agree with the model where most sections are leveled several times" (seed: u32) {
+  var world = World {}, rng = random.new(seed)
+  for campaign in 0..3 {
+    for i in 0..rng.below(16) { world.observe(0, edit rng, "run{i}.{campaign}") }
+    for i in 0..6 { world.revise(0, edit rng, "obs{i}.{campaign}") }
+    world.fit(0)
+    world.commit(0)
+  }
 }
 
 test "a fit that would move a fixed marker is refused, even if nothing marked it" {
