@@ -1,14 +1,6 @@
 # Notes
 
 ## Open questions
-- **Which loops have to be judged?** The spec says to find loops that fail to close, and a network
-  has too many to try them all. So only short, independent ones are, and others can fail unseen:
-  - Three runs of one section read 0, 5 and 10 mm, with sigmas of 0.1, 5 and 0.1 mm. Each precise
-    run is compared with the rough one, so `failing=0`. `SUSPECTS` does list both.
-  - In a 10 by 10 grid with sigmas of 1 mm, every square is 0.3 mm out the same way. The boundary
-    is then 30 mm out, with a tolerance of 19, and there's no failing loop and no suspect.
-
-  Loops could be chosen by precision, or a surveyor could name a loop to have it judged.
 - **Should an `INCLUDE` that changed nothing undo another surveyor's later `EXCLUDE`?** It stays in
   the draft, so it does, if the draft is fitted again and committed. The preview shows any heights
   that move, but not why. `DROP` takes it out. It could instead be refused as a conflict.
@@ -33,6 +25,7 @@
 6. An edition is saved whole or not at all, and once it's confirmed it's never lost or rewritten.
 7. Nobody sees my work until I commit it, and rolling back to a savepoint restores exactly what I
    had then.
+8. A rough run never stands in for a more precise run of its section in a longer loop.
 
 ## Other rules
 - A network is connected by its included observations, even through fixed markers. Any edition

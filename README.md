@@ -102,9 +102,15 @@ but each stands alone, so read the replies to a campaign before you commit it.
   height, is `none`.
 - A loop's error is the sum of its rises, with those marked `-` subtracted. Its tolerance is three
   standard deviations. If its start and end differ, it's a line between two fixed markers, and the
-  difference of their heights is subtracted too. The loops are short ones from which all others
-  can be put together. **Only those are judged,** so `failing=0` doesn't mean that every loop
-  closes. Look at `SUSPECTS` and `sigma0` too.
+  difference of their heights is subtracted too.
+- The included observations that directly join two markers, in either direction, are the runs of
+  that section, whether they're published or in the draft. They're ranked by sigma, smallest first,
+  and then by id. Each run but the first has a loop of two legs, with the run ranked just before it.
+  Every other loop or line uses only first runs.
+- The listed loops are short ones from which all others can be put together. **Only those are
+  judged,** so `failing=0` doesn't mean that every loop closes. A grid's boundary may not be listed,
+  and nor may a loop of precise work that shares no sections with the rough work beside it. Look at
+  `SUSPECTS` and `sigma0` too.
 - A residual is the fitted rise minus the observed one, and its score is how many of its own
   standard deviations that is. One blunder raises its neighbors' scores too, so exclude just the
   worst and fit again. `sigma0` is near 1 when the errors are as large as the sigmas said.
@@ -168,9 +174,9 @@ every save as well as proved.
 
 ### Only tested
 - That the heights are the least squares ones, that there's a loop for each observation beyond those
-  that the heights need, that each loop's tolerance and verdict are right, that a fit isn't refused
-  without cause, and that the preview's figures are what's published. These are compared with a
-  plain model, while two surveyors work at random.
+  that the heights need, which runs each loop uses, that its tolerance and verdict are right, that a
+  fit isn't refused without cause, and that the preview's figures are what's published. These are
+  compared with a plain model, while two surveyors work at random.
 - That a fit's work grows in step with repeated runs between the same benchmarks.
 - That an old edition reads as it did when it was new.
 - That no reply depends on another session's work. The same requests are sent to two servers, and

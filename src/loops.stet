@@ -63,13 +63,24 @@ pub fn Loop.closes(self) -> Bool { @error.abs() <= @tolerance }
 // edge at a time, following the nodes in `order`, and closes each loop by a short way through
 // what's there so far. The order has to be breadth-first from the fixed markers. That also keeps
 // the loops small, so that a bad observation spoils only those beside it.
+//
+// A section is built from its most precise run alone, since a rough run's sigma would hide the
+// errors of the rest of a loop. Each other run is only compared with the one ranked before it.
 pub fn find_loops(network: Network, order: [Size]) -> List<Loop> {
   claim every found in result { is_exact(network, found) }
 
   var loops = List<Loop>(), built = Built(network.nodes.size), parts = UnionFind.new()
   var has_fixed = network.nodes.map(node => node.fixed is not none)  // Read it at a part's root.
-  for edge in edges_in_order(network, order) {
+  edges = edges_in_order(network, order)
+  for at, edge in edges {
     leg = network.forward(edge)
+    if at > 0 and network.section_of(edges[at - 1]) == network.section_of(edge) {
+      previous = network.forward(edges[at - 1])
+      back = if previous.start == leg.end { previous } else { previous.reversed() }
+      loops.push(Loop(network, [leg, back]))
+      continue
+    }
+
     (start_part, end_part) = (parts.find(leg.start), parts.find(leg.end))
     if start_part == end_part {
       way = built.way_between(leg.end, leg.start)
@@ -88,13 +99,14 @@ pub fn find_loops(network: Network, order: [Size]) -> List<Loop> {
   loops
 }
 
-// An edge comes when the later of its ends does.
+// An edge comes when the later of its ends does. So a section's runs come together, and they're
+// ranked by sigma, and then by number, which is the order of their ids.
 fn edges_in_order(network: Network, order: [Size]) -> List<Size> {
   var ranks = List.filled(order.size, 0)
   for rank, node in order { ranks[node] = rank }
   List<Size>.filled_by(network.edges.size, edge => edge).sorted_by(edge => {
     (from, to) = (ranks[network.edges[edge].from], ranks[network.edges[edge].to])
-    (max(from, to), min(from, to))
+    (max(from, to), min(from, to), network.edges[edge].sigma)
   })
 }
 

@@ -12,6 +12,12 @@ pub data Edge { id: Name, from: Size, to: Size, rise: Rise, sigma: Sigma }
 pub data Network { nodes: List<Node>, edges: List<Edge> }
   where every edge in edges { edge.from < nodes.size and edge.to < nodes.size }
 
+// Edges that join the same two nodes, in either direction, are the runs of one section.
+pub fn Network.section_of(self, edge: Size) -> (Size, Size) {
+  Edge { from, to, .. } = @edges[edge]
+  (min(from, to), max(from, to))
+}
+
 // An edge as it's walked, which is backward if it goes against the direction of the observation.
 pub data Leg { edge: Size, start: Size, end: Size, is_backward: Bool }
 
