@@ -26,6 +26,7 @@
 7. Nobody sees my work until I commit it, and rolling back to a savepoint restores exactly what I
    had then.
 8. A rough run never stands in for a more precise run of its section in a longer loop.
+9. No loop is listed twice, and every loop can be put together from those listed.
 
 ## Other rules
 - A network is connected by its included observations, even through fixed markers. Any edition

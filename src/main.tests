@@ -313,6 +313,17 @@ test "a precise releveling has to close by itself, until one of its runs is excl
   })
 }
 
+test "a line between fixed markers is listed as well as the loop of a section on it" {
+  with_server(() => {
+    log_in("ann")
+    send_all("ann", ["FIX A 0", "FIX C 2000000", "OBS ab A B 1000000 500"])
+    send_all("ann", ["OBS ab2 A B 1000000 500", "OBS bc B C 1010000 500"])
+    expect send("ann", "FIT").contains(" loops=2 failing=1 ")
+    expect loop_rows("ann") == ["fails 10000 2121 ab bc", "closes 0 2121 ab ab2"]
+    expect report("ann", "LOOPS")[0].words().list()[3..5].sorted() == ["A", "C"]
+  })
+}
+
 // ## Privacy
 // The same requests are sent to two servers. On just one of them, Ann is also working in private.
 

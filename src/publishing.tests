@@ -49,14 +49,10 @@ fn World.rows(edit self, who: Int, report: Str) -> List<Text> {
 fn World.height(self, marker: Int) -> Int? { @state.standing_of("{marker}")?.height() }
 
 fn World.revise(edit self, who: Int, edit rng: Rng, new_id: Str) {
-  marker = rng.below(marker_count)
   known = @published.with_changes(@surveyors[who].changes).measurements
   kind = rng.below(10)
   if kind == 0 {
-    height = rng.below(1_000)
-    is_free = (@published.fixed.get(marker) else height) == height
-    expect (@send(who, "FIX {marker} {height}") == "OK") == is_free
-    if is_free { @surveyors[who].changes.fixed[marker] = height }
+    @hold(who, rng.below(marker_count), rng.below(1_000))
   } else if kind < 6 and not known.is_empty() {
     id = known.keys()[rng.below(known.size)]
     is_excluded = kind < 5
@@ -66,6 +62,12 @@ fn World.revise(edit self, who: Int, edit rng: Rng, new_id: Str) {
   } else {
     @observe(who, edit rng, new_id)
   }
+}
+
+fn World.hold(edit self, who: Int, marker: Int, height: Int) {
+  is_free = (@published.fixed.get(marker) else height) == height
+  expect (@send(who, "FIX {marker} {height}") == "OK") == is_free
+  if is_free { @surveyors[who].changes.fixed[marker] = height }
 }
 
 fn World.observe(edit self, who: Int, edit rng: Rng, id: Str) {
@@ -93,6 +95,7 @@ fn World.fit(edit self, who: Int) {
   loops = @rows(who, "LOOPS")
   expect loops.size == survey.redundancy(network)
   for line in loops { check_loop(survey, line) }
+  check_independent(loops)
   check_runs(survey.around(network), loops)
 
   preview = @rows(who, "MOVES")
@@ -142,6 +145,28 @@ fn check_runs(survey: Survey, lines: [Text]) {
   }
 
   for ids in others { expect ids.all(id => first_runs.has(id)) }
+}
+
+// No loop can be put together from the others. With one for each redundant observation, that leaves
+// no loop that can't be put together from them. This is Gaussian elimination modulo 2.
+fn check_independent(lines: [Text]) {
+  var pivots = List<(Text, Set<Text>)>()
+  for line in lines {
+    var rest = Set<Text>()
+    for id in ids_in(line) { toggle(edit rest, id) }
+    for (pivot, ids) in pivots {
+      if rest.has(pivot) {
+        for id in ids { toggle(edit rest, id) }
+      }
+    }
+
+    expect not rest.is_empty()
+    pivots.push((rest.keys()[0], rest))
+  }
+}
+
+fn toggle(edit ids: Set<Text>, id: Text) {
+  if not ids.add(id) { ids.swap_remove(id) }
 }
 
 fn World.commit(edit self, who: Int) {
@@ -220,6 +245,10 @@ test "fits, previews and commits agree with a plain model" (seed: u32) {
 
 test "loops agree with the model where most sections are leveled several times" (seed: u32) {
   var world = World {}, rng = random.new(seed)
+  for marker in 0..marker_count {
+    if rng.below(4) == 0 { world.hold(0, marker, rng.below(1_000)) }
+  }
+
   for campaign in 0..3 {
     for i in 0..rng.below(16) { world.observe(0, edit rng, "run{i}.{campaign}") }
     for i in 0..6 { world.revise(0, edit rng, "obs{i}.{campaign}") }
