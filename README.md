@@ -135,6 +135,8 @@ the container's memory, unless `STET_MEMORY` is set. Four of the largest fits at
 - A fixed marker gets exactly the height that it's held at.
 - Each listed loop's error is the exact sum of its observations, less the fixed difference for a
   line.
+- No loop is found twice, or can be put together from the others. That there are enough of them is
+  only tested.
 - `MOVES` has a row for just those markers whose published height would change.
 
 **Of a commit**

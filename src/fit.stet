@@ -45,6 +45,9 @@ pub type Fit {
   // **A loop's error is an exact sum.**
   claim every found in @loops { loops.is_exact(@network, found) }
 
+  // **No loop is listed twice,** or can be put together from the others.
+  claim loops.are_independent(@loops)
+
 // The solver only finds corrections to the provisional heights, which are exact. So its floats stay
 // as small as the loops' errors, however high the markers are.
 pub fn Fit.new(take network: Network) -> Fit {

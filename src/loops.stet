@@ -35,10 +35,28 @@ spec fn signed_rise(network: Network, leg: Leg) -> Int {
   if leg.is_backward { -edge.rise } else { edge.rise }
 }
 
+// No loop can be put together from the others, since each has an edge that no earlier one uses.
+pub spec fn are_independent(loops: [Loop]) -> Bool {
+  every at, found in loops { has_own_edge(found, loops[..at]) }
+}
+
+// It has to go along that edge just once, or it could cancel it by coming back.
+spec fn has_own_edge(found: Loop, earlier: [Loop]) -> Bool {
+  any own in found.legs {
+    found.legs.count(leg => leg.edge == own.edge) == 1 and is_unused(earlier, own.edge)
+  }
+}
+
+spec fn is_unused(loops: [Loop], edge: Int) -> Bool {
+  every found in loops {
+    every leg in found.legs { leg.edge != edge }
+  }
+}
+
 fn Loop.new(network: Network, take legs: List<Leg>) -> Loop {
   require not legs.is_empty(), every i in 1..legs.size { legs[i - 1].end == legs[i].start }
   require legs.all(leg => network.has_leg(leg))
-  claim is_exact(network, result)
+  claim is_exact(network, result) and result.legs == legs
 
   start = legs[0].start
   end = legs[legs.size - 1].end
@@ -68,11 +86,17 @@ pub fn Loop.closes(self) -> Bool { @error.abs() <= @tolerance }
 // errors of the rest of a loop. Each other run is only compared with the one ranked before it.
 pub fn find_loops(network: Network, order: [Size]) -> List<Loop> {
   claim every found in result { is_exact(network, found) }
+  claim are_independent(result)
 
   var loops = List<Loop>(), built = Built(network.nodes.size), parts = UnionFind.new()
   var has_fixed = network.nodes.map(node => node.fixed is not none)  // Read it at a part's root.
   edges = edges_in_order(network, order)
   for at, edge in edges {
+    invariant are_independent(loops)
+    invariant every later in at..edges.size { not built.edges.has(edges[later]) }
+    invariant every later in at..edges.size { is_unused(loops, edges[later]) }
+
+    prove every later in at + 1..edges.size { edges[later] != edge }
     leg = network.forward(edge)
     if at > 0 and network.section_of(edges[at - 1]) == network.section_of(edge) {
       previous = network.forward(edges[at - 1])
@@ -84,7 +108,12 @@ pub fn find_loops(network: Network, order: [Size]) -> List<Loop> {
     (start_part, end_part) = (parts.find(leg.start), parts.find(leg.end))
     if start_part == end_part {
       way = built.way_between(leg.end, leg.start)
-      for step in way { built.bring_forward(step) }
+      for step in way {
+        invariant every later in at..edges.size { not built.edges.has(edges[later]) }
+
+        built.bring_forward(step)
+      }
+
       loops.push(Loop(network, [leg] + way))
     } else if has_fixed[start_part] and has_fixed[end_part] {
       behind = built.way_to_fixed(network, leg.start)
@@ -102,6 +131,8 @@ pub fn find_loops(network: Network, order: [Size]) -> List<Loop> {
 // An edge comes when the later of its ends does. So a section's runs come together, and they're
 // ranked by sigma, and then by number, which is the order of their ids.
 fn edges_in_order(network: Network, order: [Size]) -> List<Size> {
+  claim result.all_distinct(edge => edge)
+
   var ranks = List.filled(order.size, 0)
   for rank, node in order { ranks[node] = rank }
   List<Size>.filled_by(network.edges.size, edge => edge).sorted_by(edge => {
@@ -112,6 +143,15 @@ fn edges_in_order(network: Network, order: [Size]) -> List<Size> {
 
 // `behind` and `ahead` lead away from the leg's start and its end.
 fn joined(behind: [Leg], leg: Leg, ahead: [Leg]) -> List<Leg> {
+  claim result.has(leg)
+  claim every it in result {
+    it == leg or any other in behind + ahead { other.edge == it.edge }
+  }
+
+  claim if every it in behind + ahead { it.edge != leg.edge } {
+    result.count(it => it.edge == leg.edge) == 1
+  }
+
   behind.reversed().map(back => back.reversed()) + [leg] + ahead
 }
 
@@ -121,7 +161,19 @@ const legs_per_turn = 16
 
 // The edges that have been added so far. Searches share `arrivals`, and leave it empty, so that one
 // costs only as much as it visits.
-type Built { legs: List<List<Leg>>, arrivals: List<Arrival?> }
+type Built {
+  legs: List<List<Leg>>,
+  arrivals: List<Arrival?>,
+  edges: ProofOnly<List<Size>> = proof_only([]),
+}
+  claim every list in @legs { is_among(list, @edges) }
+  claim every arrival in @arrivals {
+    if arrival?.back is some(leg) { @edges.has(leg.edge) }
+  }
+
+spec fn is_among(legs: [Leg], edges: [Size]) -> Bool {
+  every leg in legs { edges.has(leg.edge) }
+}
 
 // Where a search came to a node from, and the first leg of the way back there.
 data Arrival { origin: Size, back: Leg? }
@@ -133,6 +185,9 @@ fn Built.new(node_count: Size) -> Built {
 // Makes sure that a search takes this leg in its first turn at either end. A leg that's new, or
 // that has just closed a loop, is the likeliest to close the next one.
 fn Built.bring_forward(edit self, leg: Leg) {
+  claim @edges == old @edges + [leg.edge]
+
+  @edges = proof_only(@edges + [leg.edge])
   for outward in [leg, leg.reversed()] {
     edit legs = @legs[outward.start]
     if not legs.last_items(legs_per_turn).has(outward) { legs.push(outward) }
@@ -141,6 +196,8 @@ fn Built.bring_forward(edit self, leg: Leg) {
 
 // In a breadth-first order, a tied node's first leg leads toward the nearest fixed marker.
 fn Built.way_to_fixed(self, network: Network, start: Size) -> List<Leg> {
+  claim is_among(result, @edges)
+
   var way = List<Leg>(), at = start
   while network.nodes[at].fixed is none {
     leg = @legs[at][0]
@@ -154,6 +211,8 @@ fn Built.way_to_fixed(self, network: Network, start: Size) -> List<Leg> {
 // Searches from both ends, which have to be connected. The way that it finds has the fewest legs,
 // unless a node has more of them than one turn takes.
 fn Built.way_between(edit self, start: Size, end: Size) -> List<Leg> {
+  claim is_among(result, @edges) and @edges == old @edges
+
   var turns = List<(Size, Size)>(), taken = 0  // Each has a node, and how many legs it has left.
   for origin in [start, end] {
     @arrivals[origin] = Arrival { origin, back: none }
@@ -182,6 +241,8 @@ fn Built.way_between(edit self, start: Size, end: Size) -> List<Leg> {
 }
 
 fn Built.way_back(self, start: Size) -> List<Leg> {
+  claim is_among(result, @edges)
+
   var way = List<Leg>(), at = start
   while @arrivals[at]?.back is some(leg) {
     way.push(leg)
