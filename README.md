@@ -137,6 +137,8 @@ the container's memory, unless `STET_MEMORY` is set. Four of the largest fits at
   line.
 - No loop is found twice, or can be put together from the others. That there are enough of them is
   only tested.
+- A line, or a loop of more than two legs, uses only first runs. Which runs are paired in the loops
+  of two legs is only tested.
 - `MOVES` has a row for just those markers whose published height would change.
 
 **Of a commit**
@@ -176,9 +178,9 @@ every save as well as proved.
 
 ### Only tested
 - That the heights are the least squares ones, that there's a loop for each observation beyond those
-  that the heights need, which runs each loop uses, that its tolerance and verdict are right, that a
-  fit isn't refused without cause, and that the preview's figures are what's published. These are
-  compared with a plain model, while two surveyors work at random.
+  that the heights need, that each run is paired with the one before it, that each loop's tolerance
+  and verdict are right, that a fit isn't refused without cause, and that the preview's figures are
+  what's published. These are compared with a plain model, while two surveyors work at random.
 - That a fit's work grows in step with repeated runs between the same benchmarks.
 - That an old edition reads as it did when it was new.
 - That no reply depends on another session's work. The same requests are sent to two servers, and

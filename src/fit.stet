@@ -48,6 +48,9 @@ pub type Fit {
   // **No loop is listed twice,** or can be put together from the others.
   claim loops.are_independent(@loops)
 
+  // **A rough run never stands in for a more precise one in a longer loop.**
+  claim every found in @loops { loops.uses_first_runs(@network, found) }
+
 // The solver only finds corrections to the provisional heights, which are exact. So its floats stay
 // as small as the loops' errors, however high the markers are.
 pub fn Fit.new(take network: Network) -> Fit {

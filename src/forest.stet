@@ -29,6 +29,7 @@ pub fn Forest.new(network: Network) -> Forest {
   }
 
   claim every edge in network.edges { result.is_tied[edge.from] == result.is_tied[edge.to] }
+  claim every node in 0..network.nodes.size { result.order.has(node) }
 
   legs = network.legs_by_node()
   var walk = Walk { places: List.filled(network.nodes.size, none) }

@@ -1,6 +1,6 @@
 // Finds a network's loops, and works out how far each is from closing. It only uses integers.
 import graph { UnionFind }
-import ./network { is_leg, Leg, Network }
+import ./network { is_first_run, is_leg, Leg, Network }
 import ./survey { allowed_sigmas }
 
 // A loop ends where it starts, or else runs from one fixed marker to another, and is closed by the
@@ -53,6 +53,12 @@ spec fn is_unused(loops: [Loop], edge: Int) -> Bool {
   }
 }
 
+// Only a loop that goes out along a section and straight back may use a run that isn't the first.
+pub spec fn uses_first_runs(network: Network, found: Loop) -> Bool {
+  (found.legs.size == 2 and found.start == found.end)
+    or every leg in found.legs { is_first_run(network, leg.edge) }
+}
+
 fn Loop.new(network: Network, take legs: List<Leg>) -> Loop {
   require not legs.is_empty(), every i in 1..legs.size { legs[i - 1].end == legs[i].start }
   require legs.all(leg => network.has_leg(leg))
@@ -85,7 +91,8 @@ pub fn Loop.closes(self) -> Bool { @error.abs() <= @tolerance }
 // A section is built from its most precise run alone, since a rough run's sigma would hide the
 // errors of the rest of a loop. Each other run is only compared with the one ranked before it.
 pub fn find_loops(network: Network, order: [Size]) -> List<Loop> {
-  claim every found in result { is_exact(network, found) }
+  proved require every node in 0..network.nodes.size { order.has(node) }
+  claim every found in result { is_exact(network, found) and uses_first_runs(network, found) }
   claim are_independent(result)
 
   var loops = List<Loop>(), built = Built(network.nodes.size), parts = UnionFind.new()
@@ -93,6 +100,8 @@ pub fn find_loops(network: Network, order: [Size]) -> List<Loop> {
   edges = edges_in_order(network, order)
   for at, edge in edges {
     invariant are_independent(loops)
+    invariant every found in loops { uses_first_runs(network, found) }
+    invariant every it in built.edges { is_first_run(network, it) }
     invariant every later in at..edges.size { not built.edges.has(edges[later]) }
     invariant every later in at..edges.size { is_unused(loops, edges[later]) }
 
@@ -109,6 +118,7 @@ pub fn find_loops(network: Network, order: [Size]) -> List<Loop> {
     if start_part == end_part {
       way = built.way_between(leg.end, leg.start)
       for step in way {
+        invariant every it in built.edges { is_first_run(network, it) }
         invariant every later in at..edges.size { not built.edges.has(edges[later]) }
 
         built.bring_forward(step)
@@ -131,10 +141,21 @@ pub fn find_loops(network: Network, order: [Size]) -> List<Loop> {
 // An edge comes when the later of its ends does. So a section's runs come together, and they're
 // ranked by sigma, and then by number, which is the order of their ids.
 fn edges_in_order(network: Network, order: [Size]) -> List<Size> {
+  proved require every node in 0..network.nodes.size { order.has(node) }
   claim result.all_distinct(edge => edge)
+  claim every at, edge in result {
+    is_first_run(network, edge)
+      or (at > 0 and network.section_of(result[at - 1]) == network.section_of(edge))
+  }
 
   var ranks = List.filled(order.size, 0)
-  for rank, node in order { ranks[node] = rank }
+  for rank, node in order {
+    invariant every done in order[..rank] { done < ranks.size and order.get(ranks[done]) == done }
+
+    ranks[node] = rank
+  }
+
+  prove every node in 0..network.nodes.size { node < ranks.size and order.get(ranks[node]) == node }
   List<Size>.filled_by(network.edges.size, edge => edge).sorted_by(edge => {
     (from, to) = (ranks[network.edges[edge].from], ranks[network.edges[edge].to])
     (max(from, to), min(from, to), network.edges[edge].sigma)

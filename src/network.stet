@@ -71,6 +71,17 @@ pub spec fn is_leg(network: Network, leg: Leg) -> Bool {
   }
 }
 
+// No run of its section has a smaller sigma, or the same sigma and a smaller number.
+pub spec fn is_first_run(network: Network, number: Int) -> Bool {
+  run = network.edges.get(number) else return false
+  every at, other in network.edges {
+    if (other.from == run.from and other.to == run.to)
+        or (other.from == run.to and other.to == run.from) {
+      run.sigma < other.sigma or (run.sigma == other.sigma and number <= at)
+    }
+  }
+}
+
 pub spec fn lists_legs(network: Network, legs: [List<Leg>]) -> Bool {
   legs.size == network.nodes.size
     and every node, list in legs {
