@@ -8,6 +8,8 @@ import ./session { Session }
 data Surveyor {
   session: Session = Session(),
   changes: Survey = Survey {},
+  decided: Map<Text, Int> = Map(),  // How many editions there were at each INCLUDE or EXCLUDE.
+  savepoint: (Survey, Map<Text, Int>)? = none,
   network: Set<Int> = Set(),  // The markers that the last fit had to cover.
   is_stale: Bool = false,
   preview: List<Text> = [],
@@ -17,7 +19,8 @@ data World {
   state: State = State(),
   published: Survey = Survey {},
   surveyors: List<Surveyor> = [Surveyor {}, Surveyor {}],
-  editions: List<List<Text>> = [],  // What each one said when it was new.
+  editions: List<List<Text>> = [],   // What each one said when it was new.
+  reversals: List<List<Text>> = [],  // The published observations that each excluded or included.
 }
 
 fn World.send(edit self, who: Int, line: Str) -> Text {
@@ -54,14 +57,46 @@ fn World.revise(edit self, who: Int, edit rng: Rng, new_id: Str) {
   if kind == 0 {
     @hold(who, rng.below(marker_count), rng.below(1_000))
   } else if kind < 6 and not known.is_empty() {
-    id = known.keys()[rng.below(known.size)]
-    is_excluded = kind < 5
-    expect @send(who, "{if is_excluded { "EXCLUDE" } else { "INCLUDE" }} {id}") == "OK"
-    measurement = known.get(id) else panic("that's one of its keys")
-    @surveyors[who].changes.measurements[id] = Measurement { ..measurement, is_excluded }
+    // A conflict comes first, since no fit is possible until it's settled.
+    id = @conflicts(who).first() else known.keys()[rng.below(known.size)]
+    @decide(who, id, kind < 5)
   } else {
     @observe(who, edit rng, new_id)
   }
+}
+
+fn World.decide(edit self, who: Int, id: Text, is_excluded: Bool) {
+  changes = @surveyors[who].changes
+  is_repeat =
+    changes.measurements.get(id)?.is_excluded == is_excluded and not @is_overtaken(who, id)
+  status = @send(who, "STATUS")
+  expect @send(who, "{if is_excluded { "EXCLUDE" } else { "INCLUDE" }} {id}") == "OK"
+  if is_repeat { expect @send(who, "STATUS") == status }
+
+  measurement = @published.with_changes(changes).measurements.get(id) else panic("it's known")
+  @surveyors[who].changes.measurements[id] = Measurement { ..measurement, is_excluded }
+  @surveyors[who].decided[id] = @editions.size
+}
+
+// An edition has excluded or included the observation since this surveyor last did.
+fn World.is_overtaken(self, who: Int, id: Text) -> Bool {
+  since = @surveyors[who].decided.get(id) else return false
+  @reversals[since..].any(ids => ids.has(id))
+}
+
+// The published observations that this surveyor's draft has the other way.
+fn World.reversed_by(self, who: Int) -> List<Text> {
+  @surveyors[who].changes.measurements.filter_map((id, mine) => {
+    if @published.measurements.get(id)?.is_excluded == (not mine.is_excluded) {
+      some(copy id)
+    } else {
+      none
+    }
+  })
+}
+
+fn World.conflicts(self, who: Int) -> List<Text> {
+  @reversed_by(who).filter(id => @is_overtaken(who, id))
 }
 
 fn World.hold(edit self, who: Int, marker: Int, height: Int) {
@@ -79,6 +114,13 @@ fn World.observe(edit self, who: Int, edit rng: Rng, id: Str) {
 }
 
 fn World.fit(edit self, who: Int) {
+  conflicts = @conflicts(who)
+  if not conflicts.is_empty() {
+    reply = @send(who, "FIT")
+    expect conflicts.any(id => reply == "ERR conflict {id}")
+    return
+  }
+
   changes = @surveyors[who].changes
   moves_a_hold =
     changes.fixed.any((marker, height) => { (@published.fixed.get(marker) else height) != height })
@@ -182,7 +224,12 @@ fn World.commit(edit self, who: Int) {
 
   expect reply == if after == @published { "ERR unchanged" } else { "OK" }
   @check_heights(after)
-  if after != @published { @editions.push(@read_edition("")) }
+  if after != @published {
+    // No commit reverses what was published after its surveyor decided.
+    expect @conflicts(who).is_empty()
+    @editions.push(@read_edition(""))
+    @reversals.push(@reversed_by(who))
+  }
 
   // What moved is exactly what the preview said would.
   moved = List
@@ -254,6 +301,41 @@ test "loops agree with the model where most sections are leveled several times" 
     for i in 0..6 { world.revise(0, edit rng, "obs{i}.{campaign}") }
     world.fit(0)
     world.commit(0)
+  }
+}
+
+// Takes a decision back, or sets or returns to the surveyor's savepoint.
+fn World.reconsider(edit self, who: Int, edit rng: Rng, id: Text) {
+  surveyor = @surveyors[who]
+  kind = rng.below(3)
+  if kind == 0 and surveyor.decided.has(id) {
+    expect @send(who, "DROP {id}") == "OK"
+    @surveyors[who].changes.measurements.swap_remove(id)
+    @surveyors[who].decided.swap_remove(id)
+  } else if kind == 1 and surveyor.savepoint is some((changes, decided)) {
+    expect @send(who, "ROLLBACK s") == "OK"
+    @surveyors[who] = Surveyor { ..@surveyors[who], changes, decided }
+  } else {
+    expect @send(who, "SAVEPOINT s") == "OK"
+    @surveyors[who].savepoint = (surveyor.changes, surveyor.decided)
+  }
+}
+
+test "decisions on the same few observations conflict just when the model says" (seed: u32) {
+  var world = World {}, rng = random.new(seed)
+  ids: List<Text> = ["p", "q", "r"]
+  world.hold(0, 0, 0)
+  for id in ids { world.observe(0, edit rng, id) }
+  world.fit(0)
+  world.commit(0)
+
+  // The first surveyor seldom commits, so several editions can come while one draft is open.
+  for _ in 0..step_count {
+    (who, id) = (rng.below(2), ids[rng.below(ids.size)])
+    if rng.below(2) == 0 { world.reconsider(who, edit rng, id) }
+    if rng.below(2) == 0 { world.decide(who, id, rng.below(2) == 0) }
+    if rng.below(4) > 0 { world.fit(who) }
+    if who == 1 or rng.below(4) == 0 { world.commit(who) }
   }
 }
 
