@@ -1,9 +1,6 @@
 # Notes
 
 ## Open questions
-- **Should an `INCLUDE` that changed nothing undo another surveyor's later `EXCLUDE`?** It stays in
-  the draft, so it does, if the draft is fitted again and committed. The preview shows any heights
-  that move, but not why. `DROP` takes it out. It could instead be refused as a conflict.
 - **For how long is a marker fixed?** The spec says that fixed heights never move, so a hold that's
   committed is permanent, and every later fit uses it. No command changes or releases it. If one
   was wrong, all that a surveyor can do is exclude its observations and use a new marker.
@@ -27,6 +24,7 @@
    had then.
 8. A rough run never stands in for a more precise run of its section in a longer loop.
 9. No loop is listed twice, and every loop can be put together from those listed.
+10. My commit never reverses an exclusion or inclusion that was published after I gave mine.
 
 ## Other rules
 - A network is connected by its included observations, even through fixed markers. Any edition
@@ -37,6 +35,12 @@
 - Excluded observations and untied markers are committed too, so that a later campaign can use them.
 - To review a published network without changing it, `INCLUDE` one of its observations and `FIT`.
   A commit that would change nothing is refused.
+- An edition only counts as excluding or including an observation if it changed it, so a colleague's
+  `INCLUDE` of one that was already included causes no conflict. A conflict is named before a
+  `duplicate` or an `already_fixed`.
+- Sending an `INCLUDE` or `EXCLUDE` again changes the draft only if an edition has changed that
+  observation since it was last sent, even to agree with it. `COMMIT` then gets `ERR no_fit` until
+  the next `FIT`.
 - A fit can be committed, or a cursor opened on it, only while the draft is as it was when it was
   fitted. Rolling back to that point counts. An open cursor lasts through edits, until the next
   `FIT`, `COMMIT` or `ABORT`. Opening a name that's in use replaces that cursor.

@@ -81,7 +81,7 @@ but each stands alone, so read the replies to a campaign before you commit it.
 | `DROP id`, `FREE marker` | Takes an observation or a hold out of the draft. |
 | `SAVEPOINT name`, `ROLLBACK name`, `RELEASE name` | As in SQL. |
 | `STATUS`, `ABORT` | Counts what's in the draft, or starts the session afresh. |
-| `FIT` | Fits the markers that the draft mentions, and all that's connected to them. |
+| `FIT` | Fits the markers that the draft mentions, and all that's connected to them. See below for `ERR conflict`. |
 | `OPEN cursor report` | Opens a cursor on the fit, and gives its number of rows. |
 | `FETCH cursor n`, `CLOSE cursor` | Lists the next n rows, up to 1,000, or closes the cursor. |
 | `COMMIT title` | Publishes the draft and its fit as one edition, and gives its number. After `ERR stale`, send `FIT` again, and review that. |
@@ -114,6 +114,11 @@ but each stands alone, so read the replies to a campaign before you commit it.
 - A residual is the fitted rise minus the observed one, and its score is how many of its own
   standard deviations that is. One blunder raises its neighbors' scores too, so exclude just the
   worst and fit again. `sigma0` is near 1 when the errors are as large as the sigmas said.
+
+`FIT` gets `ERR conflict id` if the draft excludes or includes a published observation, an edition
+has changed it since you sent that command, and it's now the other way. `DROP id` accepts your
+colleague's decision. Sending `EXCLUDE` or `INCLUDE` again makes yours anew, and rolling back past
+that brings the conflict back.
 
 ## Limits
 A name or an id has up to 32 letters, digits and `-_./`. A rise or a fixed height is within 10 km of
@@ -149,8 +154,8 @@ the container's memory, unless `STET_MEMORY` is set. Four of the largest fits at
 - Afterward, the draft's holds are fixed, and the observations that are included at the fit's
   markers are exactly those that it used. †
 - Once it reaches the store, it's refused exactly when a later edition has touched one of the fit's
-  markers, it would reuse an id or move a fixed height, or it would change nothing. † The store may
-  still fail to save it.
+  markers, it would reuse an id, reverse a later decision or move a fixed height, or it would change
+  nothing. † The store may still fail to save it.
 
 **Of the saved data, through every change**
 - Each published height is connected to a fixed marker. †

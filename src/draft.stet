@@ -10,8 +10,13 @@ const max_savepoints = 1_000
 pub data Staged {
   observation: Observation,
   is_excluded: Bool = false,  // It's kept on record, but takes no part in a fit.
-  is_new: Bool = true,        // Otherwise it's a published one that's being excluded or included.
+
+  // A published observation is here because the surveyor has excluded or included it. This is the
+  // edition that had last changed it when they did. A new observation has none.
+  seen_edition: Int? = none,
 }
+
+pub fn Staged.is_new(self) -> Bool { @seen_edition is none }
 
 pub data Changes { observations: Map<Name, Staged> = Map(), holds: Map<Name, Height> = Map() }
 

@@ -380,6 +380,18 @@ test "a colleague who agrees causes no conflict, until they change their mind" {
   })
 }
 
+test "a conflict is named before a reused id or a moved hold, which stay once it's settled" {
+  with_server(() => {
+    for surveyor in ["ann", "bo"] { log_in(surveyor) }
+    expect publish("ann", two_runs) == "OK 1"
+    send_all("ann", ["OBS r B C 1 1", "FIX X 1", "INCLUDE q"])
+    expect publish("bo", ["OBS r X Y 2 2", "FIX X 2", "EXCLUDE q"]) == "OK 2"
+    expect send("ann", "FIT") == "ERR conflict q"
+    expect send("ann", "INCLUDE q\nINCLUDE r\nFIT") == "OK\nOK\nERR duplicate r"
+    expect send("ann", "DROP r\nFIT") == "OK\nERR already_fixed X"
+  })
+}
+
 // ## Privacy
 // The same requests are sent to two servers. On just one of them, Ann is also working in private.
 
@@ -489,6 +501,23 @@ test "a commit during another's fit is either part of that fit, or makes it stal
 
     _ = simulate(only: [], () => tasks.map(["ann", "bo"], who => send(who, "FIT\nCOMMIT race")))
     expect send("ann", "HEIGHT B") is "OK 6020 fitted 2" | "OK 6029 fitted 3"
+  })
+}
+
+test "an exclusion that's committed during another's fit and commit is never undone" {
+  with_server(() => {
+    for surveyor in ["ann", "bo"] { log_in(surveyor) }
+    expect publish("ann", two_runs) == "OK 1"
+    send_all("ann", ["INCLUDE q", "OBS r B C 200000 500"])
+    send_all("bo", ["EXCLUDE q"])
+
+    // Each tries twice, since the other's commit can make the first fit stale.
+    _ = simulate(only: [], () => tasks.map(["ann", "bo"], who => {
+      for _ in 0..2 { _ = [send(who, "FIT"), send(who, "COMMIT race")] }
+    }))
+
+    expect send("ann", "OBSERVATION q").contains(" excluded ")
+    expect send("ann", "HEIGHT B").starts_with("OK 1000000 ")
   })
 }
 

@@ -1,5 +1,5 @@
 // Works out which markers and observations a fit has to cover.
-import ./draft { Changes }
+import ./draft { Changes, Staged }
 import ./network { Edge, Network, Node, Steps }
 import ./refusal { Refusal }
 import ./state { State }
@@ -46,12 +46,24 @@ fn gather(state: State, changes: Changes, max_size: Size = max_network_size) -> 
 pub fn check_conflicts(state: State, changes: Changes) {
   claim fails == has_conflict(state, changes)
 
+  for id, staged in changes.observations { check_decision(state, id, staged) }
+
   for id, staged in changes.observations {
     published = state.readings.get(id) else continue
-    if staged.is_new or staged.observation != published.observation { fail Refusal(:duplicate, id) }
+    if staged.is_new() or staged.observation != published.observation {
+      fail Refusal(:duplicate, id)
+    }
   }
 
   for marker, height in changes.holds { check_hold(state, marker, height) }
+}
+
+fn check_decision(state: State, id: Name, staged: Staged) {
+  seen = staged.seen_edition else return
+  published = state.readings.get(id) else return
+  if published.edition > seen and published.is_excluded != staged.is_excluded {
+    fail Refusal(:conflict, id)
+  }
 }
 
 pub fn check_new_id(state: State, id: Name) {
@@ -239,11 +251,15 @@ pub spec fn stands_for(nodes: [Node], edge: Edge, observation: Observation) -> B
     and edge.sigma == observation.sigma
 }
 
-// The changes would reuse a published id, or move a fixed height.
+// The changes would reuse a published id, reverse a later decision, or move a fixed height.
 pub spec fn has_conflict(state: State, changes: Changes) -> Bool {
   any id, staged in changes.observations {
     state.readings.row(id) is some(reading)
-      and (staged.is_new or reading.observation != staged.observation)
+      and (staged.seen_edition is none
+        or reading.observation != staged.observation
+        or (staged.seen_edition is some(seen)
+          and reading.edition > seen
+          and reading.is_excluded != staged.is_excluded))
   }
     or any name, height in changes.holds {
       state.markers.row(name)?.standing is some(:fixed(published)) and published != height

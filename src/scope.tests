@@ -1,5 +1,3 @@
-import ./draft { Staged }
-
 test "a network may be as large as the limit, but no larger" {
   var state = State(), changes = Changes {}
   for (id, from, to) in [("ab", "A", "B"), ("bc", "B", "C"), ("ca", "C", "A")] {
@@ -30,7 +28,7 @@ test "a network reaches through fixed markers, and stops at excluded observation
       changes.observations[Name(id)] = Staged {
         observation,
         is_excluded: not is_excluded,
-        is_new: false,
+        seen_edition: 0,
       }
     }
   }
@@ -50,12 +48,12 @@ test "a draft can't pass another measurement off as a published one" {
   var state = State(), changes = Changes {}
   observation = Observation { from: "A", to: "B", rise: 5, sigma: 1 }
   state.put_reading("ab", observation, false)
-  changes.observations["ab"] = Staged { observation, is_excluded: true, is_new: false }
+  changes.observations["ab"] = Staged { observation, is_excluded: true, seen_edition: 0 }
   expect check_conflicts(state, changes) succeeds
 
   changes.observations["ab"] = Staged {
     observation: Observation { ..observation, rise: 6 },
-    is_new: false,
+    seen_edition: 0,
   }
 
   expect check_conflicts(state, changes) fails Refusal { reason: :duplicate, .. }

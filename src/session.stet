@@ -86,10 +86,8 @@ fn edit_for(revision: Revision, state: State, changes: Changes) -> Edit {
       if not changes.observations.has(id) { fail Refusal(:not_in_draft, id) }
       :observation(id, none)
     }
-    :exclude(id) =>
-      :observation(id, Staged { ..find_observation(id, state, changes), is_excluded: true })
-    :include(id) =>
-      :observation(id, Staged { ..find_observation(id, state, changes), is_excluded: false })
+    :exclude(id) => :observation(id, decision_on(id, state, changes, is_excluded: true))
+    :include(id) => :observation(id, decision_on(id, state, changes, is_excluded: false))
     :fix(marker, height) => {
       scope.check_hold(state, marker, height)
       :hold(marker, height)
@@ -101,8 +99,13 @@ fn edit_for(revision: Revision, state: State, changes: Changes) -> Edit {
   }
 }
 
-fn find_observation(id: Name, state: State, changes: Changes) -> Staged {
-  if changes.observations.get(id) is some(staged) { return staged }
+// A published observation is read again even if the draft has it, so that the decision is made
+// anew.
+fn decision_on(id: Name, state: State, changes: Changes, is_excluded: Bool) -> Staged {
+  if changes.observations.get(id) is some(staged) and staged.is_new() {
+    return Staged { ..staged, is_excluded }
+  }
+
   reading = state.readings.get(id) else fail Refusal(:no_such_observation, id)
-  Staged { observation: reading.observation, is_excluded: reading.is_excluded, is_new: false }
+  Staged { observation: reading.observation, is_excluded, seen_edition: reading.edition }
 }
