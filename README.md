@@ -151,6 +151,8 @@ the container's memory, unless `STET_MEMORY` is set. Four of the largest fits at
   as they were when the fit was calculated. †
 - It writes all of the fit's heights and all of the draft's observations and exclusions, as the next
   edition, and changes no other marker or observation.
+- It excludes or includes a published observation only if no edition has changed that since the one
+  that the draft noted for it.
 - Afterward, the draft's holds are fixed, and the observations that are included at the fit's
   markers are exactly those that it used. †
 - Once it reaches the store, it's refused exactly when a later edition has touched one of the fit's
@@ -165,6 +167,8 @@ the container's memory, unless `STET_MEMORY` is set. Four of the largest fits at
 **Of a session**
 - A rollback restores exactly the draft that there was at that savepoint. A refused edit, savepoint
   or cursor command changes nothing.
+- An edit notes an observation's edition only for an `EXCLUDE` or `INCLUDE` of it, and then notes
+  the last one to have changed it.
 - No request but `COMMIT` writes to the store, and that commits only its own session's draft. The
   compiler also checks that a request uses no port but the store, the queue of fits, tasks, the
   clock, the log and random numbers.
@@ -186,6 +190,8 @@ every save as well as proved.
   that the heights need, that each run is paired with the one before it, that each loop's tolerance
   and verdict are right, that a fit isn't refused without cause, and that the preview's figures are
   what's published. These are compared with a plain model, while two surveyors work at random.
+- That `FIT` gets `ERR conflict` just when it should, through drops and rollbacks, and that deciding
+  again leaves a fit current if no edition has come between. These use the same model.
 - That a fit's work grows in step with repeated runs between the same benchmarks.
 - That an old edition reads as it did when it was new.
 - That no reply depends on another session's work. The same requests are sent to two servers, and

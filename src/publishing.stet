@@ -29,6 +29,9 @@ fn save(proposal: Frozen<Proposal>, title: Name, surveyor: Str) -> Int {
       heights_are_tied(state)
     }
 
+    // **A commit never reverses a decision that its surveyor hadn't seen.**
+    claim if succeeds { keeps_unseen_decisions(old state, state, proposal.changes) }
+
     // What's saved is what `publish` wrote.
     claim if succeeds {
       writes_heights(old state, state, proposal.fit)
@@ -66,6 +69,8 @@ pub fn publish(edit state: State, proposal: Proposal, edition: Edition) -> Int {
       and result == state.edition_count()
       and state.editions.row(result) == edition
   }
+
+  claim if succeeds { keeps_unseen_decisions(old state, state, proposal.changes) }
 
   // Afterward, the draft's holds are fixed, and the fit's observations are just those that are
   // published and included at its markers.
@@ -274,6 +279,16 @@ spec fn writes_observations(before: State, after: State, changes: Changes) -> Bo
     match changes.observations.get(id) {
       some(staged) => is_saved(after, id, staged)
       none => after.readings.row(id) == before.readings.row(id)
+    }
+  }
+}
+
+// A published observation is as it was, unless the draft decided on it after its last change.
+spec fn keeps_unseen_decisions(before: State, after: State, changes: Changes) -> Bool {
+  every id: Name {
+    if before.readings.row(id) is some(was) {
+      after.readings.row(id)?.is_excluded == was.is_excluded
+        or (changes.observations.get(id)?.seen_edition is some(seen) and was.edition <= seen)
     }
   }
 }

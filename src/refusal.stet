@@ -25,7 +25,7 @@ pub type Reason =
   | too_large            // The network is more than one fit may cover.
   | already_fixed        // An edition has fixed that marker at another height.
   | stale                // An edition has changed the network at that marker since the fit.
-  | conflict             // An edition has decided that observation the other way since the draft.
+  | conflict             // An edition has since excluded or included that one the other way.
   | unchanged            // The edition would be the same as the last one.
   | not_saved            // The edition couldn't be saved.
   | outcome_unknown      // Saving failed partway, so the edition may or may not have been saved.

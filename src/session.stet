@@ -76,6 +76,12 @@ fn Session.status(self) -> Text {
 
 // Checks a revision, and returns the edit that makes it.
 fn edit_for(revision: Revision, state: State, changes: Changes) -> Edit {
+  // Only deciding on an observation counts as seeing it, and only as it's published now.
+  claim if succeeds and result is :observation(id, some(staged)) and not staged.is_new() {
+    (revision == :exclude(id) or revision == :include(id))
+      and staged.seen_edition == state.readings.row(id)?.edition
+  }
+
   match revision {
     :add(id, observation) => {
       if changes.observations.has(id) { fail Refusal(:duplicate, id) }
