@@ -1,16 +1,7 @@
 # Notes
 
 ## Open questions
-- **For how long is a marker fixed?** The spec says that fixed heights never move, so a hold that's
-  committed is permanent, and every later fit uses it. No command changes or releases it. If one
-  was wrong, all that a surveyor can do is exclude its observations and use a new marker.
-- **May an edition be committed while loops still fail?** The spec leaves doubtful readings to the
-  surveyor, so it may.
-- **What if an exclusion cuts a published marker off from every fixed one?** The spec says that it
-  can't receive a height, so the edition withdraws the one that it had. The preview shows that first.
-- **Who may use the server?** The spec doesn't say. Anyone with a token may do everything, and
-  nobody else may do anything. There are no quotas, so one surveyor can use all of the memory or all
-  four places for fits.
+None.
 
 ## Rules that must always hold
 1. A marker with no connection to a fixed marker never receives a height.
@@ -27,6 +18,13 @@
 10. My commit never reverses an exclusion or inclusion that was published after I gave mine.
 
 ## Other rules
+- A committed hold is permanent, and every later fit uses it. No command changes or releases it. If
+  one was wrong, a surveyor can exclude its observations and use a new marker.
+- Failing loops don't stop a commit.
+- A published marker that an exclusion cuts off from every fixed one loses its height. The preview
+  shows that first.
+- Anyone with a token may do everything, and nobody else may do anything. There are no quotas, so
+  one surveyor can use all of the memory or all four places for fits.
 - A network is connected by its included observations, even through fixed markers. Any edition
   that adds, excludes or includes an observation at one of its markers, or changes a height or a
   hold there, makes a fit stale, even if a later edition undoes that.
