@@ -118,6 +118,26 @@ def grid_with_a_blunder():
     assert client.ask("COMMIT grid").startswith("OK")
 
 
+def one_section_and_two_surveyors():
+    """A section has 200,000 runs, and a colleague excludes the last of a full draft's inclusions."""
+    client, colleague, rng = Client(), Client(), random.Random(2)
+    runs = [(rng.randrange(1, 1000), name("r", i)) for i in range(MAX_NETWORK)]
+    ends = [f"{name('R', 0)} {name('R', 1)}", f"{name('R', 1)} {name('R', 0)}"]
+    for draft in in_drafts([f"OBS {id} {rng.choice(ends)} 0 {sigma}" for sigma, id in runs]):
+        client.publish(draft)
+
+    client.load([f"INCLUDE {id}" for _, id in runs[:MAX_DRAFT]])
+    _, doubtful = runs.pop(MAX_DRAFT - 1)
+    colleague.publish([f"EXCLUDE {doubtful}"])
+    assert client.ask("FIT") == f"ERR conflict {doubtful}"
+
+    client.load([f"DROP {doubtful}"])
+    assert f"loops={len(runs) - 1} " in client.ask("FIT")
+    ranked = [id for _, id in sorted(runs)]
+    pairs = {frozenset(leg[1:] for leg in row[5:]) for row in client.report("LOOPS")}
+    assert pairs == set(map(frozenset, zip(ranked, ranked[1:])))
+
+
 def many_at_one_marker():
     """Each client adds a spur to the same network, and fits again for as long as it's stale."""
     Client().publish(["FIX hub 1000"])
@@ -154,7 +174,7 @@ def read_back():
     while page := client.listing(f"MARKERS {rows[-1][0]}"):
         rows += page
     heights = {row[0]: row[1] for row in rows}
-    assert len(rows) == len(heights) == MAX_NETWORK + 316 * 316 + 31
+    assert len(rows) == len(heights) == MAX_NETWORK + 316 * 316 + 2 + 31
     assert heights[name("L", 7)] == "none"
     assert all(heights[f"end{i}"] == str(1000 + i) for i in range(30))
 
@@ -162,7 +182,8 @@ def read_back():
 server = start_server()
 try:
     with ThreadPoolExecutor() as pool:
-        jobs = [one_long_loop, grid_with_a_blunder, many_at_one_marker, campaign_sent_before_any_reading]
+        jobs = [one_long_loop, grid_with_a_blunder, one_section_and_two_surveyors]
+        jobs += [many_at_one_marker, campaign_sent_before_any_reading]
         for job in [pool.submit(f) for f in jobs]:
             job.result()
 
