@@ -105,7 +105,6 @@ pub fn find_loops(network: Network, order: [Size]) -> List<Loop> {
     invariant every later in at..edges.size { not built.edges.has(edges[later]) }
     invariant every later in at..edges.size { is_unused(loops, edges[later]) }
 
-    prove every later in at + 1..edges.size { edges[later] != edge }
     leg = network.forward(edge)
     if at > 0 and network.section_of(edges[at - 1]) == network.section_of(edge) {
       previous = network.forward(edges[at - 1])
