@@ -142,8 +142,8 @@ the container's memory, unless `STET_MEMORY` is set. Four of the largest fits at
   line.
 - No loop is found twice, or can be put together from the others. That there are enough of them is
   only tested.
-- A line, or a loop of more than two legs, uses only first runs. Which runs are paired in the loops
-  of two legs is only tested.
+- A line, or a loop of more than two legs, uses only runs that have their section's smallest sigma.
+  That ties go by id, and which runs are paired in the loops of two legs, are only tested.
 - `MOVES` has a row for just those markers whose published height would change.
 
 **Of a commit**
