@@ -9,13 +9,20 @@ None.
 3. A loop's error is the exact sum of its integer observations.
 4. A fit is never published if its connected network has changed since it was calculated.
 5. The heights that are published are the weighted least squares fit that I previewed, of just the
-   observations that I left in.
+   observations that I left in. A local fit uses only those around my work, and holds the kept
+   markers at exactly their published heights.
 6. An edition is saved whole or not at all, and once it's confirmed it's never lost or rewritten.
 7. Nobody sees my work until I commit it, and rolling back to a savepoint restores exactly what I
    had then.
 8. A rough run never stands in for a more precise run of its section in a longer loop.
-9. No loop is listed twice, and every loop can be put together from those listed.
+9. No loop is listed twice, and every loop of the fit's observations can be put together from those
+   listed.
 10. My commit never reverses an exclusion or inclusion that was published after I gave mine.
+11. A local fit never moves a published height that I didn't loosen or fix, and takes one away only
+    if I cut it off.
+12. Keeping a marker never fixes it, and never stands in for a connection to a fixed marker.
+13. A plain fit of the same observations and fixed markers gives the same heights, whatever local
+    editions came before.
 
 ## Other rules
 - A committed hold is permanent, and every later fit uses it. No command changes or releases it. If
@@ -27,12 +34,19 @@ None.
   one surveyor can use all of the memory or all four places for fits.
 - A network is connected by its included observations, even through fixed markers. Any edition
   that adds, excludes or includes an observation at one of its markers, or changes a height or a
-  hold there, makes a fit stale, even if a later edition undoes that.
+  hold there, makes a fit stale, even if a later edition undoes that, or it's outside a local fit's
+  reports.
 - An observation's id is unique across all editions, and what it measured never changes. To correct
   one, exclude it and add another.
 - Excluded observations and untied markers are committed too, so that a later campaign can use them.
-- To review a published network without changing it, `INCLUDE` one of its observations and `FIT`.
-  A commit that would change nothing is refused.
+- To review a published network, `INCLUDE` one of its observations or `LOOSEN` one of its markers,
+  and `FIT`. Committing that readjusts any local work. A commit that would change nothing is refused.
+- An excluded observation isn't a run, even if it's new. So a local fit lists its ends, but doesn't
+  use its section or move them on its account.
+- A `FIX` in the draft brings its marker's sections into a local fit, even if it repeats a published
+  hold.
+- A fixed or an untied marker may be loosened. A fixed one stays fixed, and its n still counts.
+- An edition from `FIT LOCAL` is `local` even if it kept no marker. `LOCAL` has to be in capitals.
 - An edition only counts as excluding or including an observation if it changed it, so a colleague's
   `INCLUDE` of one that was already included causes no conflict. A conflict is named before a
   `duplicate` or an `already_fixed`.
