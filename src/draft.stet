@@ -1,8 +1,8 @@
 // A session's private changes to the network, which nobody else sees until they're committed.
 import ./refusal { Refusal }
-import ./survey { Height, Name, Observation }
+import ./survey { Height, Name, Observation, Radius }
 
-// The most observations and holds, together, that one draft may have.
+// The most observations, holds and loosened markers, together, that one draft may have.
 pub const max_size = 100_000
 const max_undo_size = 2 * max_size
 const max_savepoints = 1_000
@@ -18,9 +18,13 @@ pub data Staged {
 
 pub fn Staged.is_new(self) -> Bool { @seen_edition is none }
 
-pub data Changes { observations: Map<Name, Staged> = Map(), holds: Map<Name, Height> = Map() }
+pub data Changes {
+  observations: Map<Name, Staged> = Map(),
+  holds: Map<Name, Height> = Map(),
+  loosened: Map<Name, Radius> = Map(),  // What a local fit may move. It's never published.
+}
 
-pub fn Changes.size(self) -> Int { @observations.size + @holds.size }
+pub fn Changes.size(self) -> Int { @observations.size + @holds.size + @loosened.size }
 
 pub type Draft {
   pub readonly changes: Changes = Changes {},
@@ -47,7 +51,10 @@ type Savepoint { name: Name, undo_size: Size, changes: ProofOnly<Changes> }
 pub fn Draft.new() -> Draft { Draft {} }
 
 // Sets one entry of a draft, or removes it if the value is none.
-pub type Edit = observation(id: Name, staged: Staged?) | hold(marker: Name, height: Height?)
+pub type Edit =
+  | observation(id: Name, staged: Staged?)
+  | hold(marker: Name, height: Height?)
+  | loosening(marker: Name, radius: Radius?)
 
 pub fn Draft.apply(edit self, change: Edit) {
   claim if succeeds { is_edited(old @changes, change, @changes) } else { identical(self, old self) }
@@ -71,6 +78,7 @@ fn Changes.exchange(edit self, change: Edit) -> Edit {
   match change {
     :observation(id, staged) => :observation(id, exchange_entry(edit @observations, id, staged))
     :hold(marker, height) => :hold(marker, exchange_entry(edit @holds, marker, height))
+    :loosening(marker, radius) => :loosening(marker, exchange_entry(edit @loosened, marker, radius))
   }
 }
 
@@ -78,6 +86,7 @@ fn Changes.would_grow(self, change: Edit) -> Bool {
   match change {
     :observation(id, staged) => staged is not none and not @observations.has(id)
     :hold(marker, height) => height is not none and not @holds.has(marker)
+    :loosening(marker, radius) => radius is not none and not @loosened.has(marker)
   }
 }
 
@@ -165,11 +174,20 @@ spec fn is_edited(before: Changes, change: Edit, after: Changes) -> Bool {
           before.holds.get(name)
         }
     }
+    and every name: Name {
+      after.loosened.get(name)
+        == if change is :loosening(marker, radius) and marker == name {
+          radius
+        } else {
+          before.loosened.get(name)
+        }
+    }
 }
 
 spec fn is_same(one: Changes, other: Changes) -> Bool {
   every name: Name { one.observations.get(name) == other.observations.get(name) }
     and every name: Name { one.holds.get(name) == other.holds.get(name) }
+    and every name: Name { one.loosened.get(name) == other.loosened.get(name) }
 }
 
 // The changes as they were after this many of the edits that can be undone.

@@ -15,6 +15,18 @@ test "a full draft takes no more entries, but its entries can be changed or remo
   expect draft.changes.size() == max_size
 }
 
+test "a loosened marker counts toward the draft's limit" {
+  var draft = Draft()
+  for i in 0..max_size { draft.apply(:loosening("M{i}", 0)) }
+  expect draft.apply(:loosening("extra", 0)) fails Refusal { reason: :draft_full, .. }
+  expect draft.apply(:hold("M0", 0)) fails Refusal { reason: :draft_full, .. }
+
+  draft.apply(:loosening("M0", 5))
+  draft.apply(:loosening("M1", none))
+  draft.apply(:hold("M0", 0))
+  expect draft.changes.size() == max_size
+}
+
 test "savepoints and their undo list are limited, and a release makes room again" {
   var draft = Draft()
   for _ in 0..max_savepoints { draft.save("again") }
@@ -29,7 +41,14 @@ test "savepoints and their undo list are limited, and a release makes room again
 
 // With only two names, random steps often use the same one.
 type Word = a | b
-type Step = stage(Word, Staged?) | hold(Word, Height?) | save(Word) | back(Word) | release(Word)
+
+type Step =
+  | stage(Word, Staged?)
+  | hold(Word, Height?)
+  | loosen(Word, Radius?)
+  | save(Word)
+  | back(Word)
+  | release(Word)
 
 fn name_of(word: Word) -> Name { word.name }
 
@@ -46,6 +65,11 @@ test "savepoints act like whole copies of the draft" (steps: List<Step>) {
         draft.apply(:hold(name_of(marker), height))
         model.holds.swap_remove(name_of(marker))
         if height is some(present) { model.holds[name_of(marker)] = present }
+      }
+      :loosen(marker, radius) => {
+        draft.apply(:loosening(name_of(marker), radius))
+        model.loosened.swap_remove(name_of(marker))
+        if radius is some(present) { model.loosened[name_of(marker)] = present }
       }
       :save(word) => {
         draft.save(name_of(word))

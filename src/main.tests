@@ -392,6 +392,52 @@ test "a conflict is named before a reused id or a moved hold, which stay once it
   })
 }
 
+// ## Local fits
+
+// A loop of five markers, with a spur from E to F.
+fn with_base(scenario: fn()) {
+  with_server(() => {
+    log_in("ann")
+    expect publish("ann", [
+      "FIX A 0",
+      "OBS ab A B 1000000 500",
+      "OBS bc B C 1000000 500",
+      "OBS cd C D 1000000 500",
+      "OBS de D E -1000000 500",
+      "OBS ea E A -2000000 500",
+      "OBS ef E F 500000 500",
+    ]) == "OK 1"
+    scenario()
+  })
+}
+
+const new_line: List<Text> = ["OBS bn B N 400000 500", "OBS nc N C 601400 500"]
+
+test "a LOOSEN mentions its marker, and is never published" {
+  with_base(() => {
+    send_all("ann", ["LOOSEN F"])
+    expect send("ann", "FIT").starts_with("OK markers=6 observations=6 ")
+    send_all("ann", ["LOOSEN F 0"])
+    expect send("ann", "STATUS") == "OK observations=0 excluded=0 holds=0 fitted=yes loosened=1"
+    expect send("ann", "COMMIT x") == "ERR unchanged"
+    expect send("ann", "LOOSEN F 1\nCOMMIT x") == "OK\nERR no_fit"
+
+    expect publish("ann", new_line) == "OK 2"
+    expect send("ann", "STATUS") == "OK observations=0 excluded=0 holds=0 fitted=no"
+  })
+}
+
+test "only a published marker can be loosened, and only its own LOOSEN taken back" {
+  with_base(() => {
+    send_all("ann", new_line + ["LOOSEN B 2"])
+    expect send("ann", "TIGHTEN C") == "ERR not_in_draft C"
+    expect send("ann", "LOOSEN N") == "ERR no_such_marker N"
+    expect send("ann", "LOOSEN B 1001") == "ERR bad_arguments"
+    send_all("ann", ["TIGHTEN B"])
+    expect send("ann", "STATUS") == "OK observations=2 excluded=0 holds=0 fitted=no"
+  })
+}
+
 // ## Privacy
 // The same requests are sent to two servers. On just one of them, Ann is also working in private.
 

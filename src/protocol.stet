@@ -1,7 +1,7 @@
 // Parses a line into a request, and lays out a reply that has rows. README.md lists the commands.
 import ./refusal { Refusal }
 import ./reports { Report }
-import ./survey { Height, Name, Observation, Rise, Sigma }
+import ./survey { Height, Name, Observation, Radius, Rise, Sigma }
 
 // The most rows that one reply may have.
 pub const max_rows = 1_000
@@ -38,6 +38,8 @@ pub type Revision =
   | include(id: Name)
   | fix(marker: Name, height: Height)
   | free(marker: Name)
+  | loosen(marker: Name, radius: Radius)
+  | tighten(marker: Name)
 
 // A question about what has been published. Without an edition, it's about the latest.
 pub type Query =
@@ -64,6 +66,8 @@ pub fn parse(line: [u8]) -> Request {
     "INCLUDE" => :command(:revise(:include(only_name(arguments))))
     "FIX" => :command(:revise(parse_hold(arguments)))
     "FREE" => :command(:revise(:free(only_name(arguments))))
+    "LOOSEN" => :command(:revise(parse_loosening(arguments)))
+    "TIGHTEN" => :command(:revise(:tighten(only_name(arguments))))
     "SAVEPOINT" => :command(:savepoint(only_name(arguments)))
     "ROLLBACK" => :command(:rollback(only_name(arguments)))
     "RELEASE" => :command(:release(only_name(arguments)))
@@ -96,6 +100,12 @@ fn parse_observation(arguments: [Str]) -> Revision {
 fn parse_hold(arguments: [Str]) -> Revision {
   [marker, height] = arguments else fail Refusal(:bad_arguments)
   :fix(parse_name(marker), Height.of(parse_number(height)) else fail Refusal(:bad_arguments))
+}
+
+fn parse_loosening(arguments: [Str]) -> Revision {
+  marker = first_name(arguments)
+  radius = optional_number(arguments[1..]) else 0
+  :loosen(marker, Radius.of(radius) else fail Refusal(:bad_arguments))
 }
 
 fn parse_open(arguments: [Str]) -> Command {

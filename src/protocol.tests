@@ -28,4 +28,11 @@ test "a query takes a name, and then an edition or nothing" {
   expect parse("HEIGHT A 2") == :query(:height("A", 2))
 }
 
+test "LOOSEN reaches from 0 to 1,000 sections, and 0 if it doesn't say" {
+  expect parse("LOOSEN A") == :command(:revise(:loosen("A", 0)))
+  expect parse("LOOSEN A 1000") == :command(:revise(:loosen("A", 1_000)))
+  for rest in ["", "A -1", "A 1001", "A B", "A 1 2"] { expect refuses("LOOSEN {rest}") }
+  expect refuses("TIGHTEN") and refuses("TIGHTEN A 1")
+}
+
 test "any line is either parsed or refused" (line: List<u8>) { _ = refuses(line.utf8_lossy()) }

@@ -12,7 +12,7 @@ pub type Reason =
   | no_such_marker       // No edition has that marker.
   | no_such_observation  // No observation has that id.
   | no_such_edition      // No edition has that number.
-  | not_in_draft         // The session has no such observation or hold to take back.
+  | not_in_draft         // The session has no such observation, hold or LOOSEN to take back.
   | duplicate            // An observation already has that id.
   | draft_full           // The session has as many changes as it may.
   | no_such_savepoint    // The session has no savepoint of that name.

@@ -100,9 +100,11 @@ fn find_connected(state: State, changes: Changes, max_size: Size) -> Found {
 fn find_mentioned(state: State, changes: Changes) -> Found {
   claim result.is_sound(state, changes)
 
-  var markers = Set.of(changes.holds.keys()), used = Map<Name, Observation>()
+  var markers = Set.of(changes.holds.keys() + changes.loosened.keys())
+  var used = Map<Name, Observation>()
   for id, staged in changes.observations {
     invariant every name, _ in changes.holds { markers.has(name) }
+    invariant every name, _ in changes.loosened { markers.has(name) }
     invariant every name in markers { mentions(changes, name) }
     invariant every done, it in changes.observations {
       _rest.has(done)
@@ -268,6 +270,7 @@ pub spec fn has_conflict(state: State, changes: Changes) -> Bool {
 
 spec fn mentions(changes: Changes, name: Name) -> Bool {
   changes.holds.has(name)
+    or changes.loosened.has(name)
     or any _, staged in changes.observations { staged.observation.touches(name) }
 }
 

@@ -68,10 +68,12 @@ fn Session.fetch(edit self, name: Name, count: Size) -> List<Text> {
 }
 
 fn Session.status(self) -> Text {
-  Changes { observations, holds } = @draft.changes
+  Changes { observations, holds, loosened } = @draft.changes
   excluded = observations.count((_, staged) => staged.is_excluded)
   fitted = if @current_proposal() is none { "no" } else { "yes" }
-  "OK observations={observations.size} excluded={excluded} holds={holds.size} fitted={fitted}"
+  reply =
+    "OK observations={observations.size} excluded={excluded} holds={holds.size} fitted={fitted}"
+  if loosened.is_empty() { reply } else { "{reply} loosened={loosened.size}" }
 }
 
 // Checks a revision, and returns the edit that makes it.
@@ -101,6 +103,14 @@ fn edit_for(revision: Revision, state: State, changes: Changes) -> Edit {
     :free(marker) => {
       if not changes.holds.has(marker) { fail Refusal(:not_in_draft, marker) }
       :hold(marker, none)
+    }
+    :loosen(marker, radius) => {
+      if not state.markers.has(marker) { fail Refusal(:no_such_marker, marker) }
+      :loosening(marker, radius)
+    }
+    :tighten(marker) => {
+      if not changes.loosened.has(marker) { fail Refusal(:not_in_draft, marker) }
+      :loosening(marker, none)
     }
   }
 }

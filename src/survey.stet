@@ -12,6 +12,10 @@ pub type Height = Int where -max_rise <= it <= max_rise
 pub type Rise = Int where -max_rise <= it <= max_rise
 pub type Sigma = Int where 1 <= it <= max_sigma
 
+// How many sections a LOOSEN reaches from its marker.
+pub const max_radius = 1_000
+pub type Radius = Int where 0 <= it <= max_radius
+
 pub type Name = Text where is_name(it)
 
 // `to` was measured to be `rise` above `from`, with a standard deviation of `sigma`.
