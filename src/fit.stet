@@ -27,14 +27,14 @@ pub type Fit {
 }
   claim @estimates.size == @network.nodes.size
 
-  // **Fixed heights never move.**
+  // **Fixed heights never move,** and nor do kept ones.
   claim every number, node in @network.nodes {
-    if node.fixed is some(height) {
+    if node.held_height() is some(height) {
       @estimates[number] is some(estimate) and estimate.height == height
     }
   }
 
-  // **A marker with no connection to a fixed one has no height.**
+  // A marker with no connection to a held one has no height.
   claim every node, estimate in @estimates { estimate is none or is_connected(@network, node) }
 
   // Heights reach along every observation, so each marker that has a connection does get one.

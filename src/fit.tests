@@ -23,6 +23,20 @@ test "fixed markers don't move, however badly the observations disagree with the
   expect fit.residuals[2] == Residual { amount: 107, score: 107.0 }
 }
 
+test "a kept marker is held at its published height, even one that's too high to be fixed" {
+  base = each(0, 2_000_000_000_000_000)
+  var network = network_of([none, none, none], [(0, 1, 400, 5), (1, 2, 614, 5)])
+  for node, height in [base, base + 77, base + 1_000] {
+    network.nodes[node].published = height
+    network.nodes[node].is_kept = node != 1
+  }
+
+  fit = Fit(network)
+  expect fit.heights() == [base, base + 393, base + 1_000]
+  expect fit.estimates.map(estimate => estimate?.sigma) == [0, 4, 0]
+  expect fit.loops.map(line => (line.start, line.end, line.error)) == [(0, 2, 14)]
+}
+
 test "a part with no fixed marker gets no heights, but its observations are checked" {
   fit = Fit(network_of([7, none, none], [(1, 2, 0, 1), (1, 2, 100, 1)]))
   expect fit.heights() == [7, none, none]

@@ -1,15 +1,15 @@
-// Walks outward from the fixed markers, to find the markers that are tied to them, and to give each
+// Walks outward from the held markers, to find the markers that are tied to them, and to give each
 // a provisional height by adding up the rises on the way.
 import ./network { is_connected, Leg, leg_connects, lists_legs, Network }
 
 // A walk begins at a root, so a fit doesn't move it.
 pub data Place { provisional: Int, is_root: Bool }
 
-// A part of the network that has no fixed marker is walked from its first node, as if that were at
+// A part of the network that has no held marker is walked from its first node, as if that were at
 // 0. Its observations can then be checked against each other, though it gets no heights.
 pub data Forest {
   places: List<Place>,
-  is_tied: List<Bool>,  // Whether each node is connected to a fixed marker.
+  is_tied: List<Bool>,  // Whether each node is connected to a held marker.
   order: List<Size>,    // The nodes, in the order that they were reached.
 }
 
@@ -18,7 +18,7 @@ type Walk { places: List<Place?>, order: List<Size> = [], visited: Size = 0 }
 pub fn Forest.new(network: Network) -> Forest {
   claim result.places.size == network.nodes.size and result.is_tied.size == network.nodes.size
   claim every number, node in network.nodes {
-    if node.fixed is some(height) {
+    if node.held_height() is some(height) {
       result.is_tied[number]
         and result.places[number] == Place { provisional: height, is_root: true }
     }
@@ -34,7 +34,7 @@ pub fn Forest.new(network: Network) -> Forest {
   legs = network.legs_by_node()
   var walk = Walk { places: List.filled(network.nodes.size, none) }
   for number, node in network.nodes {
-    if node.fixed is some(height) {
+    if node.held_height() is some(height) {
       walk.reach(number, Place { provisional: height, is_root: true })
     }
   }

@@ -3,7 +3,7 @@ import graph { UnionFind }
 import ./network { is_first_run, is_leg, Leg, Network }
 import ./survey { allowed_sigmas }
 
-// A loop ends where it starts, or else runs from one fixed marker to another, and is closed by the
+// A loop ends where it starts, or else runs from one held marker to another, and is closed by the
 // difference between their heights.
 pub type Loop {
   pub readonly start: Size,
@@ -14,7 +14,7 @@ pub type Loop {
 }
 
 // The legs lead from the start to the end, and the error is what their rises add up to, less the
-// difference between the fixed heights if the ends differ.
+// difference between the held heights if the ends differ.
 pub spec fn is_exact(network: Network, found: Loop) -> Bool {
   legs = found.legs
   is_chain = legs.first()?.start == found.start
@@ -25,8 +25,8 @@ pub spec fn is_exact(network: Network, found: Loop) -> Bool {
 
   sum = legs.sum(leg => signed_rise(network, leg))
   if found.start == found.end { return found.error == sum }
-  network.nodes.get(found.start)?.fixed is some(start_height)
-    and network.nodes.get(found.end)?.fixed is some(end_height)
+  network.nodes.get(found.start)?.held_height() is some(start_height)
+    and network.nodes.get(found.end)?.held_height() is some(end_height)
     and found.error == sum - (end_height - start_height)
 }
 
@@ -69,7 +69,7 @@ fn Loop.new(network: Network, take legs: List<Leg>) -> Loop {
   known_rise = if start == end {
     0
   } else {
-    fixed_height(network, end) - fixed_height(network, start)
+    held_height(network, end) - held_height(network, start)
   }
 
   error = legs.sum(leg => network.rise_along(leg)) - known_rise
@@ -77,15 +77,15 @@ fn Loop.new(network: Network, take legs: List<Leg>) -> Loop {
   Loop { start, end, legs, error, tolerance: (allowed_sigmas.pow(2) * variance).isqrt() }
 }
 
-fn fixed_height(network: Network, node: Size) -> Int {
-  network.nodes[node].fixed else panic("a loop that's open has a fixed marker at each end")
+fn held_height(network: Network, node: Size) -> Int {
+  network.nodes[node].held_height() else panic("a loop that's open has a held marker at each end")
 }
 
 pub fn Loop.closes(self) -> Bool { @error.abs() <= @tolerance }
 
 // Returns independent loops, from which all others can be put together. It builds the network up an
 // edge at a time, following the nodes in `order`, and closes each loop by a short way through
-// what's there so far. The order has to be breadth-first from the fixed markers. That also keeps
+// what's there so far. The order has to be breadth-first from the held markers. That also keeps
 // the loops small, so that a bad observation spoils only those beside it.
 //
 // A section is built from its most precise run alone, since a rough run's sigma would hide the
@@ -96,7 +96,9 @@ pub fn find_loops(network: Network, order: [Size]) -> List<Loop> {
   claim are_independent(result)
 
   var loops = List<Loop>(), built = Built(network.nodes.size), parts = UnionFind.new()
-  var has_fixed = network.nodes.map(node => node.fixed is not none)  // Read it at a part's root.
+
+  // Read it at a part's root.
+  var has_held = network.nodes.map(node => node.held_height() is not none)
   edges = edges_in_order(network, order)
   for at, edge in edges {
     invariant are_independent(loops)
@@ -124,13 +126,13 @@ pub fn find_loops(network: Network, order: [Size]) -> List<Loop> {
       }
 
       loops.push(Loop(network, [leg] + way))
-    } else if has_fixed[start_part] and has_fixed[end_part] {
-      behind = built.way_to_fixed(network, leg.start)
-      loops.push(Loop(network, joined(behind, leg, built.way_to_fixed(network, leg.end))))
+    } else if has_held[start_part] and has_held[end_part] {
+      behind = built.way_to_held(network, leg.start)
+      loops.push(Loop(network, joined(behind, leg, built.way_to_held(network, leg.end))))
     }
 
     _ = parts.union(leg.start, leg.end)
-    has_fixed[parts.find(leg.start)] = has_fixed[start_part] or has_fixed[end_part]
+    has_held[parts.find(leg.start)] = has_held[start_part] or has_held[end_part]
     built.bring_forward(leg)
   }
 
@@ -214,12 +216,12 @@ fn Built.bring_forward(edit self, leg: Leg) {
   }
 }
 
-// In a breadth-first order, a tied node's first leg leads toward the nearest fixed marker.
-fn Built.way_to_fixed(self, network: Network, start: Size) -> List<Leg> {
+// In a breadth-first order, a tied node's first leg leads toward the nearest held marker.
+fn Built.way_to_held(self, network: Network, start: Size) -> List<Leg> {
   claim is_among(result, @edges)
 
   var way = List<Leg>(), at = start
-  while network.nodes[at].fixed is none {
+  while network.nodes[at].held_height() is none {
     leg = @legs[at][0]
     way.push(leg)
     at = leg.end

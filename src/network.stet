@@ -4,7 +4,14 @@ import ./survey { Height, Name, Rise, Sigma }
 pub data Node {
   name: Name,
   fixed: Height?,
-  published: Int? = none,  // Its height in the latest edition, which has no effect on a fit.
+  published: Int? = none,  // Its height in the latest edition.
+  is_kept: Bool = false,   // A local fit holds it there. Otherwise that height has no effect.
+}
+
+// Fixed and kept markers are held, and a fit treats them alike.
+pub fn Node.held_height(self) -> Int? {
+  if @fixed is some(height) { return height }
+  if @is_kept { @published } else { none }
 }
 
 pub data Edge { id: Name, from: Size, to: Size, rise: Rise, sigma: Sigma }
@@ -96,7 +103,8 @@ spec fn has_both_legs(network: Network, legs: [List<Leg>], number: Int) -> Bool 
     and any leg in legs[edge.to] { leg.end == edge.from }
 }
 
-// A chain of observations leads from the node to a fixed marker.
+// A chain of observations leads from the node to a held marker. That's a fixed one, unless the
+// network keeps some.
 pub spec fn is_connected(network: Network, node: Int) -> Bool {
   any steps: Steps { is_within(network, node, steps.count) }
 }
@@ -104,7 +112,7 @@ pub spec fn is_connected(network: Network, node: Int) -> Bool {
 pub spec data Steps { count: Int }
 
 pub spec fn is_within(network: Network, node: Int, steps: Int) -> Bool {
-  if network.nodes.get(node)?.fixed is not none { return true }
+  if network.nodes.get(node)?.held_height() is not none { return true }
   steps > 0 and any edge in network.edges {
     (edge.to == node and is_within(network, edge.from, steps - 1))
       or (edge.from == node and is_within(network, edge.to, steps - 1))

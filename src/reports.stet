@@ -105,7 +105,7 @@ fn move_line(fit: Fit, number: Size) -> Text {
 fn height_line(fit: Fit, number: Size) -> Text {
   node = fit.network.nodes[number]
   estimate = fit.estimates[number] else return "{node.name} none none untied"
-  kind = if node.fixed is none { "fitted" } else { "fixed" }
+  kind = if node.fixed is not none { "fixed" } else if node.is_kept { "kept" } else { "fitted" }
   "{node.name} {estimate.height} {estimate.sigma} {kind}"
 }
 
