@@ -26,6 +26,17 @@ pub data Changes {
 
 pub fn Changes.size(self) -> Int { @observations.size + @holds.size + @loosened.size }
 
+// The markers that the changes name, even by an observation that's excluded.
+pub fn Changes.mentioned(self) -> Set<Name> {
+  var markers = Set.of(@holds.keys() + @loosened.keys())
+  for _, staged in @observations {
+    markers.add(staged.observation.from)
+    markers.add(staged.observation.to)
+  }
+
+  markers
+}
+
 pub type Draft {
   pub readonly changes: Changes = Changes {},
   savepoints: List<Savepoint> = [],

@@ -6,6 +6,7 @@ pub data Node {
   fixed: Height?,
   published: Int? = none,  // Its height in the latest edition.
   is_kept: Bool = false,   // A local fit holds it there. Otherwise that height has no effect.
+  is_listed: Bool = true,  // It's in the fit's counts and reports.
 }
 
 // Fixed and kept markers are held, and a fit treats them alike.
@@ -20,10 +21,9 @@ pub data Network { nodes: List<Node>, edges: List<Edge> }
   where every edge in edges { edge.from < nodes.size and edge.to < nodes.size }
 
 // Edges that join the same two nodes, in either direction, are the runs of one section.
-pub fn Network.section_of(self, edge: Size) -> (Size, Size) {
-  Edge { from, to, .. } = @edges[edge]
-  (min(from, to), max(from, to))
-}
+pub fn Edge.section(self) -> (Size, Size) { (min(@from, @to), max(@from, @to)) }
+
+pub fn Network.section_of(self, edge: Size) -> (Size, Size) { @edges[edge].section() }
 
 // An edge as it's walked, which is backward if it goes against the direction of the observation.
 pub data Leg { edge: Size, start: Size, end: Size, is_backward: Bool }

@@ -4,6 +4,7 @@ import tasks
 import server/slots
 import ./draft { Changes }
 import ./fit { Fit }
+import ./local
 import ./memory
 import ./refusal { Refusal }
 import ./scope { Scope }
@@ -27,20 +28,21 @@ pub type Proposal {
   claim scope.is_network_of(@fit.network, @base, @changes)
   claim scope.is_all_reached(@fit.network, @base, @changes)
 
-pub fn Proposal.new(gathered: Scope) -> Proposal {
+pub fn Proposal.new(gathered: Scope, is_local: Bool) -> Proposal {
   Scope { changes, base_edition, network, base } = gathered
-  Proposal { changes, base_edition, fit: Fit(network), base }
+  fit = Fit(if is_local { local.narrow(network, changes) } else { network })
+  Proposal { changes, base_edition, fit, base }
 }
 
 // Other sessions are served meanwhile.
-pub fn calculate(changes: Changes) -> Frozen<Proposal> {
+pub fn calculate(changes: Changes, is_local: Bool) -> Frozen<Proposal> {
   if changes.size() == 0 { fail Refusal(:empty_draft) }
   slots.run_when_free("fits", () => max_fits_at_once, max_wait_for_turn, () => {
-    calculate_within_limits(changes)
+    calculate_within_limits(changes, is_local)
   }) else fail Refusal(:busy)
 }
 
-fn calculate_within_limits(changes: Changes) -> Frozen<Proposal> {
+fn calculate_within_limits(changes: Changes, is_local: Bool) -> Frozen<Proposal> {
   allowance = min(max_fit_memory, memory.spare_bytes())
   if allowance == 0 { fail Refusal(:full) }
   tasks.isolated(limits: tasks.Limits { cpu: :total(max_fit_time), memory: allowance }, () => {
@@ -48,7 +50,7 @@ fn calculate_within_limits(changes: Changes) -> Frozen<Proposal> {
 
     // Work that reads the store has to stay on this core, so the long part is a call of its own.
     gathered = cores.compute(() => Frozen.of(Scope(published, changes))) else fail Refusal(:busy)
-    cores.compute(() => Frozen.of(Proposal(gathered))) else fail Refusal(:busy)
+    cores.compute(() => Frozen.of(Proposal(gathered, is_local))) else fail Refusal(:busy)
   }) catch tasks.StopReport(report) {
     Log.line("a fit was stopped: {report}")
     fail match report.reason {

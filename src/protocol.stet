@@ -8,7 +8,7 @@ pub const max_rows = 1_000
 
 pub type RowCount = Int where 1 <= it <= max_rows
 
-pub type Request = query(Query) | command(Command) | fit | commit(title: Name)
+pub type Request = query(Query) | command(Command) | fit(is_local: Bool) | commit(title: Name)
 
 // A request that only concerns the session.
 pub type Command =
@@ -76,7 +76,7 @@ pub fn parse(line: [u8]) -> Request {
     "CLOSE" => :command(:close(only_name(arguments)))
     "ABORT" => without(arguments, :command(:abort))
     "STATUS" => without(arguments, :command(:status))
-    "FIT" => without(arguments, :fit)
+    "FIT" => parse_fit(arguments)
     "COMMIT" => :commit(only_name(arguments))
     "HEIGHT" => :query(:height(first_name(arguments), optional_number(arguments[1..])))
     "OBSERVATION" => :query(:observation(first_name(arguments), optional_number(arguments[1..])))
@@ -117,6 +117,10 @@ fn parse_open(arguments: [Str]) -> Command {
 fn parse_fetch(arguments: [Str]) -> Command {
   [cursor, count] = arguments else fail Refusal(:bad_arguments)
   :fetch(parse_name(cursor), RowCount.of(parse_number(count)) else fail Refusal(:bad_arguments))
+}
+
+fn parse_fit(arguments: [Str]) -> Request {
+  if arguments is ["LOCAL"] { :fit(true) } else { without(arguments, :fit(false)) }
 }
 
 fn without(arguments: [Str], take request: Request) -> Request {

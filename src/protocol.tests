@@ -35,4 +35,9 @@ test "LOOSEN reaches from 0 to 1,000 sections, and 0 if it doesn't say" {
   expect refuses("TIGHTEN") and refuses("TIGHTEN A 1")
 }
 
+test "FIT takes LOCAL, or nothing" {
+  expect parse("FIT") == :fit(false) and parse("FIT LOCAL") == :fit(true)
+  expect refuses("FIT NEARBY") and refuses("FIT LOCAL 1") and refuses("FIT local")
+}
+
 test "any line is either parsed or refused" (line: List<u8>) { _ = refuses(line.utf8_lossy()) }

@@ -28,8 +28,8 @@ fn World.send(edit self, who: Int, line: Str) -> Text {
   match protocol.parse(line) {
     :command(command) => session.run(@state, command)
     :query(query) => queries.answer(@state, query)
-    :fit => {
-      session.adopt(Frozen.of(Proposal(scope.Scope(@state, session.draft.changes))))
+    :fit(is_local) => {
+      session.adopt(Frozen.of(Proposal(scope.Scope(@state, session.draft.changes), is_local)))
       "OK"
     }
     :commit(title) => {

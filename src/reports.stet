@@ -10,7 +10,7 @@ pub type Cursor { report: Report, rows: List<Size>, position: Size = 0 } where p
 
 pub fn summary(fit: Fit) -> Text {
   counts = [
-    "markers={fit.network.nodes.size}",
+    "markers={fit.network.nodes.count(node => node.is_listed)}",
     "observations={fit.network.edges.size}",
     "untied={fit.estimates.count(estimate => estimate is none)}",
     "loops={fit.loops.size}",
@@ -38,7 +38,7 @@ pub fn Cursor.new(fit: Fit, report: Report) -> Cursor {
       .sorted_by(edge => -(fit.residuals[edge].score else panic("a suspect has a score")))
     :moves => moved_nodes(fit).sorted_by(node => rank_of_move(fit, node))
     :residuals => positions(fit.residuals)
-    :heights => positions(fit.estimates)
+    :heights => positions(fit.estimates).filter(node => fit.network.nodes[node].is_listed)
   }
 
   Cursor { report, rows }

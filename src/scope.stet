@@ -100,25 +100,17 @@ fn find_connected(state: State, changes: Changes, max_size: Size) -> Found {
 fn find_mentioned(state: State, changes: Changes) -> Found {
   claim result.is_sound(state, changes)
 
-  var markers = Set.of(changes.holds.keys() + changes.loosened.keys())
+  markers = changes.mentioned()
   var used = Map<Name, Observation>()
   for id, staged in changes.observations {
-    invariant every name, _ in changes.holds { markers.has(name) }
-    invariant every name, _ in changes.loosened { markers.has(name) }
-    invariant every name in markers { mentions(changes, name) }
     invariant every done, it in changes.observations {
-      _rest.has(done)
-        or (markers.has(it.observation.from)
-          and markers.has(it.observation.to)
-          and (it.is_excluded or used.has(done)))
+      _rest.has(done) or it.is_excluded or used.has(done)
     }
 
     invariant every done, it in used {
       used_as(state, changes, done) == it and markers.has(it.from) and markers.has(it.to)
     }
 
-    markers.add(staged.observation.from)
-    markers.add(staged.observation.to)
     if not staged.is_excluded { used[id] = staged.observation }
   }
 

@@ -89,8 +89,8 @@ fn respond(edit session: Session, surveyor: Str, line: [u8]) -> Text
       if command.needs_memory() and memory.spare_bytes() == 0 { fail Refusal(:full) }
       session.run(database.state(), command)
     }
-    :fit => {
-      calculated = proposal.calculate(session.draft.changes)
+    :fit(is_local) => {
+      calculated = proposal.calculate(session.draft.changes, is_local)
       session.adopt(calculated)
       "OK {reports.summary(calculated.fit)}"
     }
