@@ -456,6 +456,8 @@ test "a local fit hangs a new line on the published heights, and leaves them alo
     start([])
     log_in("bo")
     expect send("bo", "HEIGHT B\nHEIGHT D") == "OK 1000000 fitted 2\nOK 3000000 fitted 1"
+    expect send("bo", "EDITION 2").ends_with("Z ann local")
+    expect send("bo", "EDITION 1").ends_with("Z ann")
   })
 }
 
@@ -469,8 +471,20 @@ test "a plain fit readjusts local work" {
 
     expect send("ann", "FIT").contains(" moves=6 ")
     expect send("ann", "COMMIT all") == "OK 3"
+    expect send("ann", "EDITION 3").ends_with("Z ann")
     expect send("ann", "HEIGHT N\nHEIGHT B") == "OK 1399400 fitted 3\nOK 999900 fitted 3"
     expect send("ann", "HEIGHT B 2") == "OK 1000000 fitted 2"
+  })
+}
+
+test "a commit publishes the last fit, of either sort" {
+  (first, last, height, ending) =
+    each(("FIT", "FIT LOCAL", 1_000_000, "Z ann local"), ("FIT LOCAL", "FIT", 999_900, "Z ann"))
+  with_base(() => {
+    send_all("ann", new_line)
+    expect send("ann", "{first}\n{last}\nCOMMIT line").ends_with("\nOK 2")
+    expect send("ann", "HEIGHT B") == "OK {height} fitted 2"
+    expect send("ann", "EDITION").ends_with(ending)
   })
 }
 

@@ -21,6 +21,7 @@ const max_fit_memory = 1 << 30
 pub type Proposal {
   pub readonly changes: Changes,
   pub readonly base_edition: Int,  // The latest one when its network was gathered.
+  pub readonly is_local: Bool,
   pub readonly fit: Fit,
   pub readonly base: ProofOnly<State>,  // What was published then.
 }
@@ -31,7 +32,7 @@ pub type Proposal {
 pub fn Proposal.new(gathered: Scope, is_local: Bool) -> Proposal {
   Scope { changes, base_edition, network, base } = gathered
   fit = Fit(if is_local { local.narrow(network, changes) } else { network })
-  Proposal { changes, base_edition, fit, base }
+  Proposal { changes, base_edition, is_local, fit, base }
 }
 
 // Other sessions are served meanwhile.

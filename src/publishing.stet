@@ -38,7 +38,8 @@ fn save(proposal: Frozen<Proposal>, title: Name, surveyor: Str) -> Int {
         and writes_observations(old state, state, proposal.changes)
     }
 
-    publish(edit state, proposal, Edition { title, surveyor, time: tx.now })
+    edition = Edition { title, surveyor, time: tx.now, is_local: proposal.is_local }
+    publish(edit state, proposal, edition)
   }) catch error.Error(failure) {
     Log.line("can't save an edition: {failure}")
     fail Refusal(if failure.had_no_effect() { :not_saved } else { :outcome_unknown })

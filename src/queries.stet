@@ -19,7 +19,8 @@ pub fn answer(state: State, query: Query) -> Text {
     :edition(asked) => {
       number = edition_or_latest(state, asked)
       edition = state.editions.get(number) else fail Refusal(:no_such_edition)
-      "OK {number} {edition.title} {edition.time} {edition.surveyor}"
+      reply = "OK {number} {edition.title} {edition.time} {edition.surveyor}"
+      if edition.is_local { "{reply} local" } else { reply }
     }
     :markers(after) => {
       walk = if after is some(name) { state.markers.all().after(name) } else { state.markers.all() }

@@ -20,8 +20,8 @@ pub data Marker { standing: Standing, edition: Int }
 // `edition` is the last one that added, excluded or included the observation.
 pub data Reading { observation: Observation, is_excluded: Bool, edition: Int }
 
-// Editions are numbered from 1.
-pub data Edition { title: Name, surveyor: Text, time: Moment }
+// Editions are numbered from 1. A local one came from a local fit.
+pub data Edition { title: Name, surveyor: Text, time: Moment, is_local: Bool = false }
 
 // Finds the observations that touch a marker, apart from those that are excluded.
 pub data ReadingIndexes { marker: store.Index<Name> }
