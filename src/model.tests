@@ -4,7 +4,11 @@ pub const marker_count = 7
 
 pub data Measurement { from: Int, to: Int, rise: Int, sigma: Int, is_excluded: Bool = false }
 
-pub data Survey { measurements: Map<Text, Measurement> = Map(), fixed: Map<Int, Int> = Map() }
+pub data Survey {
+  measurements: Map<Text, Measurement> = Map(),
+  fixed: Map<Int, Int> = Map(),
+  loosened: Map<Int, Int> = Map(),  // Only a draft has any.
+}
 
 pub fn Survey.with_changes(self, changes: Survey) -> Survey {
   var merged = copy self
@@ -14,18 +18,19 @@ pub fn Survey.with_changes(self, changes: Survey) -> Survey {
 }
 
 pub fn Survey.mentioned(self) -> Set<Int> {
-  Set.of(@fixed.keys() + @measurements.values().flat_map(it => [it.from, it.to]))
+  Set.of(@fixed.keys() + @loosened.keys() + @measurements.values().flat_map(it => [it.from, it.to]))
 }
 
 fn Survey.used(self) -> List<Measurement> {
   @measurements.values().filter(it => not it.is_excluded)
 }
 
-pub fn Survey.connected_to(self, starts: Set<Int>) -> Set<Int> {
+pub fn Survey.connected_to(self, starts: Set<Int>, sections: Int = marker_count) -> Set<Int> {
   var found = copy starts
-  for _ in 0..marker_count {
+  for _ in 0..min(sections, marker_count) {
+    nearer = copy found
     for it in @used() {
-      if found.has(it.from) or found.has(it.to) { found.extend([it.from, it.to]) }
+      if nearer.has(it.from) or nearer.has(it.to) { found.extend([it.from, it.to]) }
     }
   }
 
@@ -49,6 +54,29 @@ pub fn Survey.runs_beside(self, run: Measurement) -> List<Text> {
     })
     .sorted()
     .map(ranked => ranked.1)
+}
+
+// What a local fit of the draft uses: its observations, with each held marker as a fixed one. This
+// survey already has the draft applied.
+pub fn Survey.local_part(self, draft: Survey, published: [Int?]) -> Survey {
+  network = @connected_to(draft.mentioned())
+  tied = @connected_to(Set.of(@fixed.keys()))
+  var part = Survey { fixed: @around(network).fixed }
+  for marker in network {
+    is_loosened = draft.loosened.any((start, n) => @connected_to(Set.of([start]), n).has(marker))
+    height = published[marker] else continue
+    if not @fixed.has(marker) and not is_loosened and tied.has(marker) {
+      part.fixed[marker] = height
+    }
+  }
+
+  for id, it in @around(network).measurements {
+    is_wanted = @runs_beside(it).any(run => draft.measurements.has(run))
+      or [it.from, it.to].any(end => not part.fixed.has(end) or draft.fixed.has(end))
+    if is_wanted and not it.is_excluded { part.measurements[id] = it }
+  }
+
+  part
 }
 
 // The least squares heights are those at which each free marker is at the weighted average of what

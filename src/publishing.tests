@@ -13,6 +13,7 @@ data Surveyor {
   network: Set<Int> = Set(),  // The markers that the last fit had to cover.
   is_stale: Bool = false,
   preview: List<Text> = [],
+  local_part: Survey? = none,  // What the last fit used, if it was local.
 }
 
 data World {
@@ -21,6 +22,7 @@ data World {
   surveyors: List<Surveyor> = [Surveyor {}, Surveyor {}],
   editions: List<List<Text>> = [],   // What each one said when it was new.
   reversals: List<List<Text>> = [],  // The published observations that each excluded or included.
+  local_work: Set<Int> = Set(),      // The markers whose network was last published by a local fit.
 }
 
 fn World.send(edit self, who: Int, line: Str) -> Text {
@@ -35,7 +37,8 @@ fn World.send(edit self, who: Int, line: Str) -> Text {
     :commit(title) => {
       fitted = session.current_proposal() else return "ERR no_fit"
       var after = copy @state
-      _ = publish(edit after, fitted, Edition { title, surveyor: "", time: Moment.epoch() })
+      edition = Edition { title, surveyor: "", time: Moment.epoch(), is_local: fitted.is_local }
+      _ = publish(edit after, fitted, edition)
       @state = after
       "OK"
     }
@@ -50,6 +53,8 @@ fn World.rows(edit self, who: Int, report: Str) -> List<Text> {
 }
 
 fn World.height(self, marker: Int) -> Int? { @state.standing_of("{marker}")?.height() }
+
+fn World.heights(self) -> List<Int?> { List.filled_by(marker_count, marker => @height(marker)) }
 
 fn World.revise(edit self, who: Int, edit rng: Rng, new_id: Str) {
   known = @published.with_changes(@surveyors[who].changes).measurements
@@ -113,10 +118,26 @@ fn World.observe(edit self, who: Int, edit rng: Rng, id: Str) {
   @surveyors[who].changes.measurements[id] = Measurement { from, to, rise, sigma }
 }
 
-fn World.fit(edit self, who: Int) {
+// Sends a LOOSEN, or takes one back.
+fn World.loosen(edit self, who: Int, edit rng: Rng) {
+  (marker, radius) = (rng.below(marker_count), [0, 0, 1, 1, 2, 3, 1_000][rng.below(7)])
+  if rng.below(4) == 0 {
+    had_one = @surveyors[who].changes.loosened.swap_remove(marker) is not none
+    expect @send(who, "TIGHTEN {marker}")
+      == if had_one { "OK" } else { "ERR not_in_draft {marker}" }
+  } else if @published.mentioned().has(marker) {
+    expect @send(who, "LOOSEN {marker} {radius}") == "OK"
+    @surveyors[who].changes.loosened[marker] = radius
+  } else {
+    expect @send(who, "LOOSEN {marker} {radius}") == "ERR no_such_marker {marker}"
+  }
+}
+
+fn World.fit(edit self, who: Int, is_local: Bool = false) {
+  request = if is_local { "FIT LOCAL" } else { "FIT" }
   conflicts = @conflicts(who)
   if not conflicts.is_empty() {
-    reply = @send(who, "FIT")
+    reply = @send(who, request)
     expect conflicts.any(id => reply == "ERR conflict {id}")
     return
   }
@@ -125,14 +146,20 @@ fn World.fit(edit self, who: Int) {
   moves_a_hold =
     changes.fixed.any((marker, height) => { (@published.fixed.get(marker) else height) != height })
   if moves_a_hold {
-    expect @send(who, "FIT").starts_with("ERR already_fixed")
+    expect @send(who, request).starts_with("ERR already_fixed")
     return @start_again(who)
   }
 
-  expect @send(who, "FIT") == "OK"
-  survey = @published.with_changes(changes)
-  network = survey.connected_to(changes.mentioned())
-  expect @rows(who, "HEIGHTS").size == network.size
+  expect @send(who, request) == "OK"
+  whole = @published.with_changes(changes)
+  network = whole.connected_to(changes.mentioned())
+  local_part: Survey? = if is_local { whole.local_part(changes, @heights()) } else { none }
+  survey = local_part else whole
+  if is_local {
+    @check_local_reports(who, survey)
+  } else {
+    expect @rows(who, "HEIGHTS").size == network.size
+  }
 
   loops = @rows(who, "LOOPS")
   expect loops.size == survey.redundancy(network)
@@ -141,7 +168,31 @@ fn World.fit(edit self, who: Int) {
   check_runs(survey.around(network), loops)
 
   preview = @rows(who, "MOVES")
-  @surveyors[who] = Surveyor { ..@surveyors[who], network, is_stale: false, preview }
+  @surveyors[who] = Surveyor { ..@surveyors[who], network, is_stale: false, preview, local_part }
+}
+
+// The reports are those of a plain fit on an empty server, where the held markers have been fixed.
+fn World.check_local_reports(edit self, who: Int, part: Survey) {
+  changes = @surveyors[who].changes
+  listed = changes.mentioned().union(Survey { measurements: part.measurements }.mentioned())
+  var plain = World {}
+  for marker, height in part.fixed { plain.hold(0, marker, height) }
+  for id, it in part.measurements {
+    expect plain.send(0, "OBS {id} {it.from} {it.to} {it.rise} {it.sigma}") == "OK"
+  }
+
+  expect plain.send(0, "FIT") == "OK"
+  for report in ["LOOPS", "RESIDUALS", "SUSPECTS"] {
+    expect @rows(who, report) == plain.rows(0, report)
+  }
+
+  plain_heights = plain.rows(0, "HEIGHTS")
+  expect @rows(who, "HEIGHTS") == listed.keys().sorted().map(marker => {
+    row = plain_heights.first_where(it => it.starts_with("{marker} "))
+      else return "{marker} none none untied"
+    is_fixed = changes.fixed.has(marker) or @published.fixed.has(marker)
+    if is_fixed { copy row } else { row.replace("fixed", "kept") }
+  })
 }
 
 // Walks a loop as it's printed.
@@ -212,9 +263,9 @@ fn toggle(edit ids: Set<Text>, id: Text) {
 }
 
 fn World.commit(edit self, who: Int) {
-  if @send(who, "STATUS").ends_with("fitted=no") { return }
+  if @send(who, "STATUS").contains("fitted=no") { return }
   surveyor = @surveyors[who]
-  heights_before = List.filled_by(marker_count, marker => @height(marker))
+  heights_before = @heights()
   after = @published.with_changes(surveyor.changes)
   reply = @send(who, "COMMIT campaign")
   if surveyor.is_stale {
@@ -222,9 +273,24 @@ fn World.commit(edit self, who: Int) {
     return
   }
 
-  expect reply == if after == @published { "ERR unchanged" } else { "OK" }
-  @check_heights(after)
-  if after != @published {
+  // Only local work can leave heights that a fit of the same observations would move.
+  is_change = after != @published
+    or (@local_work.has_any(surveyor.network) and not surveyor.preview.is_empty())
+  expect reply == if is_change { "OK" } else { "ERR unchanged" }
+  if surveyor.local_part is some(part) {
+    @check_heights(part, marker => surveyor.network.has(marker))
+    @check_left_alone(surveyor.changes, after, heights_before)
+    @local_work.add_all(surveyor.network)
+  } else {
+    @local_work = @local_work.difference(surveyor.network)
+  }
+
+  @check_heights(after, marker => not @local_work.has(marker))
+  for marker in 0..marker_count {
+    expect @state.fixed_height("{marker}") == after.fixed.get(marker)
+  }
+
+  if is_change {
     // No commit reverses what was published after its surveyor decided.
     expect @conflicts(who).is_empty()
     @editions.push(@read_edition(""))
@@ -252,9 +318,22 @@ fn text_of(height: Int?) -> Text {
   if height is some(known) { "{known}" } else { "none" }
 }
 
-// The published heights are always the fit of all that's published, not just of the last campaign.
-fn World.check_heights(self, survey: Survey) {
+// The harm that a local commit must never do, which doesn't depend on which observations it used.
+fn World.check_left_alone(self, changes: Survey, after: Survey, heights_before: [Int?]) {
+  tied = after.connected_to(Set.of(after.fixed.keys()))
+  for marker, before in heights_before {
+    expect (@height(marker) is not none) == tied.has(marker)
+    may_move = changes.fixed.has(marker)
+      or changes.loosened.any((start, n) => after.connected_to(Set.of([start]), n).has(marker))
+    if before is not none and tied.has(marker) and not may_move { expect @height(marker) == before }
+  }
+}
+
+// Apart from local work, the published heights are always the fit of all that's published, not just
+// of the last campaign.
+fn World.check_heights(self, survey: Survey, is_covered: fn(Int) -> Bool) {
   for marker, exact in survey.heights() {
+    if not is_covered(marker) { continue }
     match (@height(marker), exact) {
       (some(height), some(best)) => expect (F64(height) - best).abs() < 0.501
       (height, best) => expect height is none and best is none
@@ -288,6 +367,39 @@ test "fits, previews and commits agree with a plain model" (seed: u32) {
 
   // However many came after it, each edition reads as it did at first.
   for i in 0..world.editions.size { expect world.read_edition("{i + 1}") == world.editions[i] }
+}
+
+test "local and plain fits, in any order, agree with the model" (seed: u32) {
+  var world = World {}, rng = random.new(seed)
+  for step in 0..step_count {
+    who = rng.below(2)
+    if rng.below(2) == 0 { world.commit(who) }
+    if rng.below(4) > 0 { world.revise(who, edit rng, "obs{step}") }
+    if rng.below(3) == 0 { world.loosen(who, edit rng) }
+    if rng.below(4) > 0 { world.fit(who, is_local: rng.below(4) > 0) }
+  }
+
+  for i in 0..world.editions.size { expect world.read_edition("{i + 1}") == world.editions[i] }
+}
+
+test "a plain fit gives exactly the same heights, whatever local editions came before" (seed: u32) {
+  [mixed, plain] = [true, false].map(is_local => {
+    var world = World {}, rng = random.new(seed)
+    world.hold(0, 0, 0)
+    for step in 0..12 {
+      world.revise(0, edit rng, "obs{step}")
+      world.loosen(0, edit rng)
+      world.fit(0, is_local)
+      world.commit(0)
+      world.start_again(0)
+    }
+
+    for marker in world.published.mentioned() { expect world.send(0, "LOOSEN {marker}") == "OK" }
+    expect world.send(0, "FIT") == "OK"
+    world.rows(0, "HEIGHTS")
+  }) else panic("there are two")
+
+  expect mixed == plain
 }
 
 test "loops agree with the model where most sections are leveled several times" (seed: u32) {
