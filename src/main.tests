@@ -572,11 +572,12 @@ test "a new hold is checked against its kept neighbors, and doesn't move them" {
 // Every command and report, on names that overlap with each other and with what's published.
 const sample_lines: List<Text> = [
   "OBS ad A D 700 10", "OBS ad D E 90 5", "OBS bd B D -900 10", "OBS xy X Y 3 1", "FIX D 5700",
-  "FIX X 1", "FIX X 2", "SAVEPOINT s", "EXCLUDE ab", "EXCLUDE ad", "STATUS", "FIT", "OPEN c LOOPS",
-  "OPEN c SUSPECTS", "OPEN c MOVES", "OPEN d RESIDUALS", "OPEN e HEIGHTS", "FETCH c 2", "FETCH d 9",
-  "FETCH e 9", "CLOSE d", "HEIGHT B", "HEIGHT D", "HEIGHT X 1", "OBSERVATION ab", "OBSERVATION ad",
-  "EDITION", "EDITION 2", "MARKERS", "MARKERS C", "COMMIT second", "INCLUDE ab", "INCLUDE ad",
-  "ROLLBACK s", "RELEASE s", "DROP ad", "FREE X", "ABORT",
+  "FIX X 1", "FIX X 2", "LOOSEN B", "LOOSEN D 1", "SAVEPOINT s", "EXCLUDE ab", "EXCLUDE ad",
+  "STATUS", "FIT", "FIT LOCAL", "OPEN c LOOPS", "OPEN c SUSPECTS", "OPEN c MOVES",
+  "OPEN d RESIDUALS", "OPEN e HEIGHTS", "FETCH c 2", "FETCH d 9", "FETCH e 9", "CLOSE d",
+  "HEIGHT B", "HEIGHT D", "HEIGHT X 1", "OBSERVATION ab", "OBSERVATION ad", "EDITION", "EDITION 2",
+  "MARKERS", "MARKERS C", "COMMIT second", "INCLUDE ab", "INCLUDE ad", "ROLLBACK s", "RELEASE s",
+  "DROP ad", "FREE X", "TIGHTEN B", "ABORT",
 ]
 
 // "private" and "ann" are two connections of the same surveyor.
@@ -692,6 +693,27 @@ test "an exclusion that's committed during another's fit and commit is never und
 
     expect send("ann", "OBSERVATION q").contains(" excluded ")
     expect send("ann", "HEIGHT B").starts_with("OK 1000000 ")
+  })
+}
+
+test "a local commit never puts back a height that a colleague has moved meanwhile" {
+  with_base(() => {
+    log_in("bo")
+    send_all("ann", ["OBS fg F G 100000 500"])
+    send_all("bo", ["LOOSEN F", "OBS ef2 E F 502000 500"])
+
+    // Each tries twice, since the other's commit can make the first fit stale.
+    _ = simulate(only: [], () => tasks.map(["ann", "bo"], who => {
+      for _ in 0..2 { _ = [send(who, "FIT LOCAL"), send(who, "COMMIT race")] }
+    }))
+
+    // If Ann's edition came first, then Bo's fit keeps G, which holds F back.
+    expect send("ann", "HEIGHT F\nHEIGHT G")
+      == if send("ann", "EDITION 2").ends_with(" ann local") {
+        "OK 2500667 fitted 3\nOK 2600000 fitted 2"
+      } else {
+        "OK 2501000 fitted 3\nOK 2601000 fitted 3"
+      }
   })
 }
 
