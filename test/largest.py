@@ -83,8 +83,15 @@ def one_long_loop():
     assert [int(row[2]) for row in client.report("MOVES")] == [5 * i for i in range(size)]
     assert client.ask("COMMIT tied").startswith("OK")
 
-    client.load([f"OBS extra {name('L', 0)} {name('L', 1)} 5 1"])
-    assert client.ask("FIT") == "ERR too_large"
+    # A full draft of LOOSENs that overlap frees half of the loop, and 1,000 markers on each side.
+    client.load([f"LOOSEN {name('L', i)} 1000" for i in range(MAX_DRAFT)])
+    assert client.ask(f"LOOSEN {name('L', MAX_DRAFT)}") == "ERR draft_full"
+    counts = f"markers={MAX_DRAFT + 2002} observations={MAX_DRAFT + 2001} untied=0 loops=2 "
+    assert counts in client.ask("FIT LOCAL")
+    assert client.ask("COMMIT same") == "ERR unchanged"
+
+    client.load(["ABORT", f"OBS extra {name('L', 0)} {name('L', 1)} 5 1"])
+    assert client.ask("FIT") == client.ask("FIT LOCAL") == "ERR too_large"
 
     # The largest edition rewrites every marker and a full draft of observations.
     client.load(["ABORT"] + [f"EXCLUDE {name('s', i)}" for i in range(0, size, 2)])
@@ -116,6 +123,14 @@ def grid_with_a_blunder():
     assert "failing=0 suspects=0 " in client.ask("FIT")
     assert [int(row[1]) for row in client.report("HEIGHTS")] == truth
     assert client.ask("COMMIT grid").startswith("OK")
+
+    # Putting the blunder back moves just the diamond of markers that's loosened around it.
+    center = pairs[blunder][0]
+    client.load([f"INCLUDE {name('g', blunder)}", f"LOOSEN {name('G', center)} 50"])
+    assert client.ask("FIT LOCAL").startswith("OK")
+    moved = [int(row[0][1:]) for row in client.report("MOVES")]
+    assert max(abs(i // side - center // side) + abs(i % side - center % side) for i in moved) == 50
+    assert client.ask("COMMIT local").startswith("OK")
 
 
 def one_section_and_two_surveyors():
