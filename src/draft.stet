@@ -28,8 +28,17 @@ pub fn Changes.size(self) -> Int { @observations.size + @holds.size + @loosened.
 
 // The markers that the changes name, even by an observation that's excluded.
 pub fn Changes.mentioned(self) -> Set<Name> {
+  claim every name: Name { result.has(name) == mentions(self, name) }
+
   var markers = Set.of(@holds.keys() + @loosened.keys())
   for _, staged in @observations {
+    invariant every name: Name {
+      markers.has(name)
+        == (@holds.has(name)
+          or @loosened.has(name)
+          or any done, it in @observations { not _rest.has(done) and it.observation.touches(name) })
+    }
+
     markers.add(staged.observation.from)
     markers.add(staged.observation.to)
   }
@@ -166,6 +175,12 @@ fn Draft.find_savepoint(self, name: Name) -> Size {
 }
 
 // ## Terms for claims
+
+pub spec fn mentions(changes: Changes, name: Name) -> Bool {
+  changes.holds.has(name)
+    or changes.loosened.has(name)
+    or any _, staged in changes.observations { staged.observation.touches(name) }
+}
 
 // The edit has set its entry, and left all the others alone.
 spec fn is_edited(before: Changes, change: Edit, after: Changes) -> Bool {

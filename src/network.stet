@@ -128,3 +128,59 @@ pub proof fn leg_connects(network: Network, leg: Leg) {
     }
   }
 }
+
+// A property that the held markers have, and that spreads along every observation, reaches all
+// that's connected to them.
+pub proof fn reaches_connected(network: Network, has_it: [Bool]) {
+  require spreads_from_held(network, has_it)
+  claim every node in 0..has_it.size {
+    if is_connected(network, node) { has_it[node] }
+  }
+
+  prove every node in 0..has_it.size {
+    if is_connected(network, node) { has_it[node] }
+  } by {
+    prove every steps: Steps {
+      if is_within(network, node, steps.count) { has_it[node] }
+    } by {
+      reaches_within(network, has_it, node, steps.count)
+    }
+  }
+}
+
+proof fn reaches_within(network: Network, has_it: [Bool], node: Int, steps: Int) {
+  require spreads_from_held(network, has_it) and 0 <= node < has_it.size
+  decreases max(steps, 0)
+  claim if is_within(network, node, steps) { has_it[node] }
+
+  if steps > 0 {
+    prove every other in 0..has_it.size {
+      if is_within(network, other, steps - 1) { has_it[other] }
+    } by {
+      reaches_within(network, has_it, other, steps - 1)
+    }
+  }
+}
+
+pub spec fn spreads_from_held(network: Network, has_it: [Bool]) -> Bool {
+  has_it.size == network.nodes.size
+    and every number, node in network.nodes { node.held_height() is none or has_it[number] }
+    and every edge in network.edges { has_it[edge.from] == has_it[edge.to] }
+}
+
+pub proof fn connection_spreads(network: Network) {
+  claim every number, node in network.nodes {
+    node.held_height() is none or is_connected(network, number)
+  }
+
+  claim every edge in network.edges {
+    is_connected(network, edge.from) == is_connected(network, edge.to)
+  }
+
+  prove every number, edge in network.edges {
+    is_connected(network, edge.from) == is_connected(network, edge.to)
+  } by {
+    leg_connects(network, network.forward(number))
+    leg_connects(network, network.forward(number).reversed())
+  }
+}

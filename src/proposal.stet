@@ -6,6 +6,7 @@ import ./draft { Changes }
 import ./fit { Fit }
 import ./local
 import ./memory
+import ./network { is_connected, Network, reaches_connected }
 import ./refusal { Refusal }
 import ./scope { Scope }
 import ./state { database, State }
@@ -23,16 +24,37 @@ pub type Proposal {
   pub readonly base_edition: Int,  // The latest one when its network was gathered.
   pub readonly is_local: Bool,
   pub readonly fit: Fit,
-  pub readonly base: ProofOnly<State>,  // What was published then.
+  pub readonly base: ProofOnly<State>,     // What was published then.
+  pub readonly whole: ProofOnly<Network>,  // The connected network, with no marker kept.
 }
   claim @base_edition == @base.edition_count()
-  claim scope.is_network_of(@fit.network, @base, @changes)
-  claim scope.is_all_reached(@fit.network, @base, @changes)
+  claim scope.is_network_of(@whole, @base, @changes)
+  claim scope.is_all_reached(@whole, @base, @changes)
+  claim local.has_same_markers(@fit.network.nodes, @whole.nodes)
+  claim if @is_local {
+    local.is_local_part(@fit.network, @whole, @changes)
+  } else {
+    identical(@fit.network, @whole)
+  }
+
+  // **Keeping a marker never stands in for a connection to a fixed one.**
+  claim every node, estimate in @fit.estimates {
+    (estimate is not none) == is_connected(@whole, node)
+  }
 
 pub fn Proposal.new(gathered: Scope, is_local: Bool) -> Proposal {
+  claim result.is_local == is_local
+
   Scope { changes, base_edition, network, base } = gathered
   fit = Fit(if is_local { local.narrow(network, changes) } else { network })
-  Proposal { changes, base_edition, is_local, fit, base }
+  proof reaches_connected(fit.network, fit.estimates.map(estimate => estimate is not none))
+  prove every node, estimate in fit.estimates {
+    (estimate is not none) == is_connected(network, node)
+  } by {
+    if is_local { local.keeps_connections(fit.network, network, changes) }
+  }
+
+  Proposal { changes, base_edition, is_local, fit, base, whole: proof_only(network) }
 }
 
 // Other sessions are served meanwhile.

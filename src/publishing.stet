@@ -4,7 +4,8 @@ import tasks
 import server/rules
 import ./draft { Changes, Staged }
 import ./fit { Fit }
-import ./network { Node }
+import ./local
+import ./network { is_connected, Node }
 import ./proposal { Proposal }
 import ./refusal { Refusal }
 import ./scope
@@ -32,6 +33,19 @@ fn save(proposal: Frozen<Proposal>, title: Name, surveyor: Str) -> Int {
     // **A commit never reverses a decision that its surveyor hadn't seen.**
     claim if succeeds { keeps_unseen_decisions(old state, state, proposal.changes) }
 
+    // **A local fit never moves a published height that wasn't loosened or fixed,** and only takes
+    // one away from a marker that's cut off.
+    claim if succeeds and (old state).follows(proposal.base) and proposal.is_local {
+      leaves_heights_alone(old state, state, proposal)
+    }
+
+    // **Keeping a marker never fixes it.**
+    claim if succeeds and (old state).follows(proposal.base) {
+      fixes_only_holds(old state, state, proposal.changes)
+    }
+
+    claim if succeeds { state.editions.row(result)?.is_local == proposal.is_local }
+
     // What's saved is what `publish` wrote.
     claim if succeeds {
       writes_heights(old state, state, proposal.fit)
@@ -39,7 +53,15 @@ fn save(proposal: Frozen<Proposal>, title: Name, surveyor: Str) -> Int {
     }
 
     edition = Edition { title, surveyor, time: tx.now, is_local: proposal.is_local }
-    publish(edit state, proposal, edition)
+    number = publish(edit state, proposal, edition)
+    prove if (old state).follows(proposal.base) {
+      fixes_only_holds(old state, state, proposal.changes)
+        and (not proposal.is_local or leaves_heights_alone(old state, state, proposal))
+    } by {
+      does_no_harm(old state, state, proposal)
+    }
+
+    number
   }) catch error.Error(failure) {
     Log.line("can't save an edition: {failure}")
     fail Refusal(if failure.had_no_effect() { :not_saved } else { :outcome_unknown })
@@ -59,7 +81,7 @@ pub fn publish(edit state: State, proposal: Proposal, edition: Edition) -> Int {
   }
 
   claim if succeeds and is_later {
-    scope.is_network_of(proposal.fit.network, old state, proposal.changes)
+    scope.is_network_of(proposal.whole, old state, proposal.changes)
   }
 
   // **All of the fit's heights and the draft's observations are published, and no others.**
@@ -81,7 +103,7 @@ pub fn publish(edit state: State, proposal: Proposal, edition: Edition) -> Int {
     }
   }
 
-  claim if succeeds and is_later { scope.has_edges_of(proposal.fit.network, state, Changes {}) }
+  claim if succeeds and is_later { scope.has_edges_of(proposal.whole, state, Changes {}) }
 
   // **Every published height is still connected to a fixed marker.**
   claim if succeeds and is_later and heights_are_tied(old state) { heights_are_tied(state) }
@@ -100,11 +122,14 @@ pub fn publish(edit state: State, proposal: Proposal, edition: Edition) -> Int {
   scope.check_conflicts(state, proposal.changes)
   state.add_edition(edition)
   touched = put_readings(edit state, proposal.changes)
+  prove every name in touched { scope.has_node(proposal.whole.nodes, name) }
+  prove every name in touched { scope.has_node(proposal.fit.network.nodes, name) }
   has_changed = put_markers(edit state, proposal.fit, touched)
+  prove every name in touched { state.markers.row(name)?.edition == state.edition_count() }
   if not has_changed { fail Refusal(:unchanged) }
   prove if is_later and heights_are_tied(old state) { heights_are_tied(state) } by {
-    ties.network_is_tied(state, proposal.fit.network)
-    ties.others_stay_tied(old state, state, proposal.fit.network)
+    ties.network_is_tied(state, proposal.whole)
+    ties.others_stay_tied(old state, state, proposal.whole)
   }
 
   state.latest_edition()
@@ -253,9 +278,7 @@ proof fn fresh_is_current(state: State, proposal: Proposal) {
     is_unchanged(proposal.base, state, proposal.fit.network.nodes)
   }
 
-  claim if is_fresh {
-    scope.is_network_of(proposal.fit.network, state, proposal.changes)
-  }
+  claim if is_fresh { scope.is_network_of(proposal.whole, state, proposal.changes) }
 }
 
 spec fn writes_heights(before: State, after: State, fit: Fit) -> Bool {
@@ -282,6 +305,40 @@ spec fn writes_observations(before: State, after: State, changes: Changes) -> Bo
       none => after.readings.row(id) == before.readings.row(id)
     }
   }
+}
+
+spec fn leaves_heights_alone(before: State, after: State, proposal: Proposal) -> Bool {
+  every name: Name {
+    if before.markers.row(name)?.standing is some(:fitted(was)) {
+      match after.markers.row(name)?.standing {
+        some(:fitted(now)) => now == was or any number, node in proposal.whole.nodes {
+          node.name == name
+            and local.is_loosened(proposal.whole, proposal.changes.loosened, number, 0)
+        }
+        some(:fixed(now)) => proposal.changes.holds.get(name) == now
+        some(:untied) => not ties.is_tied(after, name)
+        none => false
+      }
+    }
+  }
+}
+
+spec fn fixes_only_holds(before: State, after: State, changes: Changes) -> Bool {
+  every name: Name {
+    if after.markers.row(name)?.standing is some(:fixed(height)) {
+      before.markers.row(name)?.standing == :fixed(height) or changes.holds.get(name) == height
+    }
+  }
+}
+
+proof fn does_no_harm(before: State, after: State, proposal: Proposal) {
+  require scope.is_network_of(proposal.whole, before, proposal.changes)
+  require writes_heights(before, after, proposal.fit)
+  require scope.has_edges_of(proposal.whole, after, Changes {})
+  claim fixes_only_holds(before, after, proposal.changes)
+  claim if proposal.is_local { leaves_heights_alone(before, after, proposal) }
+
+  ties.only_connected_are_tied(after, proposal.whole)
 }
 
 // A published observation is as it was, unless the draft decided on it after its last change.

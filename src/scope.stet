@@ -1,5 +1,5 @@
 // Works out which markers and observations a fit has to cover.
-import ./draft { Changes, Staged }
+import ./draft { Changes, mentions, Staged }
 import ./network { Edge, Network, Node, Steps }
 import ./refusal { Refusal }
 import ./state { State }
@@ -231,6 +231,7 @@ pub spec fn has_node(nodes: [Node], name: Name) -> Bool {
 }
 
 spec fn is_node_of(node: Node, state: State, changes: Changes) -> Bool {
+  if node.is_kept or not node.is_listed { return false }
   match state.markers.row(node.name)?.standing {
     some(:fixed(height)) => node.published == height and node.fixed == height
     some(:fitted(height)) => node.published == height and node.fixed == changes.holds.get(node.name)
@@ -258,12 +259,6 @@ pub spec fn has_conflict(state: State, changes: Changes) -> Bool {
     or any name, height in changes.holds {
       state.markers.row(name)?.standing is some(:fixed(published)) and published != height
     }
-}
-
-spec fn mentions(changes: Changes, name: Name) -> Bool {
-  changes.holds.has(name)
-    or changes.loosened.has(name)
-    or any _, staged in changes.observations { staged.observation.touches(name) }
 }
 
 pub spec fn is_all_reached(network: Network, state: State, changes: Changes) -> Bool {

@@ -1,7 +1,7 @@
 // The rule that each published height is connected to a fixed marker, and why a commit keeps it.
 // It's all proof, since checking it on each save was measured to double the largest commit's time.
 import ./draft { Changes }
-import ./network { is_connected, is_within, Network, Steps }
+import ./network { connection_spreads, is_connected, is_within, Network, Steps }
 import ./scope { has_edges_of, has_node }
 import ./state { State }
 import ./survey { Name }
@@ -64,8 +64,51 @@ proof fn chain_is_published(state: State, network: Network, number: Int, steps: 
 
 pub spec fn is_published(state: State, network: Network) -> Bool {
   has_edges_of(network, state, Changes {}) and every node in network.nodes {
-    node.fixed is none or state.markers.row(node.name)?.standing is some(:fixed(_))
+    node.held_height() is none or state.markers.row(node.name)?.standing is some(:fixed(_))
   }
+}
+
+// And if it holds each of its markers that's fixed, a chain in the state is a chain in it.
+pub proof fn only_connected_are_tied(state: State, network: Network) {
+  require has_all_ties(state, network)
+  claim every number, node in network.nodes {
+    if is_tied(state, node.name) { is_connected(network, number) }
+  }
+
+  prove every number, node in network.nodes {
+    if is_tied(state, node.name) { is_connected(network, number) }
+  } by {
+    prove every steps: Steps {
+      if is_tied_within(state, node.name, steps.count) { is_connected(network, number) }
+    } by {
+      chain_is_gathered(state, network, number, steps.count)
+    }
+  }
+}
+
+proof fn chain_is_gathered(state: State, network: Network, number: Int, steps: Int) {
+  require has_all_ties(state, network) and 0 <= number < network.nodes.size
+  decreases max(steps, 0)
+  claim if is_tied_within(state, network.nodes[number].name, steps) {
+    is_connected(network, number)
+  }
+
+  connection_spreads(network)
+  if steps > 0 {
+    prove every other, node in network.nodes {
+      if is_tied_within(state, node.name, steps - 1) { is_connected(network, other) }
+    } by {
+      chain_is_gathered(state, network, other, steps - 1)
+    }
+  }
+}
+
+pub spec fn has_all_ties(state: State, network: Network) -> Bool {
+  network.nodes.all_distinct(node => node.name)
+    and has_edges_of(network, state, Changes {})
+    and every node in network.nodes {
+      node.fixed is not none or state.markers.row(node.name)?.standing is not some(:fixed(_))
+    }
 }
 
 // A change to one network leaves the chains outside it alone.
