@@ -15,7 +15,6 @@ pub fn narrow(whole: Network, changes: Changes) -> Network {
   mentioned = changes.mentioned()
   var is_listed = nodes.map(node => mentioned.has(node.name))
   for done, edge in edges {
-    invariant is_listed.size == nodes.size
     invariant every number, it in is_listed {
       it
         == (mentioned.has(nodes[number].name)

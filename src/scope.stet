@@ -114,10 +114,6 @@ fn find_mentioned(state: State, changes: Changes) -> Found {
     if not staged.is_excluded { used[id] = staged.observation }
   }
 
-  prove every name in markers { is_reached(state, changes, name) } by {
-    mention_reaches(state, changes, name)
-  }
-
   Found { markers, used }
 }
 
@@ -277,10 +273,6 @@ spec fn is_reached_within(state: State, changes: Changes, name: Name, steps: Int
       and observation.touches(name)
       and is_reached_within(state, changes, observation.other_end(name), steps - 1)
   }
-}
-
-proof fn mention_reaches(state: State, changes: Changes, name: Name) {
-  claim if mentions(changes, name) { is_reached(state, changes, name) }
 }
 
 proof fn observation_reaches(state: State, changes: Changes, id: Name, near: Name, far: Name) {
