@@ -11,6 +11,11 @@ pub data Node {
 
 // Fixed and kept markers are held, and a fit treats them alike.
 pub fn Node.held_height(self) -> Int? {
+  // The claims on a fit use this too, so here is what they mean by it.
+  claim if @fixed is some(height) { result == height }
+  claim if @fixed is none and @is_kept { result == @published }
+  claim if @fixed is none and not @is_kept { result is none }
+
   if @fixed is some(height) { return height }
   if @is_kept { @published } else { none }
 }

@@ -95,8 +95,8 @@ pub fn publish(edit state: State, proposal: Proposal, edition: Edition) -> Int {
 
   claim if succeeds { keeps_unseen_decisions(old state, state, proposal.changes) }
 
-  // Afterward, the draft's holds are fixed, and the fit's observations are just those that are
-  // published and included at its markers.
+  // Afterward, the draft's holds are fixed, and the connected network's observations are just those
+  // that are published and included at its markers.
   claim if succeeds and is_later {
     every name, height in proposal.changes.holds {
       state.markers.row(name)?.standing == :fixed(height)
