@@ -40,7 +40,8 @@ None.
   one, exclude it and add another.
 - Excluded observations and untied markers are committed too, so that a later campaign can use them.
 - To review a published network, `INCLUDE` one of its observations or `LOOSEN` one of its markers,
-  and `FIT`. Committing that readjusts any local work. A commit that would change nothing is refused.
+  and `FIT`. Committing that readjusts any local work. A commit that would change nothing is
+  refused.
 - An excluded observation isn't a run, even if it's new. So a local fit lists its ends, but doesn't
   use its section or move them on its account.
 - A `FIX` in the draft brings its marker's sections into a local fit, even if it repeats a published
@@ -65,10 +66,12 @@ None.
   the commit or the campaign again can't publish it twice.
 - A connection is closed if its first line isn't a valid `LOGIN`, or after eight silent hours. Later
   bad lines are only refused. A line may have 1,024 bytes.
-- A session may have 16 cursors and 1,000 savepoints, and make 200,000 edits while it has a savepoint.
+- A session may have 16 cursors and 1,000 savepoints, and make 200,000 edits while it has a
+  savepoint.
 - Four fits run at once. Another waits for up to two minutes, and then gets `ERR busy`.
 - When memory is short, an edit, `SAVEPOINT`, `ROLLBACK`, `FIT`, `OPEN` or `FETCH` gets `ERR full`,
   and the draft is kept. A commit may get `ERR not_saved` or `ERR outcome_unknown`. If fits and
-  commits together still reach the limit, the runtime may end a large session, and its draft is lost.
+  commits together still reach the limit, the runtime may end a large session, and its draft is
+  lost.
 - Sessions share the server's time and memory. So a slow reply, `ERR busy` or `ERR full` can show
   that others are at work, though not what's in their drafts.

@@ -67,6 +67,57 @@ A later campaign is fitted together with what's published:
     > ABORT
     OK
 
+## A local fit
+`FIT` readjusts the whole connected network, so even a small job can move most of its heights a
+little. `FIT LOCAL` fits new work to the published heights, and moves only those that you loosen or
+fix. Here a new line runs from B to D, first with both of them kept, and then with D loosened.
+
+    > OBS bn B N 200000 500
+    OK
+    > OBS nd N D 501000 500
+    OK
+    > FIT LOCAL
+    OK markers=3 observations=2 untied=0 loops=1 failing=0 suspects=0 moves=1 sigma0=1.41
+    > OPEN h HEIGHTS
+    OK 3
+    > FETCH h 3
+    OK 3
+    B 51000000 0 kept
+    D 51700000 0 kept
+    N 51199500 354 fitted
+    > LOOSEN D
+    OK
+    > FIT LOCAL
+    OK markers=4 observations=4 untied=0 loops=2 failing=0 suspects=0 moves=2 sigma0=0.89
+    > OPEN m MOVES
+    OK 2
+    > FETCH m 2
+    OK 2
+    D 51700000 51700200 200
+    N none 51199600 none
+    > COMMIT new-line
+    OK 2
+    > EDITION
+    OK 2 new-line 2027-04-12T09:30:00.212Z ann local
+
+**Choose `FIT LOCAL`** for a new line, a replaced marker or one that has sunk, when maps and plans
+already quote the heights around it. **Choose `FIT`** for a first campaign, after a large releveling
+or a new fixed marker, or whenever you want the best heights and can accept that all of them may
+move. It keeps no markers, so it readjusts earlier local work as if that had never been local.
+
+- A marker is **kept** if it has a published height, isn't fixed or loosened, and is still connected
+  to a fixed marker once the draft is applied. Kept and fixed markers are **held**. A marker that's
+  cut off loses its height. A kept one is still published as `fitted`.
+- The fit uses every run of each section that has a run in the draft (new, or named by `INCLUDE`),
+  an end that isn't held, or an end with a hold in the draft. Its counts and reports cover just
+  those observations, their ends, and the markers that the draft mentions.
+- Kept markers count as fixed ones do for lines, residuals, scores and sigmas. So a failing line may
+  mean that a kept height is wrong, and a new marker's sigma leaves out theirs.
+- A kept marker holds a loosened neighbor back, even from the end of a spur. If a marker has sunk,
+  exclude its old observations too.
+- An edition that touches any part of the connected network makes the fit stale, even outside its
+  reports.
+
 ## Commands
 Each request is one line, and gets `OK …` or `ERR reason [name]`. src/refusal.stet explains the
 reasons. A listing is `OK n` and then n rows. You may send up to 16 MiB of requests without reading,
@@ -78,16 +129,18 @@ but each stands alone, so read the replies to a campaign before you commit it.
 | `OBS id from to rise sigma` | Adds an observation that `to` is `rise` above `from`. Its weight is 1/sigma². |
 | `FIX marker height` | Holds a marker fixed. **Once that's committed, it's permanent.** |
 | `EXCLUDE id`, `INCLUDE id` | Leaves a new or published observation out of fits, or puts it back. |
-| `DROP id`, `FREE marker` | Takes an observation or a hold out of the draft. |
+| `LOOSEN marker [n]` | Lets a local fit move a published marker, and all within n sections of it (0 to 1,000, and 0 if left out). Sending it again replaces n. It's never published. |
+| `DROP id`, `FREE marker`, `TIGHTEN marker` | Takes an observation, a hold or that marker's own `LOOSEN` out of the draft. |
 | `SAVEPOINT name`, `ROLLBACK name`, `RELEASE name` | As in SQL. |
-| `STATUS`, `ABORT` | Counts what's in the draft, or starts the session afresh. |
+| `STATUS`, `ABORT` | Counts what's in the draft, or starts the session afresh. `loosened=` is only there while the draft has a `LOOSEN`. |
 | `FIT` | Fits the markers that the draft mentions, and all that's connected to them. See below for `ERR conflict`. |
+| `FIT LOCAL` | Fits the same network locally, with the same reply, refusals and limits. |
 | `OPEN cursor report` | Opens a cursor on the fit, and gives its number of rows. |
 | `FETCH cursor n`, `CLOSE cursor` | Lists the next n rows, up to 1,000, or closes the cursor. |
-| `COMMIT title` | Publishes the draft and its fit as one edition, and gives its number. After `ERR stale`, send `FIT` again, and review that. |
+| `COMMIT title` | Publishes the draft and its last fit, of either sort, as one edition, and gives its number. After `ERR stale`, fit again, and review that. |
 | `HEIGHT marker [edition]` | Gives `height kind edition`, where that edition is the last to have touched the marker. |
 | `OBSERVATION id [edition]` | Gives `from to rise sigma included\|excluded edition`. |
-| `EDITION [number]` | Gives `number title time surveyor`. |
+| `EDITION [number]` | Gives `number title time surveyor`, and then `local` if it came from a local fit. |
 | `MARKERS [after]` | Lists up to 1,000 published markers by name, as `marker height kind edition`. |
 
 | Report | Each row | Order |
@@ -98,10 +151,12 @@ but each stands alone, so read the replies to a campaign before you commit it.
 | `RESIDUALS` | `id from to residual score` | By id |
 | `HEIGHTS` | `marker height sigma kind` | By name |
 
-- A kind is `fixed`, `fitted` or `untied`. A value that doesn't exist, such as an untied marker's
-  height, is `none`.
+- A kind is `fixed`, `fitted` or `untied`, or `kept` in a local fit's `HEIGHTS`. A value that
+  doesn't exist, such as an untied marker's height, is `none`.
+- `LOOSEN` counts sections at each fit, by the shortest way along included observations, the draft's
+  too. The way may pass through fixed markers, which stay fixed.
 - A loop's error is the sum of its rises, with those marked `-` subtracted. Its tolerance is three
-  standard deviations. If its start and end differ, it's a line between two fixed markers, and the
+  standard deviations. If its start and end differ, it's a line between two held markers, and the
   difference of their heights is subtracted too.
 - The included observations that directly join two markers, in either direction, are the runs of
   that section, whether they're published or in the draft. They're ranked by sigma, smallest first,
@@ -122,9 +177,11 @@ that brings the conflict back.
 
 ## Limits
 A name or an id has up to 32 letters, digits and `-_./`. A rise or a fixed height is within 10 km of
-0, and a sigma is from 1 µm to 1 m. A draft holds 100,000 observations and holds, and a fit covers
-200,000 observations and as many markers. At that size, a long line is fitted in about a second and
-a square grid in about ten. A fit that needs over two minutes of CPU or 1 GiB is refused.
+0, and a sigma is from 1 µm to 1 m. A draft holds 100,000 observations, holds and `LOOSEN`s in all.
+A fit's connected network may have 200,000 observations and as many markers, even if the fit is
+local. At that size, a long line is fitted in about a second and a square grid in about ten. A local
+fit is usually quicker, and takes up to about a third longer if nearly everything is loosened. A fit
+that needs over two minutes of CPU or 1 GiB is refused.
 
 Work gets `ERR full` while three fifths of the server's memory is in use. That's the machine's or
 the container's memory, unless `STET_MEMORY` is set. Four of the largest fits at once need 8 GB.
@@ -132,13 +189,15 @@ the container's memory, unless `STET_MEMORY` is set. Four of the largest fits at
 ## How sure it is
 ### Proved
 **Of every fit that finishes**
-- It covers the markers that the draft mentions and all that's connected to them, and no others. It
-  uses each of their observations once, leaves out just the excluded ones, and holds just the
-  markers that are fixed, in an edition or in the draft.
-- A marker gets a height only if a chain of observations connects it to a fixed marker, and if one
-  end of an observation has a height, so has the other.
-- A fixed marker gets exactly the height that it's held at.
-- Each listed loop's error is the exact sum of its observations, less the fixed difference for a
+- Its network is the markers that the draft mentions and all that's connected to them, and no
+  others. A plain fit uses each of their observations once, leaves out just the excluded ones, and
+  holds just the markers that are fixed, in an edition or in the draft.
+- A local fit keeps just the markers, and uses just the observations, that "A local fit" says. That
+  includes how far each `LOOSEN` reaches.
+- A marker gets a height just when a chain of observations connects it to a fixed marker. A kept one
+  doesn't count as that.
+- A fixed marker gets exactly the height that it's held at, and a kept one its published height.
+- Each listed loop's error is the exact sum of its observations, less the held difference for a
   line.
 - No loop is found twice, or can be put together from the others. That there are enough of them is
   only tested.
@@ -147,17 +206,20 @@ the container's memory, unless `STET_MEMORY` is set. Four of the largest fits at
 - `MOVES` has a row for just those markers whose published height would change.
 
 **Of a commit**
-- It only succeeds if the fit's markers, their holds and every observation that touches them are
-  as they were when the fit was calculated. †
+- It only succeeds if all the markers of the fit's network, their holds and every observation that
+  touches them are as they were when the fit was calculated. †
+- After a local fit, a published height has only moved if the draft loosened or fixed its marker,
+  and is only lost if the marker is no longer connected to a fixed one. †
+- It fixes no marker but those that the draft holds. †
 - It writes all of the fit's heights and all of the draft's observations and exclusions, as the next
   edition, and changes no other marker or observation.
 - It excludes or includes a published observation only if no edition has changed that since the one
   that the draft noted for it.
-- Afterward, the draft's holds are fixed, and the observations that are included at the fit's
-  markers are exactly those that it used. †
-- Once it reaches the store, it's refused exactly when a later edition has touched one of the fit's
-  markers, it would reuse an id, reverse a later decision or move a fixed height, or it would change
-  nothing. † The store may still fail to save it.
+- Afterward, the draft's holds are fixed, and the observations that are included at the network's
+  markers are exactly those that a plain fit used, or that a local fit chose from. †
+- Once it reaches the store, it's refused exactly when a later edition has touched one of the
+  network's markers, it would reuse an id, reverse a later decision or move a fixed height, or it
+  would change nothing. † The store may still fail to save it.
 
 **Of the saved data, through every change**
 - Each published height is connected to a fixed marker. †
@@ -190,23 +252,28 @@ every save as well as proved.
   that the heights need, that each run is paired with the one before it, that each loop's tolerance
   and verdict are right, that a fit isn't refused without cause, and that the preview's figures are
   what's published. These are compared with a plain model, while two surveyors work at random.
+- That a local fit's reports are those of a plain fit with its kept markers fixed, that `HEIGHTS`
+  lists the right markers, and that a plain fit gives exactly the same heights after local editions
+  as without them. These use the same model.
 - That `FIT` gets `ERR conflict` just when it should, through drops and rollbacks, and that deciding
   again leaves a fit current if no edition has come between. These use the same model.
-- That a fit's work grows in step with repeated runs between the same benchmarks.
+- That a fit's work grows in step with repeated runs between the same benchmarks, and that
+  `LOOSEN`s that overlap add little to it.
 - That an old edition reads as it did when it was new.
 - That no reply depends on another session's work. The same requests are sent to two servers, and
   only one has private work going on. That doesn't compare timing, or fill the server.
 - That sessions outlast a lack of memory. test/memory.py fills a small server, with sessions that
   take turns.
-- Scores, sigmas, parsing, that each command reaches the right part of a session, that a cursor
-  gives each row once, the text of replies, sign-in, races between sessions and recovery from
-  crashes. test/largest.py runs the largest networks.
+- Scores, sigmas, parsing, that each command reaches the right part of a session, that `FIT LOCAL`
+  asks for a local fit, that a cursor gives each row once, the text of replies, sign-in, races
+  between sessions and recovery from crashes. test/largest.py runs the largest networks.
 
 ## The code
 - **main**, **talk** and **protocol** start the server, serve a connection and parse its lines.
   **memory** says when the server is too full for more work.
 - **session** and **draft** hold a surveyor's private work, and **reports** has the cursors.
-- **proposal** runs a fit: **scope** gathers its **network**, and **fit** combines **forest** (ties
-  and provisional heights), **solver** and **ordering** (least squares), and **loops**.
+- **proposal** runs a fit: **scope** gathers its **network**, **local** narrows that for a local
+  fit, and **fit** combines **forest** (ties and provisional heights), **solver** and **ordering**
+  (least squares), and **loops**.
 - **publishing** commits it to **state**, which has the stored tables and their rules, and
   **queries** reads those. **ties** proves that a commit leaves every height connected.
