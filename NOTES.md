@@ -47,6 +47,8 @@ None.
 - A `FIX` in the draft brings its marker's sections into a local fit, even if it repeats a published
   hold.
 - A fixed or an untied marker may be loosened. A fixed one stays fixed, and its n still counts.
+- Kept heights are the published, rounded ones. So a loosened marker can move by a micrometer with
+  no new work, and that can be committed.
 - An edition from `FIT LOCAL` is `local` even if it kept no marker. `LOCAL` has to be in capitals.
 - An edition only counts as excluding or including an observation if it changed it, so a colleague's
   `INCLUDE` of one that was already included causes no conflict. A conflict is named before a

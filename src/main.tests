@@ -528,6 +528,21 @@ test "a LOOSEN reaches n sections, through fixed markers, and can be rolled back
   })
 }
 
+test "a kept height is exactly the published one, so its rounding can move a loosened neighbor" {
+  with_server(() => {
+    log_in("ann")
+
+    // B is at 0.5 and C at 1, and both are published as 1.
+    expect publish("ann", [
+      "FIX A 0", "OBS ab A B 0 1", "OBS ab2 A B 1 1", "OBS bc B C 0 1", "OBS bc2 B C 1 1",
+    ]) == "OK 1"
+    send_all("ann", ["LOOSEN C"])
+    expect send("ann", "FIT LOCAL").starts_with("OK")
+    expect report("ann", "MOVES") == ["C 1 2 1"]
+    expect send("ann", "COMMIT rounded") == "OK 2"
+  })
+}
+
 test "a marker is only kept while it's connected to a fixed one" {
   with_base(() => {
     send_all("ann", ["EXCLUDE ef", "OBS fg F G 100000 500"])

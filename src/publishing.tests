@@ -273,9 +273,9 @@ fn World.commit(edit self, who: Int) {
     return
   }
 
-  // Only local work can leave heights that a fit of the same observations would move.
-  is_change = after != @published
-    or (@local_work.has_any(surveyor.network) and not surveyor.preview.is_empty())
+  // The same observations give the same heights, unless this fit or an earlier one was local.
+  may_move = surveyor.local_part is not none or @local_work.has_any(surveyor.network)
+  is_change = after != @published or (may_move and not surveyor.preview.is_empty())
   expect reply == if is_change { "OK" } else { "ERR unchanged" }
   if surveyor.local_part is some(part) {
     @check_heights(part, marker => surveyor.network.has(marker))
