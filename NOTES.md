@@ -1,7 +1,12 @@
 # Notes
 
 ## Open questions
-None.
+- **Should there be a way to correct a marker that an edition has fixed?** The ticket for
+  `FIT WITHOUT` says that `COMMIT` publishes such a fit as it was previewed. If the hold that it
+  left out is a published one, that would move a fixed height or let it go, which SPEC.md and rule 2
+  forbid. So that fit can only be previewed, and its `COMMIT` gets `ERR already_fixed marker`. A fit
+  without a hold that's only in the draft is committed as the ticket says. To allow the other, the
+  owner would have to change rule 2.
 
 ## Rules that must always hold
 1. A marker with no connection to a fixed marker never receives a height.
@@ -23,10 +28,23 @@ None.
 12. Keeping a marker never fixes it, and never stands in for a connection to a fixed marker.
 13. A plain fit of the same observations and fixed markers gives the same heights, whatever local
     editions came before.
+14. A fit without a marker's hold gives just the heights, sigmas, residuals and scores that a plain
+    fit would if that marker had never been fixed.
+15. Fitting without a hold never changes my draft, and my next `FIT` or `FIT LOCAL` uses that hold
+    again.
 
 ## Other rules
-- A committed hold is permanent, and every later fit uses it. No command changes or releases it. If
-  one was wrong, a surveyor can exclude its observations and use a new marker.
+- A committed hold is permanent, and every later fit uses it, apart from a `FIT WITHOUT` its marker.
+  No command changes or releases it. If one was wrong, a surveyor can exclude its observations and
+  use a new marker.
+- A fit without a published hold can't be committed even if it puts the marker at just its fixed
+  height, since it would be published as `fitted` and could move later. `stale`, `conflict` and
+  `duplicate` are named before that refusal.
+- Committing a fit without a draft's hold ends the draft as any commit does, and that hold goes with
+  it. Its marker is published even if it has no observations, as `untied`.
+- `not_fixed` is named before a conflict in the draft. A draft's hold that differs from one that a
+  colleague has since published gets `ERR already_fixed`, even from a `FIT WITHOUT` that marker.
+- `WITHOUT` is followed by a marker's name, so `FIT WITHOUT LOCAL` is about a marker named `LOCAL`.
 - Failing loops don't stop a commit.
 - A published marker that an exclusion cuts off from every fixed one loses its height. The preview
   shows that first.
