@@ -10,6 +10,7 @@ import ./network { is_connected, Network, reaches_connected }
 import ./refusal { Refusal }
 import ./scope { Scope }
 import ./state { database, State }
+import ./survey { Method }
 
 const max_fits_at_once = 4
 const max_wait_for_turn = 2m
@@ -22,7 +23,7 @@ const max_fit_memory = 1 << 30
 pub type Proposal {
   pub readonly changes: Changes,
   pub readonly base_edition: Int,  // The latest one when its network was gathered.
-  pub readonly is_local: Bool,
+  pub readonly method: Method,
   pub readonly fit: Fit,
   pub readonly base: ProofOnly<State>,     // What was published then.
   pub readonly whole: ProofOnly<Network>,  // The connected network, with no marker kept.
@@ -31,7 +32,7 @@ pub type Proposal {
   claim scope.is_network_of(@whole, @base, @changes)
   claim scope.is_all_reached(@whole, @base, @changes)
   claim local.has_same_markers(@fit.network.nodes, @whole.nodes)
-  claim if @is_local {
+  claim if @method is :local {
     local.is_local_part(@fit.network, @whole, @changes)
   } else {
     identical(@fit.network, @whole)
@@ -42,38 +43,41 @@ pub type Proposal {
     (estimate is not none) == is_connected(@whole, node)
   }
 
-pub fn Proposal.new(gathered: Scope, is_local: Bool) -> Proposal {
-  claim result.is_local == is_local
+pub fn Proposal.new(gathered: Scope) -> Proposal {
+  claim result.method == gathered.method
 
-  Scope { changes, base_edition, network, base } = gathered
-  fit = Fit(if is_local { local.narrow(network, changes) } else { network })
+  Scope { changes, method, base_edition, network, base } = gathered
+  fit = Fit(if method is :local { local.narrow(network, changes) } else { network })
   proof reaches_connected(fit.network, fit.estimates.map(estimate => estimate is not none))
   prove every node, estimate in fit.estimates {
     (estimate is not none) == is_connected(network, node)
   } by {
-    if is_local { local.keeps_connections(fit.network, network, changes) }
+    if method is :local { local.keeps_connections(fit.network, network, changes) }
   }
 
-  Proposal { changes, base_edition, is_local, fit, base, whole: proof_only(network) }
+  Proposal { changes, base_edition, method, fit, base, whole: proof_only(network) }
 }
 
+pub fn Proposal.is_local(self) -> Bool { @method is :local }
+
 // Other sessions are served meanwhile.
-pub fn calculate(changes: Changes, is_local: Bool) -> Frozen<Proposal> {
+pub fn calculate(changes: Changes, method: Method) -> Frozen<Proposal> {
   if changes.size() == 0 { fail Refusal(:empty_draft) }
   slots.run_when_free("fits", () => max_fits_at_once, max_wait_for_turn, () => {
-    calculate_within_limits(changes, is_local)
+    calculate_within_limits(changes, method)
   }) else fail Refusal(:busy)
 }
 
-fn calculate_within_limits(changes: Changes, is_local: Bool) -> Frozen<Proposal> {
+fn calculate_within_limits(changes: Changes, method: Method) -> Frozen<Proposal> {
   allowance = min(max_fit_memory, memory.spare_bytes())
   if allowance == 0 { fail Refusal(:full) }
   tasks.isolated(limits: tasks.Limits { cpu: :total(max_fit_time), memory: allowance }, () => {
     published = database.state()
 
     // Work that reads the store has to stay on this core, so the long part is a call of its own.
-    gathered = cores.compute(() => Frozen.of(Scope(published, changes))) else fail Refusal(:busy)
-    cores.compute(() => Frozen.of(Proposal(gathered, is_local))) else fail Refusal(:busy)
+    gathered =
+      cores.compute(() => Frozen.of(Scope(published, changes, method))) else fail Refusal(:busy)
+    cores.compute(() => Frozen.of(Proposal(gathered))) else fail Refusal(:busy)
   }) catch tasks.StopReport(report) {
     Log.line("a fit was stopped: {report}")
     fail match report.reason {

@@ -1,14 +1,14 @@
 // Parses a line into a request, and lays out a reply that has rows. README.md lists the commands.
 import ./refusal { Refusal }
 import ./reports { Report }
-import ./survey { Height, Name, Observation, Radius, Rise, Sigma }
+import ./survey { Height, Method, Name, Observation, Radius, Rise, Sigma }
 
 // The most rows that one reply may have.
 pub const max_rows = 1_000
 
 pub type RowCount = Int where 1 <= it <= max_rows
 
-pub type Request = query(Query) | command(Command) | fit(is_local: Bool) | commit(title: Name)
+pub type Request = query(Query) | command(Command) | fit(Method) | commit(title: Name)
 
 // A request that only concerns the session.
 pub type Command =
@@ -120,7 +120,7 @@ fn parse_fetch(arguments: [Str]) -> Command {
 }
 
 fn parse_fit(arguments: [Str]) -> Request {
-  if arguments is ["LOCAL"] { :fit(true) } else { without(arguments, :fit(false)) }
+  if arguments is ["LOCAL"] { :fit(:local) } else { without(arguments, :fit(:plain)) }
 }
 
 fn without(arguments: [Str], take request: Request) -> Request {

@@ -36,7 +36,7 @@ test "LOOSEN reaches from 0 to 1,000 sections, and 0 if it doesn't say" {
 }
 
 test "FIT takes LOCAL, or nothing" {
-  expect parse("FIT") == :fit(false) and parse("FIT LOCAL") == :fit(true)
+  expect parse("FIT") == :fit(:plain) and parse("FIT LOCAL") == :fit(:local)
   expect refuses("FIT NEARBY") and refuses("FIT LOCAL 1") and refuses("FIT local")
 }
 

@@ -35,7 +35,7 @@ fn save(proposal: Frozen<Proposal>, title: Name, surveyor: Str) -> Int {
 
     // **A local fit never moves a published height that wasn't loosened or fixed,** and only takes
     // one away from a marker that's cut off.
-    claim if succeeds and (old state).follows(proposal.base) and proposal.is_local {
+    claim if succeeds and (old state).follows(proposal.base) and proposal.is_local() {
       leaves_heights_alone(old state, state, proposal)
     }
 
@@ -44,7 +44,7 @@ fn save(proposal: Frozen<Proposal>, title: Name, surveyor: Str) -> Int {
       fixes_only_holds(old state, state, proposal.changes)
     }
 
-    claim if succeeds { state.editions.row(result)?.is_local == proposal.is_local }
+    claim if succeeds { state.editions.row(result)?.is_local == proposal.is_local() }
 
     // What's saved is what `publish` wrote.
     claim if succeeds {
@@ -52,11 +52,11 @@ fn save(proposal: Frozen<Proposal>, title: Name, surveyor: Str) -> Int {
         and writes_observations(old state, state, proposal.changes)
     }
 
-    edition = Edition { title, surveyor, time: tx.now, is_local: proposal.is_local }
+    edition = Edition { title, surveyor, time: tx.now, is_local: proposal.is_local() }
     number = publish(edit state, proposal, edition)
     prove if (old state).follows(proposal.base) {
       fixes_only_holds(old state, state, proposal.changes)
-        and (not proposal.is_local or leaves_heights_alone(old state, state, proposal))
+        and (not proposal.is_local() or leaves_heights_alone(old state, state, proposal))
     } by {
       does_no_harm(old state, state, proposal)
     }
@@ -336,7 +336,7 @@ proof fn does_no_harm(before: State, after: State, proposal: Proposal) {
   require writes_heights(before, after, proposal.fit)
   require scope.has_edges_of(proposal.whole, after, Changes {})
   claim fixes_only_holds(before, after, proposal.changes)
-  claim if proposal.is_local { leaves_heights_alone(before, after, proposal) }
+  claim if proposal.is_local() { leaves_heights_alone(before, after, proposal) }
 
   ties.only_connected_are_tied(after, proposal.whole)
 }

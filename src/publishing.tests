@@ -30,14 +30,14 @@ fn World.send(edit self, who: Int, line: Str) -> Text {
   match protocol.parse(line) {
     :command(command) => session.run(@state, command)
     :query(query) => queries.answer(@state, query)
-    :fit(is_local) => {
-      session.adopt(Frozen.of(Proposal(scope.Scope(@state, session.draft.changes), is_local)))
+    :fit(method) => {
+      session.adopt(Frozen.of(Proposal(scope.Scope(@state, session.draft.changes, method))))
       "OK"
     }
     :commit(title) => {
       fitted = session.current_proposal() else return "ERR no_fit"
       var after = copy @state
-      edition = Edition { title, surveyor: "", time: Moment.epoch(), is_local: fitted.is_local }
+      edition = Edition { title, surveyor: "", time: Moment.epoch(), is_local: fitted.is_local() }
       _ = publish(edit after, fitted, edition)
       @state = after
       "OK"

@@ -3,7 +3,7 @@ import ./draft { Changes, mentions, Staged }
 import ./network { Edge, Network, Node, Steps }
 import ./refusal { Refusal }
 import ./state { State }
-import ./survey { Height, Name, Observation }
+import ./survey { Height, Method, Name, Observation }
 
 // The most markers that one fit may cover, and the most observations.
 const max_network_size = 200_000
@@ -11,6 +11,7 @@ const max_network_size = 200_000
 // What one fit covers. Its claims carry what `gather` proves over to the core that does the fit.
 pub type Scope {
   pub readonly changes: Changes,
+  pub readonly method: Method,
   pub readonly base_edition: Int,
   pub readonly network: Network,
   pub readonly base: ProofOnly<State>,
@@ -18,9 +19,9 @@ pub type Scope {
   claim @base_edition == @base.edition_count()
   claim is_network_of(@network, @base, @changes) and is_all_reached(@network, @base, @changes)
 
-pub fn Scope.new(state: State, changes: Changes) -> Scope {
+pub fn Scope.new(state: State, changes: Changes, method: Method) -> Scope {
   network = gather(state, changes)
-  Scope { changes, base_edition: state.latest_edition(), network, base: proof_only(state) }
+  Scope { changes, method, base_edition: state.latest_edition(), network, base: proof_only(state) }
 }
 
 // The markers that have been found so far, and the observations that are used between them.

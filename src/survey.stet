@@ -18,6 +18,9 @@ pub type Radius = Int where 0 <= it <= max_radius
 
 pub type Name = Text where is_name(it)
 
+// The sort of fit that's asked for.
+pub type Method = plain | local
+
 // `to` was measured to be `rise` above `from`, with a standard deviation of `sigma`.
 pub data Observation { from: Name, to: Name, rise: Rise, sigma: Sigma } where from != to
 

@@ -89,8 +89,8 @@ fn respond(edit session: Session, surveyor: Str, line: [u8]) -> Text
       if command.needs_memory() and memory.spare_bytes() == 0 { fail Refusal(:full) }
       session.run(database.state(), command)
     }
-    :fit(is_local) => {
-      calculated = proposal.calculate(session.draft.changes, is_local)
+    :fit(method) => {
+      calculated = proposal.calculate(session.draft.changes, method)
       session.adopt(calculated)
       "OK {reports.summary(calculated.fit)}"
     }
