@@ -395,18 +395,20 @@ test "a conflict is named before a reused id or a moved hold, which stay once it
 // ## Local fits
 
 // A loop of five markers, with a spur from E to F.
+const loop_and_spur: List<Text> = [
+  "FIX A 0",
+  "OBS ab A B 1000000 500",
+  "OBS bc B C 1000000 500",
+  "OBS cd C D 1000000 500",
+  "OBS de D E -1000000 500",
+  "OBS ea E A -2000000 500",
+  "OBS ef E F 500000 500",
+]
+
 fn with_base(scenario: fn()) {
   with_server(() => {
     log_in("ann")
-    expect publish("ann", [
-      "FIX A 0",
-      "OBS ab A B 1000000 500",
-      "OBS bc B C 1000000 500",
-      "OBS cd C D 1000000 500",
-      "OBS de D E -1000000 500",
-      "OBS ea E A -2000000 500",
-      "OBS ef E F 500000 500",
-    ]) == "OK 1"
+    expect publish("ann", loop_and_spur) == "OK 1"
     scenario()
   })
 }
@@ -578,6 +580,91 @@ test "a new hold is checked against its kept neighbors, and doesn't move them" {
     expect loop_rows("ann") == ["fails 2000 1500 cd", "fails 2000 1500 de"]
     expect send("ann", "COMMIT d") == "OK 2"
     expect send("ann", "HEIGHT D\nHEIGHT C") == "OK 3002000 fixed 2\nOK 2000000 fitted 1"
+  })
+}
+
+// ## Fitting without a hold
+
+// The same loop and spur, with D fixed 6 mm above where the leveling puts it.
+fn with_wrong_hold(scenario: fn()) {
+  with_server(() => {
+    log_in("ann")
+    expect publish("ann", loop_and_spur + ["FIX D 3006000"]) == "OK 1"
+    scenario()
+  })
+}
+
+const closing_fit =
+  "OK markers=6 observations=6 untied=0 loops=1 failing=0 suspects=0 moves=5 sigma0=0.00"
+
+test "a fit without a hold shows where the leveling puts the marker, even on an empty draft" {
+  with_wrong_hold(() => {
+    expect send("ann", "FIT WITHOUT D") == closing_fit
+    expect report("ann", "MOVES")[..2] == ["D 3006000 3000000 -6000", "C 2004000 2000000 -4000"]
+    heights = report("ann", "HEIGHTS")
+    expect heights.has("A 0 0 fixed") and heights.has("D 3000000 548 fitted")
+    expect loop_rows("ann") == ["closes 0 3354 ab bc cd de ea"]
+    expect send("ann", "STATUS") == "OK observations=0 excluded=0 holds=0 fitted=yes"
+    expect send("ann", "HEIGHT D") == "OK 3006000 fixed 1"
+    expect send("ann", "FIT") == "ERR empty_draft"
+  })
+}
+
+test "a hold is left out of both the draft and the editions, and no other is" {
+  with_wrong_hold(() => {
+    send_all("ann", ["FIX D 3006000"])
+    expect send("ann", "FIT WITHOUT D") == closing_fit
+    expect send("ann", "STATUS") == "OK observations=0 excluded=0 holds=1 fitted=yes"
+    expect send("ann", "FIT WITHOUT A") == closing_fit
+    heights = report("ann", "HEIGHTS")
+    expect heights.has("A 6000 548 fitted") and heights.has("D 3006000 0 fixed")
+  })
+}
+
+test "the next fit uses the hold again" {
+  with_wrong_hold(() => {
+    send_all("ann", ["OBS bd B D 2001000 500"])
+    local = send("ann", "FIT LOCAL")
+    expect send("ann", "FIT WITHOUT D")
+      == "OK markers=6 observations=7 untied=0 loops=2 failing=0 suspects=0 moves=5 sigma0=0.95"
+    expect report("ann", "HEIGHTS").has("D 3000364 477 fitted")
+    expect send("ann", "FIT LOCAL") == local
+    expect report("ann", "HEIGHTS").has("D 3006000 0 fixed")
+
+    expect send("ann", "FIT WITHOUT D\nFIT").lines()[1]
+      == "OK markers=6 observations=7 untied=0 loops=3 failing=1 suspects=6 moves=2 sigma0=6.87"
+    expect send("ann", "COMMIT again") == "OK 2"
+    expect send("ann", "HEIGHT D\nHEIGHT B") == "OK 3006000 fixed 2\nOK 1003200 fitted 2"
+  })
+}
+
+test "a fit without a hold covers its marker's network and the draft's, and may leave one untied" {
+  with_base(() => {
+    send_all("ann", ["FIX X 5", "OBS xy X Y 10 1"])
+    expect send("ann", "FIT WITHOUT A")
+      == "OK markers=8 observations=7 untied=6 loops=1 failing=0 suspects=0 moves=8 sigma0=0.00"
+    expect report("ann", "MOVES")[0] == "A 0 none none"
+    expect report("ann", "HEIGHTS").last() == "Y 15 1 fitted"
+  })
+}
+
+test "FIT WITHOUT takes just one marker, which has to be fixed" {
+  with_wrong_hold(() => {
+    expect send("ann", "FIT WITHOUT B\nFIT WITHOUT Z") == "ERR not_fixed B\nERR not_fixed Z"
+    for rest in ["WITHOUT", "WITHOUT A D", "without D", "LOCAL WITHOUT D", "WITHOUT D LOCAL"] {
+      expect send("ann", "FIT {rest}") == "ERR bad_arguments"
+    }
+  })
+}
+
+test "a fit without a hold is refused for a conflict, even one about that hold" {
+  with_server(() => {
+    overtake_a_review()
+    expect send("ann", "FIT WITHOUT B\nFIT WITHOUT A") == "ERR not_fixed B\nERR conflict q"
+
+    send_all("ann", ["DROP q", "FIX B 1"])
+    expect publish("bo", ["FIX B 2"]) == "OK 3"
+    expect send("ann", "FIT WITHOUT B") == "ERR already_fixed B"
   })
 }
 

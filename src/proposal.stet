@@ -29,8 +29,8 @@ pub type Proposal {
   pub readonly whole: ProofOnly<Network>,  // The connected network, with no marker kept.
 }
   claim @base_edition == @base.edition_count()
-  claim scope.is_network_of(@whole, @base, @changes)
-  claim scope.is_all_reached(@whole, @base, @changes)
+  claim scope.is_network_of(@whole, @base, @changes, @method)
+  claim scope.is_all_reached(@whole, @base, @changes, @method)
   claim local.has_same_markers(@fit.network.nodes, @whole.nodes)
   claim if @method is :local {
     local.is_local_part(@fit.network, @whole, @changes)
@@ -62,7 +62,7 @@ pub fn Proposal.is_local(self) -> Bool { @method is :local }
 
 // Other sessions are served meanwhile.
 pub fn calculate(changes: Changes, method: Method) -> Frozen<Proposal> {
-  if changes.size() == 0 { fail Refusal(:empty_draft) }
+  if changes.size() == 0 and method is not :without(_) { fail Refusal(:empty_draft) }
   slots.run_when_free("fits", () => max_fits_at_once, max_wait_for_turn, () => {
     calculate_within_limits(changes, method)
   }) else fail Refusal(:busy)

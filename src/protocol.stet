@@ -76,7 +76,7 @@ pub fn parse(line: [u8]) -> Request {
     "CLOSE" => :command(:close(only_name(arguments)))
     "ABORT" => without(arguments, :command(:abort))
     "STATUS" => without(arguments, :command(:status))
-    "FIT" => parse_fit(arguments)
+    "FIT" => :fit(parse_method(arguments))
     "COMMIT" => :commit(only_name(arguments))
     "HEIGHT" => :query(:height(first_name(arguments), optional_number(arguments[1..])))
     "OBSERVATION" => :query(:observation(first_name(arguments), optional_number(arguments[1..])))
@@ -119,8 +119,13 @@ fn parse_fetch(arguments: [Str]) -> Command {
   :fetch(parse_name(cursor), RowCount.of(parse_number(count)) else fail Refusal(:bad_arguments))
 }
 
-fn parse_fit(arguments: [Str]) -> Request {
-  if arguments is ["LOCAL"] { :fit(:local) } else { without(arguments, :fit(:plain)) }
+fn parse_method(arguments: [Str]) -> Method {
+  match arguments {
+    [] => :plain
+    ["LOCAL"] => :local
+    ["WITHOUT", marker] => :without(parse_name(marker))
+    else => fail Refusal(:bad_arguments)
+  }
 }
 
 fn without(arguments: [Str], take request: Request) -> Request {

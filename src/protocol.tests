@@ -35,9 +35,15 @@ test "LOOSEN reaches from 0 to 1,000 sections, and 0 if it doesn't say" {
   expect refuses("TIGHTEN") and refuses("TIGHTEN A 1")
 }
 
-test "FIT takes LOCAL, or nothing" {
+test "FIT takes LOCAL, WITHOUT and a marker, or nothing" {
   expect parse("FIT") == :fit(:plain) and parse("FIT LOCAL") == :fit(:local)
   expect refuses("FIT NEARBY") and refuses("FIT LOCAL 1") and refuses("FIT local")
+
+  for name in ["D", "LOCAL", "WITHOUT"] {
+    expect parse("FIT WITHOUT {name}") == :fit(:without(Name(name)))
+  }
+
+  expect refuses("FIT WITHOUT a=b") and refuses("FIT WITHOUT {"n".repeat(33)}")
 }
 
 test "any line is either parsed or refused" (line: List<u8>) { _ = refuses(line.utf8_lossy()) }

@@ -81,7 +81,7 @@ pub fn publish(edit state: State, proposal: Proposal, edition: Edition) -> Int {
   }
 
   claim if succeeds and is_later {
-    scope.is_network_of(proposal.whole, old state, proposal.changes)
+    scope.is_network_of(proposal.whole, old state, proposal.changes, proposal.method)
   }
 
   // **All of the fit's heights and the draft's observations are published, and no others.**
@@ -278,7 +278,9 @@ proof fn fresh_is_current(state: State, proposal: Proposal) {
     is_unchanged(proposal.base, state, proposal.fit.network.nodes)
   }
 
-  claim if is_fresh { scope.is_network_of(proposal.whole, state, proposal.changes) }
+  claim if is_fresh {
+    scope.is_network_of(proposal.whole, state, proposal.changes, proposal.method)
+  }
 }
 
 spec fn writes_heights(before: State, after: State, fit: Fit) -> Bool {
@@ -332,7 +334,7 @@ spec fn fixes_only_holds(before: State, after: State, changes: Changes) -> Bool 
 }
 
 proof fn does_no_harm(before: State, after: State, proposal: Proposal) {
-  require scope.is_network_of(proposal.whole, before, proposal.changes)
+  require scope.is_network_of(proposal.whole, before, proposal.changes, proposal.method)
   require writes_heights(before, after, proposal.fit)
   require scope.has_edges_of(proposal.whole, after, Changes {})
   claim fixes_only_holds(before, after, proposal.changes)

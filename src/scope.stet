@@ -17,29 +17,43 @@ pub type Scope {
   pub readonly base: ProofOnly<State>,
 }
   claim @base_edition == @base.edition_count()
-  claim is_network_of(@network, @base, @changes) and is_all_reached(@network, @base, @changes)
+  claim is_network_of(@network, @base, @changes, @method)
+  claim is_all_reached(@network, @base, @changes, @method)
 
 pub fn Scope.new(state: State, changes: Changes, method: Method) -> Scope {
-  network = gather(state, changes)
+  network = gather(state, changes, method)
   Scope { changes, method, base_edition: state.latest_edition(), network, base: proof_only(state) }
 }
 
 // The markers that have been found so far, and the observations that are used between them.
 data Found { markers: Set<Name>, used: Map<Name, Observation> }
 
-// Returns the markers that the changes mention, and all that's connected to them, as it would be if
-// the changes were published. An excluded observation connects nothing.
-fn gather(state: State, changes: Changes, max_size: Size = max_network_size) -> Network {
+// Returns the markers that the changes or the method mention, and all that's connected to them, as
+// it would be if the changes were published. An excluded observation connects nothing.
+fn gather(
+  state: State,
+  changes: Changes,
+  method: Method,
+  max_size: Size = max_network_size,
+) -> Network {
   // **A fit gets the whole connected network.**
-  claim if succeeds { is_network_of(result, state, changes) }
+  claim if succeeds { is_network_of(result, state, changes, method) }
 
   // It gets no other markers, so work elsewhere can't make it stale or too large.
-  claim if succeeds { is_all_reached(result, state, changes) }
+  claim if succeeds { is_all_reached(result, state, changes, method) }
+
+  if method is :without(marker) and hold_on(state, changes, marker) is none {
+    fail Refusal(:not_fixed, marker)
+  }
 
   check_conflicts(state, changes)
-  found = find_connected(state, changes, max_size)
-  nodes = nodes_for(state, changes, found.markers)
+  found = find_connected(state, changes, method, max_size)
+  nodes = nodes_for(state, changes, method, found.markers)
   Network { nodes, edges: edges_between(nodes, found.used) }
+}
+
+fn hold_on(state: State, changes: Changes, marker: Name) -> Height? {
+  state.fixed_height(marker) else changes.holds.get(marker)
 }
 
 // Each change was checked as it was made, but another session may have committed since. A draft's
@@ -77,31 +91,33 @@ pub fn check_hold(state: State, marker: Name, height: Height) {
   }
 }
 
-fn find_connected(state: State, changes: Changes, max_size: Size) -> Found {
-  claim if succeeds { result.is_sound(state, changes) }
+fn find_connected(state: State, changes: Changes, method: Method, max_size: Size) -> Found {
+  claim if succeeds { result.is_sound(state, changes, method) }
   claim if succeeds {
     every marker in result.markers { result.has_all_at(state, changes, marker) }
   }
 
-  var found = find_mentioned(state, changes), unvisited = found.markers.keys()
+  var found = find_mentioned(state, changes, method), unvisited = found.markers.keys()
   while unvisited.pop() is some(marker) {
-    invariant found.is_sound(state, changes)
+    invariant found.is_sound(state, changes, method)
     invariant every name in unvisited { found.markers.has(name) }
     invariant every name in found.markers {
       unvisited.has(name) or found.has_all_at(state, changes, name)
     }
 
-    found.visit(state, changes, marker, edit unvisited)
+    found.visit(state, changes, method, marker, edit unvisited)
     if found.markers.size > max_size or found.used.size > max_size { fail Refusal(:too_large) }
   }
 
   found
 }
 
-fn find_mentioned(state: State, changes: Changes) -> Found {
-  claim result.is_sound(state, changes)
+fn find_mentioned(state: State, changes: Changes, method: Method) -> Found {
+  claim result.is_sound(state, changes, method)
 
-  markers = changes.mentioned()
+  var markers = changes.mentioned()
+  if method is :without(marker) { markers.add(marker) }
+
   var used = Map<Name, Observation>()
   for id, staged in changes.observations {
     invariant every done, it in changes.observations {
@@ -123,15 +139,16 @@ fn Found.visit(
   edit self,
   state: State,
   changes: Changes,
+  method: Method,
   marker: Name,
   edit unvisited: List<Name>,
 ) {
-  proved require @is_sound(state, changes) and @markers.has(marker)
-  claim @is_sound(state, changes) and @has_all_at(state, changes, marker)
+  proved require @is_sound(state, changes, method) and @markers.has(marker)
+  claim @is_sound(state, changes, method) and @has_all_at(state, changes, marker)
   claim @extends(old self, unvisited, old unvisited)
 
   for row in state.readings.all_with_key(it => it.marker, marker) {
-    invariant @is_sound(state, changes) and @extends(old self, unvisited, old unvisited)
+    invariant @is_sound(state, changes, method) and @extends(old self, unvisited, old unvisited)
     invariant every id: Name {
       if used_as(state, changes, id) is some(observation) and observation.touches(marker) {
         @used.has(id) or _rest.rows_left().has(id)
@@ -142,21 +159,25 @@ fn Found.visit(
     observation = row.value().observation
     @used[row.key()] = observation
     other = observation.other_end(marker)
-    proof observation_reaches(state, changes, row.key(), marker, other)
+    proof observation_reaches(state, changes, method, row.key(), marker, other)
     if @markers.add(other) { unvisited.push(other) }
   }
 }
 
 // They're numbered in the order of their names, so that a fit doesn't depend on the order in which
 // a campaign was loaded.
-fn nodes_for(state: State, changes: Changes, markers: Set<Name>) -> List<Node> {
+fn nodes_for(state: State, changes: Changes, method: Method, markers: Set<Name>) -> List<Node> {
   claim result.all_distinct(node => node.name)
   claim every name: Name { has_node(result, name) == markers.has(name) }
-  claim every node in result { is_node_of(node, state, changes) }
+  claim every node in result { is_node_of(node, state, changes, method) }
 
   markers.keys().sorted().map(name => Node {
     name,
-    fixed: state.fixed_height(name) else changes.holds.get(name),
+    fixed: if method is :without(marker) and marker == name {
+      none
+    } else {
+      hold_on(state, changes, name)
+    },
     published: state.standing_of(name)?.height(),
   })
 }
@@ -191,14 +212,24 @@ fn edges_between(nodes: [Node], used: Map<Name, Observation>) -> List<Edge> {
 
 // ## Terms for claims
 
-// The network has each marker that the changes mention, once, and holds just those that are fixed.
-pub spec fn is_network_of(network: Network, state: State, changes: Changes) -> Bool {
+// The network has each marker that's mentioned, once, and holds just those that are fixed, apart
+// from one whose hold is left out.
+pub spec fn is_network_of(
+  network: Network,
+  state: State,
+  changes: Changes,
+  method: Method,
+) -> Bool {
   network.nodes.all_distinct(node => node.name)
     and every name: Name {
-      if mentions(changes, name) { has_node(network.nodes, name) }
+      if is_mentioned(changes, method, name) { has_node(network.nodes, name) }
     }
-    and every node in network.nodes { is_node_of(node, state, changes) }
+    and every node in network.nodes { is_node_of(node, state, changes, method) }
     and has_edges_of(network, state, changes)
+}
+
+spec fn is_mentioned(changes: Changes, method: Method, name: Name) -> Bool {
+  mentions(changes, name) or method == :without(name)
 }
 
 // Its edges are the observations that touch its markers and aren't excluded, once each. An edge has
@@ -227,13 +258,16 @@ pub spec fn has_node(nodes: [Node], name: Name) -> Bool {
   any node in nodes { node.name == name }
 }
 
-spec fn is_node_of(node: Node, state: State, changes: Changes) -> Bool {
+spec fn is_node_of(node: Node, state: State, changes: Changes, method: Method) -> Bool {
   if node.is_kept or not node.is_listed { return false }
-  match state.markers.row(node.name)?.standing {
-    some(:fixed(height)) => node.published == height and node.fixed == height
-    some(:fitted(height)) => node.published == height and node.fixed == changes.holds.get(node.name)
-    some(:untied) | none => node.published is none and node.fixed == changes.holds.get(node.name)
+  (published, hold): (Int?, Height?) = match state.markers.row(node.name)?.standing {
+    some(:fixed(height)) => (height, height)
+    some(:fitted(height)) => (height, changes.holds.get(node.name))
+    some(:untied) | none => (none, changes.holds.get(node.name))
   }
+
+  node.published == published
+    and if method == :without(node.name) { node.fixed is none } else { node.fixed == hold }
 }
 
 pub spec fn stands_for(nodes: [Node], edge: Edge, observation: Observation) -> Bool {
@@ -258,43 +292,61 @@ pub spec fn has_conflict(state: State, changes: Changes) -> Bool {
     }
 }
 
-pub spec fn is_all_reached(network: Network, state: State, changes: Changes) -> Bool {
-  every node in network.nodes { is_reached(state, changes, node.name) }
+pub spec fn is_all_reached(
+  network: Network,
+  state: State,
+  changes: Changes,
+  method: Method,
+) -> Bool {
+  every node in network.nodes { is_reached(state, changes, method, node.name) }
 }
 
 // A chain of observations that aren't excluded leads from the marker to one that's mentioned.
-spec fn is_reached(state: State, changes: Changes, name: Name) -> Bool {
-  any steps: Steps { is_reached_within(state, changes, name, steps.count) }
+spec fn is_reached(state: State, changes: Changes, method: Method, name: Name) -> Bool {
+  any steps: Steps { is_reached_within(state, changes, method, name, steps.count) }
 }
 
-spec fn is_reached_within(state: State, changes: Changes, name: Name, steps: Int) -> Bool {
-  if mentions(changes, name) { return true }
+spec fn is_reached_within(
+  state: State,
+  changes: Changes,
+  method: Method,
+  name: Name,
+  steps: Int,
+) -> Bool {
+  if is_mentioned(changes, method, name) { return true }
   steps > 0 and any id: Name {
     used_as(state, changes, id) is some(observation)
       and observation.touches(name)
-      and is_reached_within(state, changes, observation.other_end(name), steps - 1)
+      and is_reached_within(state, changes, method, observation.other_end(name), steps - 1)
   }
 }
 
-proof fn observation_reaches(state: State, changes: Changes, id: Name, near: Name, far: Name) {
+proof fn observation_reaches(
+  state: State,
+  changes: Changes,
+  method: Method,
+  id: Name,
+  near: Name,
+  far: Name,
+) {
   require used_as(state, changes, id) is some(observation)
     and observation.touches(near)
     and observation.other_end(near) == far
-  require is_reached(state, changes, near)
-  claim is_reached(state, changes, far)
+  require is_reached(state, changes, method, near)
+  claim is_reached(state, changes, method, far)
   prove every steps: Steps {
-    if is_reached_within(state, changes, near, steps.count) {
-      is_reached_within(state, changes, far, Steps { count: max(steps.count, 0) + 1 }.count)
+    if is_reached_within(state, changes, method, near, steps.count) {
+      is_reached_within(state, changes, method, far, Steps { count: max(steps.count, 0) + 1 }.count)
     }
   }
 }
 
-// It has all that the changes mention, and only observations that are used, with both their ends.
-spec fn Found.is_sound(self, state: State, changes: Changes) -> Bool {
+// It has all that's mentioned, and only observations that are used, with both their ends.
+spec fn Found.is_sound(self, state: State, changes: Changes, method: Method) -> Bool {
   every name: Name {
-    if mentions(changes, name) { @markers.has(name) }
+    if is_mentioned(changes, method, name) { @markers.has(name) }
   }
-    and every name in @markers { is_reached(state, changes, name) }
+    and every name in @markers { is_reached(state, changes, method, name) }
     and every id, staged in changes.observations { staged.is_excluded or @used.has(id) }
     and every id, observation in @used {
       used_as(state, changes, id) == observation

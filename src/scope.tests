@@ -5,17 +5,17 @@ test "a network may be as large as the limit, but no larger" {
   }
 
   changes.holds["A"] = 0
-  expect gather(state, changes, max_size: 3).edges.size == 3
+  expect gather(state, changes, :plain, max_size: 3).edges.size == 3
 
   changes.holds["D"] = 0
-  expect gather(state, changes, max_size: 3) fails Refusal { reason: :too_large, .. }
+  expect gather(state, changes, :plain, max_size: 3) fails Refusal { reason: :too_large, .. }
 
   changes.holds.swap_remove("D")
   changes.observations["ba"] = Staged {
     observation: Observation { from: "B", to: "A", rise: 0, sigma: 1 },
   }
 
-  expect gather(state, changes, max_size: 3) fails Refusal { reason: :too_large, .. }
+  expect gather(state, changes, :plain, max_size: 3) fails Refusal { reason: :too_large, .. }
 }
 
 test "a network reaches through fixed markers, and stops at excluded observations" {
@@ -38,7 +38,7 @@ test "a network reaches through fixed markers, and stops at excluded observation
   changes.holds["D"] = 4
 
   // F is there although it's cut off, since it has to lose any height that it had.
-  network = gather(state, changes)
+  network = gather(state, changes, :plain)
   expect network.edges.map(edge => edge.id) == ["AB", "CB", "CD", "FG"]
   expect network.nodes.map(node => node.name) == ["A", "B", "C", "D", "F", "G"]
   expect network.nodes.map(node => node.fixed) == [none, 2, none, 4, none, none]

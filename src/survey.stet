@@ -18,8 +18,8 @@ pub type Radius = Int where 0 <= it <= max_radius
 
 pub type Name = Text where is_name(it)
 
-// The sort of fit that's asked for.
-pub type Method = plain | local
+// The sort of fit that's asked for. `without` is a plain one that leaves out that marker's hold.
+pub type Method = plain | local | without(Name)
 
 // `to` was measured to be `rise` above `from`, with a standard deviation of `sigma`.
 pub data Observation { from: Name, to: Name, rise: Rise, sigma: Sigma } where from != to
