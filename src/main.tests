@@ -668,6 +668,82 @@ test "a fit without a hold is refused for a conflict, even one about that hold" 
   })
 }
 
+const held_spur: List<Text> = ["OBS fg F G 100000 500", "FIX G 2650000"]
+
+test "a fit without a draft's hold is committed as previewed, and the hold isn't published" {
+  with_wrong_hold(() => {
+    send_all("ann", held_spur)
+    expect send("ann", "FIT").ends_with(" moves=3 sigma0=34.90")
+    expect send("ann", "FIT WITHOUT G")
+      == "OK markers=7 observations=7 untied=0 loops=2 failing=1 suspects=5 moves=1 sigma0=7.75"
+    expect report("ann", "HEIGHTS").has("G 2603000 791 fitted")
+    expect send("ann", "STATUS") == "OK observations=1 excluded=0 holds=1 fitted=yes"
+    expect send("ann", "COMMIT spur") == "OK 2"
+
+    power_loss()
+    start([])
+    log_in("bo")
+    expect send("bo", "HEIGHT G") == "OK 2603000 fitted 2"
+    expect send("bo", "EDITION").ends_with("Z ann")
+  })
+}
+
+test "a marker that has only its hold is committed as untied, and the other holds as fixed" {
+  with_server(() => {
+    log_in("ann")
+    send_all("ann", ["FIX X 1", "FIX Y 2"])
+    expect send("ann", "FIT WITHOUT X\nCOMMIT y").ends_with("\nOK 1")
+    expect send("ann", "MARKERS") == "OK 2\nX none untied 1\nY 2 fixed 1"
+    expect send("ann", "STATUS") == "OK observations=0 excluded=0 holds=0 fitted=no"
+  })
+}
+
+test "a fit without a hold follows savepoints, and goes stale" {
+  with_wrong_hold(() => {
+    log_in("bo")
+    send_all("ann", held_spur)
+    expect send("ann", "FIT WITHOUT G").starts_with("OK")
+    send_all("ann", ["SAVEPOINT s", "FREE G"])
+    expect send("ann", "STATUS").ends_with("fitted=no")
+    expect send("ann", "FIT WITHOUT G") == "ERR not_fixed G"
+    send_all("ann", ["ROLLBACK s"])
+    expect send("ann", "STATUS").ends_with("fitted=yes")
+
+    send_all("bo", ["OBS ch C H 5000 500"])
+    expect send("bo", "FIT LOCAL\nCOMMIT h").ends_with("\nOK 2")
+    expect send("ann", "COMMIT spur") == "ERR stale C"
+  })
+}
+
+test "a fit without a published hold can't be committed, wherever it puts the marker" {
+  // D is moved, put at just its fixed height, or cut off.
+  height = each(3_006_000, 3_000_000)
+  draft = each<List<Text>>([], ["FIX D {height}"], held_spur, ["EXCLUDE cd", "EXCLUDE de"])
+  with_server(() => {
+    log_in("ann")
+    expect publish("ann", loop_and_spur + ["FIX D {height}"]) == "OK 1"
+    markers = send("ann", "MARKERS")
+    for line in draft { expect send("ann", line) == "OK" }
+    expect send("ann", "FIT WITHOUT D").starts_with("OK")
+
+    status = send("ann", "STATUS")
+    expect send("ann", "COMMIT moved") == "ERR already_fixed D"
+    expect send("ann", "STATUS") == status and send("ann", "MARKERS") == markers
+    expect send("ann", "EDITION 2") == "ERR no_such_edition"
+  })
+}
+
+test "a fit without a published hold is stale only once its network has changed" {
+  with_wrong_hold(() => {
+    log_in("bo")
+    expect send("ann", "FIT WITHOUT D") == closing_fit
+    expect publish("bo", ["FIX X 0"]) == "OK 2"
+    expect send("ann", "COMMIT moved") == "ERR already_fixed D"
+    expect publish("bo", ["OBS fg F G 100000 500"]) == "OK 3"
+    expect send("ann", "COMMIT moved") == "ERR stale F"
+  })
+}
+
 // ## Privacy
 // The same requests are sent to two servers. On just one of them, Ann is also working in private.
 

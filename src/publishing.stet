@@ -95,11 +95,11 @@ pub fn publish(edit state: State, proposal: Proposal, edition: Edition) -> Int {
 
   claim if succeeds { keeps_unseen_decisions(old state, state, proposal.changes) }
 
-  // Afterward, the draft's holds are fixed, and the connected network's observations are just those
-  // that are published and included at its markers.
+  // Afterward, the draft's holds are fixed, apart from one that was left out, and the connected
+  // network's observations are just those that are published and included at its markers.
   claim if succeeds and is_later {
     every name, height in proposal.changes.holds {
-      state.markers.row(name)?.standing == :fixed(height)
+      proposal.method == :without(name) or state.markers.row(name)?.standing == :fixed(height)
     }
   }
 
@@ -108,11 +108,12 @@ pub fn publish(edit state: State, proposal: Proposal, edition: Edition) -> Int {
   // **Every published height is still connected to a fixed marker.**
   claim if succeeds and is_later and heights_are_tied(old state) { heights_are_tied(state) }
 
-  // A commit is refused for just three reasons.
+  // A commit is refused for just four reasons.
   claim if is_later {
     fails
       == (is_stale(old state, proposal)
         or scope.has_conflict(old state, proposal.changes)
+        or releases_a_hold(old state, proposal)
         or (writes_heights(old state, old state, proposal.fit)
           and writes_observations(old state, old state, proposal.changes)))
   }
@@ -120,6 +121,7 @@ pub fn publish(edit state: State, proposal: Proposal, edition: Edition) -> Int {
   proof fresh_is_current(state, proposal)
   check_is_fresh(state, proposal)
   scope.check_conflicts(state, proposal.changes)
+  check_releases_nothing(state, proposal)
   state.add_edition(edition)
   touched = put_readings(edit state, proposal.changes)
   prove every name in touched { scope.has_node(proposal.whole.nodes, name) }
@@ -224,16 +226,26 @@ fn put_markers(edit state: State, fit: Fit, touched: Set<Name>) -> Bool {
 
 // Nothing can join a network, leave it or change within it without marking one of its markers.
 fn check_is_fresh(state: State, proposal: Proposal) {
-  claim fails == (is_stale(state, proposal) or moves_a_hold(state, proposal.fit.network.nodes))
+  claim fails == (is_stale(state, proposal) or moves_a_hold(state, proposal))
 
   for node in proposal.fit.network.nodes {
     marker = state.markers.get(node.name) else continue
 
     // A new hold marks its marker too, so it's only a proof that needs the second test.
     if marker.edition > proposal.base_edition
-        or (marker.standing is :fixed(height) and node.fixed != height) {
+        or (marker.standing is :fixed(height)
+          and node.fixed != height
+          and not proposal.method.leaves_out(node.name)) {
       fail Refusal(:stale, node.name)
     }
+  }
+}
+
+// A fit without a published hold is only a preview. Even if it gave the marker just its fixed
+// height, it would publish that as a fitted one, which the next edition could move.
+fn check_releases_nothing(state: State, proposal: Proposal) {
+  if proposal.method is :without(marker) and state.fixed_height(marker) is not none {
+    fail Refusal(:already_fixed, marker)
   }
 }
 
@@ -248,10 +260,16 @@ spec fn is_stale(state: State, proposal: Proposal) -> Bool {
   any node in proposal.fit.network.nodes { state.is_marked(node.name, proposal.base_edition) }
 }
 
-spec fn moves_a_hold(state: State, nodes: [Node]) -> Bool {
-  any node in nodes {
-    state.markers.row(node.name)?.standing is some(:fixed(height)) and node.fixed != height
+spec fn moves_a_hold(state: State, proposal: Proposal) -> Bool {
+  any node in proposal.fit.network.nodes {
+    state.markers.row(node.name)?.standing is some(:fixed(height))
+      and node.fixed != height
+      and proposal.method != :without(node.name)
   }
+}
+
+spec fn releases_a_hold(state: State, proposal: Proposal) -> Bool {
+  proposal.method is :without(marker) and state.markers.row(marker)?.standing is some(:fixed(_))
 }
 
 // These markers are as they were, and so is each observation that touches one, or used to.

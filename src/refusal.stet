@@ -24,7 +24,7 @@ pub type Reason =
   | no_such_cursor       // It was never opened, or has been closed.
   | too_many_cursors     // Close one first.
   | too_large            // The network is more than one fit may cover.
-  | already_fixed        // An edition has fixed that marker at another height.
+  | already_fixed        // An edition has fixed that marker, and this would move or release it.
   | stale                // An edition has changed the network at that marker since the fit.
   | conflict             // An edition has since excluded or included that one the other way.
   | unchanged            // The edition would be the same as the last one.

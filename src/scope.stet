@@ -173,11 +173,7 @@ fn nodes_for(state: State, changes: Changes, method: Method, markers: Set<Name>)
 
   markers.keys().sorted().map(name => Node {
     name,
-    fixed: if method is :without(marker) and marker == name {
-      none
-    } else {
-      hold_on(state, changes, name)
-    },
+    fixed: if method.leaves_out(name) { none } else { hold_on(state, changes, name) },
     published: state.standing_of(name)?.height(),
   })
 }

@@ -21,6 +21,8 @@ pub type Name = Text where is_name(it)
 // The sort of fit that's asked for. `without` is a plain one that leaves out that marker's hold.
 pub type Method = plain | local | without(Name)
 
+pub fn Method.leaves_out(self, name: Name) -> Bool { self is :without(marker) and marker == name }
+
 // `to` was measured to be `rise` above `from`, with a standard deviation of `sigma`.
 pub data Observation { from: Name, to: Name, rise: Rise, sigma: Sigma } where from != to
 
