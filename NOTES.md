@@ -51,9 +51,9 @@
 - Anyone with a token may do everything, and nobody else may do anything. There are no quotas, so
   one surveyor can use all of the memory or all four places for fits.
 - A network is connected by its included observations, even through fixed markers. Any edition
-  that adds, excludes or includes an observation at one of its markers, or changes a height or a
-  hold there, makes a fit stale, even if a later edition undoes that, or it's outside a local fit's
-  reports.
+  that first publishes one of its markers, adds, excludes or includes an observation at one, or
+  changes a height or a hold there, makes a fit stale, even if a later edition undoes that, or it's
+  outside a local fit's reports.
 - An observation's id is unique across all editions, and what it measured never changes. To correct
   one, exclude it and add another.
 - Excluded observations and untied markers are committed too, so that a later campaign can use them.

@@ -17,6 +17,13 @@ pub fn Survey.with_changes(self, changes: Survey) -> Survey {
   merged
 }
 
+// The survey as it would be if this marker had never been fixed.
+pub fn Survey.without_hold(self, marker: Int?) -> Survey {
+  var rest = copy self
+  rest.fixed.retain((held, _) => marker != held)
+  rest
+}
+
 pub fn Survey.mentioned(self) -> Set<Int> {
   Set.of(@fixed.keys() + @loosened.keys() + @measurements.values().flat_map(it => [it.from, it.to]))
 }

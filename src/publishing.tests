@@ -14,11 +14,13 @@ data Surveyor {
   is_stale: Bool = false,
   preview: List<Text> = [],
   local_part: Survey? = none,  // What the last fit used, if it was local.
+  left_out: Int? = none,       // The marker whose hold it left out.
 }
 
 data World {
   state: State = State(),
   published: Survey = Survey {},
+  markers: Set<Int> = Set(),  // Those that are published, even with no observation or hold.
   surveyors: List<Surveyor> = [Surveyor {}, Surveyor {}],
   editions: List<List<Text>> = [],   // What each one said when it was new.
   reversals: List<List<Text>> = [],  // The published observations that each excluded or included.
@@ -125,7 +127,7 @@ fn World.loosen(edit self, who: Int, edit rng: Rng) {
     had_one = @surveyors[who].changes.loosened.swap_remove(marker) is not none
     expect @send(who, "TIGHTEN {marker}")
       == if had_one { "OK" } else { "ERR not_in_draft {marker}" }
-  } else if @published.mentioned().has(marker) {
+  } else if @markers.has(marker) {
     expect @send(who, "LOOSEN {marker} {radius}") == "OK"
     @surveyors[who].changes.loosened[marker] = radius
   } else {
@@ -133,8 +135,21 @@ fn World.loosen(edit self, who: Int, edit rng: Rng) {
   }
 }
 
-fn World.fit(edit self, who: Int, is_local: Bool = false) {
-  request = if is_local { "FIT LOCAL" } else { "FIT" }
+fn World.fit(edit self, who: Int, is_local: Bool = false, left_out: Int? = none) {
+  request = if left_out is some(marker) {
+    "FIT WITHOUT {marker}"
+  } else if is_local {
+    "FIT LOCAL"
+  } else {
+    "FIT"
+  }
+
+  changes = @surveyors[who].changes
+  if left_out is some(marker) and not @published.with_changes(changes).fixed.has(marker) {
+    expect @send(who, request) == "ERR not_fixed {marker}"
+    return
+  }
+
   conflicts = @conflicts(who)
   if not conflicts.is_empty() {
     reply = @send(who, request)
@@ -142,7 +157,6 @@ fn World.fit(edit self, who: Int, is_local: Bool = false) {
     return
   }
 
-  changes = @surveyors[who].changes
   moves_a_hold =
     changes.fixed.any((marker, height) => { (@published.fixed.get(marker) else height) != height })
   if moves_a_hold {
@@ -150,13 +164,16 @@ fn World.fit(edit self, who: Int, is_local: Bool = false) {
     return @start_again(who)
   }
 
-  expect @send(who, request) == "OK"
-  whole = @published.with_changes(changes)
-  network = whole.connected_to(changes.mentioned())
+  draft = copy @surveyors[who].session.draft.changes
+  expect @send(who, request) == "OK" and @surveyors[who].session.draft.changes == draft
+  whole = @published.with_changes(changes).without_hold(left_out)
+  var mentioned = changes.mentioned()
+  if left_out is some(marker) { mentioned.add(marker) }
+  network = whole.connected_to(mentioned)
   local_part: Survey? = if is_local { whole.local_part(changes, @heights()) } else { none }
   survey = local_part else whole
-  if is_local {
-    @check_local_reports(who, survey)
+  if is_local or left_out is not none {
+    @check_reports(who, survey.around(network), mentioned)
   } else {
     expect @rows(who, "HEIGHTS").size == network.size
   }
@@ -168,16 +185,24 @@ fn World.fit(edit self, who: Int, is_local: Bool = false) {
   check_runs(survey.around(network), loops)
 
   preview = @rows(who, "MOVES")
-  @surveyors[who] = Surveyor { ..@surveyors[who], network, is_stale: false, preview, local_part }
+  @surveyors[who] = Surveyor {
+    ..@surveyors[who],
+    network,
+    is_stale: false,
+    preview,
+    local_part,
+    left_out,
+  }
 }
 
-// The reports are those of a plain fit on an empty server, where the held markers have been fixed.
-fn World.check_local_reports(edit self, who: Int, part: Survey) {
+// The reports are those of a plain fit on an empty server, where just the held markers are fixed.
+fn World.check_reports(edit self, who: Int, part: Survey, mentioned: Set<Int>) {
   changes = @surveyors[who].changes
-  listed = changes.mentioned().union(Survey { measurements: part.measurements }.mentioned())
-  var plain = World {}
+  var plain = World {}, listed = copy mentioned
   for marker, height in part.fixed { plain.hold(0, marker, height) }
   for id, it in part.measurements {
+    if it.is_excluded { continue }
+    listed.extend([it.from, it.to])
     expect plain.send(0, "OBS {id} {it.from} {it.to} {it.rise} {it.sigma}") == "OK"
   }
 
@@ -266,16 +291,25 @@ fn World.commit(edit self, who: Int) {
   if @send(who, "STATUS").contains("fitted=no") { return }
   surveyor = @surveyors[who]
   heights_before = @heights()
-  after = @published.with_changes(surveyor.changes)
+  after = @published.with_changes(surveyor.changes.without_hold(surveyor.left_out))
   reply = @send(who, "COMMIT campaign")
   if surveyor.is_stale {
     expect reply.starts_with("ERR stale")
     return
   }
 
+  // A fixed height never moves, so a published hold is never let go.
+  if surveyor.left_out is some(marker) and @published.fixed.has(marker) {
+    expect reply == "ERR already_fixed {marker}" and @heights() == heights_before
+    return
+  }
+
   // The same observations give the same heights, unless this fit or an earlier one was local.
   may_move = surveyor.local_part is not none or @local_work.has_any(surveyor.network)
-  is_change = after != @published or (may_move and not surveyor.preview.is_empty())
+  new_markers = surveyor.network.difference(@markers)
+  is_change = after != @published
+    or not new_markers.is_empty()
+    or (may_move and not surveyor.preview.is_empty())
   expect reply == if is_change { "OK" } else { "ERR unchanged" }
   if surveyor.local_part is some(part) {
     @check_heights(part, marker => surveyor.network.has(marker))
@@ -310,6 +344,8 @@ fn World.commit(edit self, who: Int) {
   edit other = @surveyors[1 - who]
   if after.around(other.network) != @published.around(other.network) { other.is_stale = true }
   if moved.any(marker => other.network.has(marker)) { other.is_stale = true }
+  if other.network.has_any(new_markers) { other.is_stale = true }
+  @markers.add_all(new_markers)
   @published = after
   @start_again(who)
 }
@@ -377,6 +413,27 @@ test "local and plain fits, in any order, agree with the model" (seed: u32) {
     if rng.below(4) > 0 { world.revise(who, edit rng, "obs{step}") }
     if rng.below(3) == 0 { world.loosen(who, edit rng) }
     if rng.below(4) > 0 { world.fit(who, is_local: rng.below(4) > 0) }
+  }
+
+  for i in 0..world.editions.size { expect world.read_edition("{i + 1}") == world.editions[i] }
+}
+
+test "fits without a hold, among the other sorts, agree with the model" (seed: u32) {
+  var world = World {}, rng = random.new(seed)
+  for step in 0..step_count {
+    who = rng.below(2)
+    if rng.below(2) == 0 { world.commit(who) }
+    if rng.below(4) > 0 { world.revise(who, edit rng, "obs{step}") }
+    if rng.below(6) == 0 { world.loosen(who, edit rng) }
+
+    // A new hold is often the one that's left out, since only such a fit can be committed.
+    marker = rng.below(marker_count)
+    if rng.below(3) == 0 {
+      world.hold(who, marker, world.published.fixed.get(marker) else rng.below(1_000))
+    }
+
+    if rng.below(3) > 0 { world.fit(who, left_out: marker) }
+    if rng.below(4) == 0 { world.fit(who, is_local: rng.below(2) == 0) }
   }
 
   for i in 0..world.editions.size { expect world.read_edition("{i + 1}") == world.editions[i] }
