@@ -751,11 +751,11 @@ test "a fit without a published hold is stale only once its network has changed"
 const sample_lines: List<Text> = [
   "OBS ad A D 700 10", "OBS ad D E 90 5", "OBS bd B D -900 10", "OBS xy X Y 3 1", "FIX D 5700",
   "FIX X 1", "FIX X 2", "LOOSEN B", "LOOSEN D 1", "SAVEPOINT s", "EXCLUDE ab", "EXCLUDE ad",
-  "STATUS", "FIT", "FIT LOCAL", "OPEN c LOOPS", "OPEN c SUSPECTS", "OPEN c MOVES",
-  "OPEN d RESIDUALS", "OPEN e HEIGHTS", "FETCH c 2", "FETCH d 9", "FETCH e 9", "CLOSE d",
-  "HEIGHT B", "HEIGHT D", "HEIGHT X 1", "OBSERVATION ab", "OBSERVATION ad", "EDITION", "EDITION 2",
-  "MARKERS", "MARKERS C", "COMMIT second", "INCLUDE ab", "INCLUDE ad", "ROLLBACK s", "RELEASE s",
-  "DROP ad", "FREE X", "TIGHTEN B", "ABORT",
+  "STATUS", "FIT", "FIT LOCAL", "FIT WITHOUT A", "FIT WITHOUT D", "FIT WITHOUT X", "OPEN c LOOPS",
+  "OPEN c SUSPECTS", "OPEN c MOVES", "OPEN d RESIDUALS", "OPEN e HEIGHTS", "FETCH c 2", "FETCH d 9",
+  "FETCH e 9", "CLOSE d", "HEIGHT B", "HEIGHT D", "HEIGHT X 1", "OBSERVATION ab", "OBSERVATION ad",
+  "EDITION", "EDITION 2", "MARKERS", "MARKERS C", "COMMIT second", "INCLUDE ab", "INCLUDE ad",
+  "ROLLBACK s", "RELEASE s", "DROP ad", "FREE X", "TIGHTEN B", "ABORT",
 ]
 
 // "private" and "ann" are two connections of the same surveyor.
@@ -891,6 +891,27 @@ test "a local commit never puts back a height that a colleague has moved meanwhi
         "OK 2500667 fitted 3\nOK 2600000 fitted 2"
       } else {
         "OK 2501000 fitted 3\nOK 2601000 fitted 3"
+      }
+  })
+}
+
+test "a fit without a draft's hold never releases one that a colleague publishes meanwhile" {
+  with_base(() => {
+    log_in("bo")
+    send_all("ann", ["FIX F 2500000", "OBS fg F G 100000 500"])
+    send_all("bo", ["FIX F 2500000"])
+
+    // Each tries twice, since the other's commit can make the first fit stale.
+    fits = [("ann", "FIT WITHOUT F"), ("bo", "FIT")]
+    replies = simulate(only: [], () => tasks.map(fits, ((who, fit)) => {
+      [1, 2].map(_ => [send(who, fit), send(who, "COMMIT race")][1])
+    }))
+
+    expect (replies[0].last() else "", send("ann", "HEIGHT F\nHEIGHT G"))
+      == if send("ann", "EDITION 2").ends_with(" ann") {
+        ("ERR no_fit", "OK 2500000 fixed 3\nOK 2600000 fitted 2")
+      } else {
+        ("ERR already_fixed F", "OK 2500000 fixed 2\nERR no_such_marker G")
       }
   })
 }
