@@ -83,6 +83,10 @@ def one_long_loop():
     assert [int(row[2]) for row in client.report("MOVES")] == [5 * i for i in range(size)]
     assert client.ask("COMMIT tied").startswith("OK")
 
+    # Leaving out the only hold unties the whole loop, which is never published.
+    assert f" untied={size} loops=1 " in client.ask(f"FIT WITHOUT {name('L', 0)}")
+    assert client.ask("COMMIT released") == f"ERR already_fixed {name('L', 0)}"
+
     # A full draft of LOOSENs that overlap frees half of the loop, and 1,000 markers on each side.
     client.load([f"LOOSEN {name('L', i)} 1000" for i in range(MAX_DRAFT)])
     assert client.ask(f"LOOSEN {name('L', MAX_DRAFT)}") == "ERR draft_full"
@@ -92,6 +96,7 @@ def one_long_loop():
 
     client.load(["ABORT", f"OBS extra {name('L', 0)} {name('L', 1)} 5 1"])
     assert client.ask("FIT") == client.ask("FIT LOCAL") == "ERR too_large"
+    assert client.ask(f"FIT WITHOUT {name('L', 0)}") == "ERR too_large"
 
     # The largest edition rewrites every marker and a full draft of observations.
     client.load(["ABORT"] + [f"EXCLUDE {name('s', i)}" for i in range(0, size, 2)])
@@ -123,6 +128,13 @@ def grid_with_a_blunder():
     assert "failing=0 suspects=0 " in client.ask("FIT")
     assert [int(row[1]) for row in client.report("HEIGHTS")] == truth
     assert client.ask("COMMIT grid").startswith("OK")
+
+    # A wrong hold at the far corner has no effect once it's left out.
+    corner = name("G", side * side - 1)
+    client.load([f"FIX {corner} {truth[-1] + 50_000}"])
+    assert "failing=0 suspects=0 moves=0 " in client.ask(f"FIT WITHOUT {corner}")
+    assert client.ask("COMMIT same") == "ERR unchanged"
+    client.load(["ABORT"])
 
     # Putting the blunder back moves just the diamond of markers that's loosened around it.
     center = pairs[blunder][0]
