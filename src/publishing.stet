@@ -44,6 +44,12 @@ fn save(proposal: Frozen<Proposal>, title: Name, surveyor: Str) -> Int {
       fixes_only_holds(old state, state, proposal.changes)
     }
 
+    // **A hold that a fit left out is neither published nor taken out of an edition.**
+    claim if succeeds and proposal.method is :without(marker) {
+      (old state).markers.row(marker)?.standing is not some(:fixed(_))
+        and state.markers.row(marker)?.standing is some(:fitted(_) | :untied)
+    }
+
     claim if succeeds { state.editions.row(result)?.is_local == proposal.is_local() }
 
     // What's saved is what `publish` wrote.

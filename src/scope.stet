@@ -42,6 +42,11 @@ fn gather(
   // It gets no other markers, so work elsewhere can't make it stale or too large.
   claim if succeeds { is_all_reached(result, state, changes, method) }
 
+  claim (fails Refusal { reason: :not_fixed, .. })
+    == (method is :without(marker)
+      and not changes.holds.has(marker)
+      and state.markers.row(marker)?.standing is not some(:fixed(_)))
+
   if method is :without(marker) and hold_on(state, changes, marker) is none {
     fail Refusal(:not_fixed, marker)
   }

@@ -83,6 +83,9 @@ fn respond(edit session: Session, surveyor: Str, line: [u8]) -> Text
     protocol.parse(line) returns :commit(_) and fitted.changes == (old session).draft.changes
   }
 
+  // **No fit changes the draft,** so a hold that one leaves out is still there for the next.
+  claim if protocol.parse(line) returns :fit(_) { identical(session.draft, (old session).draft) }
+
   match protocol.parse(line) {
     :query(query) => queries.answer(database.state(), query)
     :command(command) => {
