@@ -118,6 +118,45 @@ move. It keeps no markers, so it readjusts earlier local work as if that had nev
 - An edition that touches any part of the connected network makes the fit stale, even outside its
   reports.
 
+## Checking a fixed marker
+If a fixed marker is wrong, `SUSPECTS` blames the good observations that lead to it.
+`FIT WITHOUT marker` leaves out that one hold, and so shows where the leveling puts the marker. Here
+a new benchmark E is said to be at 52 m, but the leveling puts it 50 mm lower.
+
+    > OBS ce C E 450000 500
+    OK
+    > OBS de D E 249800 500
+    OK
+    > FIX E 52000000
+    OK
+    > FIT
+    OK markers=6 observations=9 untied=0 loops=5 failing=1 suspects=9 moves=5 sigma0=42.41
+    > FIT WITHOUT E
+    OK markers=6 observations=9 untied=0 loops=4 failing=0 suspects=0 moves=4 sigma0=0.81
+    > OPEN h HEIGHTS
+    OK 6
+    > FETCH h 5
+    OK 5
+    A 50000000 0 fixed
+    B 50999956 391 fitted
+    C 51500044 391 fitted
+    D 51700200 456 fitted
+    E 51950022 527 fitted
+    > COMMIT benchmark
+    OK 3
+    > HEIGHT E
+    OK 51950022 fitted 3
+
+- It's a plain fit, just as if that marker had never been fixed. The hold may be in the draft, in an
+  edition or in both, and a marker that has none gets `ERR not_fixed marker`.
+- It covers the marker's connected network as well as the draft's, so you can check a published
+  marker with an empty draft. `MOVES` then shows how far out it is, and what that does to its
+  neighbors. If it was its network's only fixed marker, they're all untied.
+- Your draft stays as it is, and the next `FIT` or `FIT LOCAL` uses the hold again.
+- If the hold is only in your draft, `COMMIT` publishes the fit as you previewed it, without the
+  hold. **If an edition has fixed the marker, the fit is only a preview,** and `COMMIT` gets
+  `ERR already_fixed marker`, since a fixed height never moves.
+
 ## Commands
 Each request is one line, and gets `OK …` or `ERR reason [name]`. src/refusal.stet explains the
 reasons. A listing is `OK n` and then n rows. You may send up to 16 MiB of requests without reading,
@@ -135,9 +174,10 @@ but each stands alone, so read the replies to a campaign before you commit it.
 | `STATUS`, `ABORT` | Counts what's in the draft, or starts the session afresh. `loosened=` is only there while the draft has a `LOOSEN`. |
 | `FIT` | Fits the markers that the draft mentions, and all that's connected to them. See below for `ERR conflict`. |
 | `FIT LOCAL` | Fits the same network locally, with the same reply, refusals and limits. |
+| `FIT WITHOUT marker` | A plain fit that leaves out that fixed marker's hold, and covers its network too. |
 | `OPEN cursor report` | Opens a cursor on the fit, and gives its number of rows. |
 | `FETCH cursor n`, `CLOSE cursor` | Lists the next n rows, up to 1,000, or closes the cursor. |
-| `COMMIT title` | Publishes the draft and its last fit, of either sort, as one edition, and gives its number. After `ERR stale`, fit again, and review that. |
+| `COMMIT title` | Publishes the draft and its last fit, of any sort, as one edition, and gives its number. After `ERR stale`, fit again, and review that. |
 | `HEIGHT marker [edition]` | Gives `height kind edition`, where that edition is the last to have touched the marker. |
 | `OBSERVATION id [edition]` | Gives `from to rise sigma included\|excluded edition`. |
 | `EDITION [number]` | Gives `number title time surveyor`, and then `local` if it came from a local fit. |
@@ -180,8 +220,9 @@ A name or an id has up to 32 letters, digits and `-_./`. A rise or a fixed heigh
 0, and a sigma is from 1 µm to 1 m. A draft holds 100,000 observations, holds and `LOOSEN`s in all.
 A fit's connected network may have 200,000 observations and as many markers, even if the fit is
 local. At that size, a long line is fitted in about a second and a square grid in about ten. A local
-fit is usually quicker, and takes up to about a third longer if nearly everything is loosened. A fit
-that needs over two minutes of CPU or 1 GiB is refused.
+fit is usually quicker, and takes up to about a third longer if nearly everything is loosened.
+`FIT WITHOUT` takes as long as a plain fit with the other holds. A fit that needs over two minutes
+of CPU or 1 GiB is refused.
 
 Work gets `ERR full` while three fifths of the server's memory is in use. That's the machine's or
 the container's memory, unless `STET_MEMORY` is set. Four of the largest fits at once need 8 GB.
@@ -189,9 +230,11 @@ the container's memory, unless `STET_MEMORY` is set. Four of the largest fits at
 ## How sure it is
 ### Proved
 **Of every fit that finishes**
-- Its network is the markers that the draft mentions and all that's connected to them, and no
-  others. A plain fit uses each of their observations once, leaves out just the excluded ones, and
-  holds just the markers that are fixed, in an edition or in the draft.
+- Its network is the markers that the draft or `FIT WITHOUT` mentions and all that's connected to
+  them, and no others. A plain fit uses each of their observations once, leaves out just the
+  excluded ones, and holds just the markers that are fixed, in an edition or in the draft.
+- `FIT WITHOUT` does the same, but doesn't hold its own marker, which an edition or the draft has
+  fixed. In the rest of this list, that marker doesn't count as fixed.
 - A local fit keeps just the markers, and uses just the observations, that "A local fit" says. That
   includes how far each `LOOSEN` reaches.
 - A marker gets a height just when a chain of observations connects it to a fixed marker. A kept one
@@ -211,15 +254,17 @@ the container's memory, unless `STET_MEMORY` is set. Four of the largest fits at
 - After a local fit, a published height has only moved if the draft loosened or fixed its marker,
   and is only lost if the marker is no longer connected to a fixed one. †
 - It fixes no marker but those that the draft holds. †
+- After `FIT WITHOUT`, it only succeeds if no edition has fixed that marker, and doesn't fix it.
 - It writes all of the fit's heights and all of the draft's observations and exclusions, as the next
   edition, and changes no other marker or observation.
 - It excludes or includes a published observation only if no edition has changed that since the one
   that the draft noted for it.
-- Afterward, the draft's holds are fixed, and the observations that are included at the network's
-  markers are exactly those that a plain fit used, or that a local fit chose from. †
+- Afterward, the draft's holds are fixed, apart from one that was left out. The observations that
+  are included at the network's markers are exactly those that a plain fit used, or that a local fit
+  chose from. †
 - Once it reaches the store, it's refused exactly when a later edition has touched one of the
-  network's markers, it would reuse an id, reverse a later decision or move a fixed height, or it
-  would change nothing. † The store may still fail to save it.
+  network's markers, it would reuse an id, reverse a later decision, move a fixed height or release
+  one, or it would change nothing. † The store may still fail to save it.
 
 **Of the saved data, through every change**
 - Each published height is connected to a fixed marker. †
@@ -229,6 +274,7 @@ the container's memory, unless `STET_MEMORY` is set. Four of the largest fits at
 **Of a session**
 - A rollback restores exactly the draft that there was at that savepoint. A refused edit, savepoint
   or cursor command changes nothing.
+- No fit of any sort changes the draft.
 - An edit notes an observation's edition only for an `EXCLUDE` or `INCLUDE` of it, and then notes
   the last one to have changed it.
 - No request but `COMMIT` writes to the store, and that commits only its own session's draft. The
@@ -255,6 +301,8 @@ every save as well as proved.
 - That a local fit's reports are those of a plain fit with its kept markers fixed, that `HEIGHTS`
   lists the right markers, and that a plain fit gives exactly the same heights after local editions
   as without them. These use the same model.
+- That the heights, sigmas, loops, residuals and scores of `FIT WITHOUT` are those of a plain fit on
+  a server where its marker was never fixed. This uses the same model.
 - That `FIT` gets `ERR conflict` just when it should, through drops and rollbacks, and that deciding
   again leaves a fit current if no edition has come between. These use the same model.
 - That a fit's work grows in step with repeated runs between the same benchmarks, and that
@@ -265,8 +313,9 @@ every save as well as proved.
 - That sessions outlast a lack of memory. test/memory.py fills a small server, with sessions that
   take turns.
 - Scores, sigmas, parsing, that each command reaches the right part of a session, that `FIT LOCAL`
-  asks for a local fit, that a cursor gives each row once, the text of replies, sign-in, races
-  between sessions and recovery from crashes. test/largest.py runs the largest networks.
+  and `FIT WITHOUT` ask for their sorts of fit, that a cursor gives each row once, the text of
+  replies, sign-in, races between sessions and recovery from crashes. test/largest.py runs the
+  largest networks.
 
 ## The code
 - **main**, **talk** and **protocol** start the server, serve a connection and parse its lines.
