@@ -228,13 +228,16 @@ Work gets `ERR full` while three fifths of the server's memory is in use. That's
 the container's memory, unless `STET_MEMORY` is set. Four of the largest fits at once need 8 GB.
 
 ## How sure it is
+The proofs cover which markers get heights, the loops' errors and what a commit may change. That a
+fitted height is the least squares one is only tested.
+
 ### Proved
 **Of every fit that finishes**
 - Its network is the markers that the draft or `FIT WITHOUT` mentions and all that's connected to
   them, and no others. A plain fit uses each of their observations once, leaves out just the
   excluded ones, and holds just the markers that are fixed, in an edition or in the draft.
-- `FIT WITHOUT` does the same, but doesn't hold its own marker, which an edition or the draft has
-  fixed. In the rest of this list, that marker doesn't count as fixed.
+- `FIT WITHOUT` does the same, but doesn't hold the marker that you name. In the rest of this list,
+  that marker doesn't count as fixed.
 - A local fit keeps just the markers, and uses just the observations, that "A local fit" says. That
   includes how far each `LOOSEN` reaches.
 - A marker gets a height just when a chain of observations connects it to a fixed marker. A kept one
@@ -248,17 +251,17 @@ the container's memory, unless `STET_MEMORY` is set. Four of the largest fits at
   That ties go by id, and which runs are paired in the loops of two legs, are only tested.
 - `MOVES` has a row for just those markers whose published height would change.
 
-**Of a commit**
+**Of a commit** (see "Where the proofs stop" for the †)
 - It only succeeds if all the markers of the fit's network, their holds and every observation that
   touches them are as they were when the fit was calculated. †
-- After a local fit, a published height has only moved if the draft loosened or fixed its marker,
-  and is only lost if the marker is no longer connected to a fixed one. †
+- Committing a local fit only moves a published height if the draft loosened or fixed its marker,
+  and only takes one away if the marker is no longer connected to a fixed one. †
 - It fixes no marker but those that the draft holds. †
-- After `FIT WITHOUT`, it only succeeds if no edition has fixed that marker, and doesn't fix it.
+- Committing a `FIT WITHOUT` never fixes that marker, and is refused if an edition has fixed it.
 - It writes all of the fit's heights and all of the draft's observations and exclusions, as the next
   edition, and changes no other marker or observation.
-- It excludes or includes a published observation only if no edition has changed that since the one
-  that the draft noted for it.
+- It only excludes or includes a published observation if no edition has changed that observation
+  since you sent your `EXCLUDE` or `INCLUDE`.
 - Afterward, the draft's holds are fixed, apart from one that was left out. The observations that
   are included at the network's markers are exactly those that a plain fit used, or that a local fit
   chose from. †
@@ -269,25 +272,26 @@ the container's memory, unless `STET_MEMORY` is set. Four of the largest fits at
 **Of the saved data, through every change**
 - Each published height is connected to a fixed marker. †
 - A fixed height never moves, a measurement is never altered, and an earlier edition's records are
-  never rewritten. A change to a marker or an observation is recorded at the markers concerned.
+  never rewritten.
+- An edition that changes a marker, or an observation at it, counts as having touched that marker.
 
 **Of a session**
-- A rollback restores exactly the draft that there was at that savepoint. A refused edit, savepoint
-  or cursor command changes nothing.
+- A rollback restores exactly the draft that there was at that savepoint. It doesn't bring back an
+  earlier fit.
+- A refused edit, savepoint or cursor command changes nothing.
 - No fit of any sort changes the draft.
-- An edit notes an observation's edition only for an `EXCLUDE` or `INCLUDE` of it, and then notes
-  the last one to have changed it.
 - No request but `COMMIT` writes to the store, and that commits only its own session's draft. The
   compiler also checks that a request uses no port but the store, the queue of fits, tasks, the
   clock, the log and random numbers.
 
 ### Where the proofs stop
 - They take on trust the store's tables and index, and that it saves a change whole or not at all.
-- † These also take on trust that a commit is given the state that its fit read, or one that later
-  changes have led to. Connection is proved of a new store and kept by each commit, and nothing
-  checks it as the server runs or starts.
-- They begin with a parsed request and end before the text of a reply. They say nothing of a
-  request that panics, or runs out of time or memory.
+- † These also take on trust that nothing but other commits changes the saved data between a fit and
+  its commit. Nothing checks, as the server starts or runs, that saved heights are still connected.
+- `COMMIT` is proved to publish a fit of your draft as it is now. **That it's your last fit, and of
+  the sort that you asked for, is only tested.** So is that a cursor shows that same fit.
+- Reading a request, passing it to the right part of the session and writing its reply are only
+  tested. The proofs say nothing of a request that panics, or runs out of time or memory.
 
 ### Checked at run time
 Each loop's legs join end to end. The rules on saved data, apart from connection, are checked on
@@ -312,10 +316,8 @@ every save as well as proved.
   only one has private work going on. That doesn't compare timing, or fill the server.
 - That sessions outlast a lack of memory. test/memory.py fills a small server, with sessions that
   take turns.
-- Scores, sigmas, parsing, that each command reaches the right part of a session, that `FIT LOCAL`
-  and `FIT WITHOUT` ask for their sorts of fit, that a cursor gives each row once, the text of
-  replies, sign-in, races between sessions and recovery from crashes. test/largest.py runs the
-  largest networks.
+- Scores, sigmas, that a cursor gives each row once, sign-in, races between sessions and recovery
+  from crashes. test/largest.py runs the largest networks.
 
 ## The code
 - **main**, **talk** and **protocol** start the server, serve a connection and parse its lines.
