@@ -744,6 +744,37 @@ test "a fit without a published hold is stale only once its network has changed"
   })
 }
 
+// ## Rolling back past a fit
+
+test "a rollback forgets a later fit, and doesn't bring back an earlier one" {
+  with_wrong_hold(() => {
+    send_all("ann", held_spur)
+    expect send("ann", "FIT WITHOUT G").starts_with("OK")
+    expect send("ann", "SAVEPOINT s\nFIT\nROLLBACK s").lines().all(line => line.starts_with("OK"))
+    expect send("ann", "STATUS") == "OK observations=1 excluded=0 holds=1 fitted=no"
+    expect send("ann", "COMMIT x") == "ERR no_fit"
+
+    expect send("ann", "FIT WITHOUT G\nCOMMIT x").ends_with("\nOK 2")
+    expect send("ann", "HEIGHT G") == "OK 2603000 fitted 2"
+  })
+}
+
+test "a cursor outlasts a forgotten fit, and a fit from before the savepoint is kept" {
+  with_wrong_hold(() => {
+    send_all("ann", ["OBS bf B F 1504000 500"])
+    replies = send("ann", "FIT LOCAL\nSAVEPOINT s\nFIT\nOPEN h HEIGHTS\nROLLBACK s")
+    expect replies.lines().all(line => line.starts_with("OK"))
+    expect send("ann", "COMMIT x\nOPEN m MOVES") == "ERR no_fit\nERR no_fit"
+    expect send("ann", "FETCH h 1") == "OK 1\nA 0 0 fixed"
+
+    expect send("ann", "FIT LOCAL").starts_with("OK")
+    send_all("ann", ["SAVEPOINT t", "EXCLUDE bf", "ROLLBACK t"])
+    expect send("ann", "COMMIT x") == "OK 2"
+    expect send("ann", "EDITION").ends_with(" local")
+    expect send("ann", "HEIGHT F") == "OK 2503000 fitted 2"
+  })
+}
+
 // ## Privacy
 // The same requests are sent to two servers. On just one of them, Ann is also working in private.
 
