@@ -1,4 +1,6 @@
+import random
 import ./protocol
+import ./survey { Method }
 
 fn Session.send(edit self, line: Str) -> Text {
   match protocol.parse(line) {
@@ -48,4 +50,63 @@ test "savepoints nest, and one can be rolled back to again until it's released" 
   session.send_all(["FIX A 0", "RELEASE outer"])
   expect session.send("ROLLBACK outer") == "ERR no_such_savepoint outer"
   expect session.send("STATUS") == "OK observations=2 excluded=0 holds=1 fitted=no"
+}
+
+// ## Which fit can be committed
+
+// What a surveyor has done and not taken back. Each fit has its own number.
+type Event = hold(height: Int) | savepoint(Text) | fit(number: Int)
+
+fn held_height(history: [Event]) -> Int? {
+  history.filter_map(event => if event is :hold(height) { some(height) } else { none }).last()
+}
+
+test "only the last fit can be committed, and only if no rollback has taken it back" (seed: u32) {
+  var session = Session(), rng = random.new(seed), history: List<Event> = [:hold(0)]
+  var last_fit: (Int, Method)? = none
+  session.send_all(["FIX A 0"])
+  for step in 0..60 {
+    name: Text = ["s", "t"][rng.below(2)]
+    savepoint = history.find_last_where(event => event == :savepoint(name))
+    reply = if savepoint is none { "ERR no_such_savepoint {name}" } else { "OK" }
+    match rng.below(5) {
+      0 => {
+        height = rng.below(2)
+        session.send_all(["FIX A {height}"])
+        history.push(:hold(height))
+      }
+      1 => {
+        methods: List<Method> = [:plain, :local, :without("A")]
+        method = methods[rng.below(3)]
+        session.adopt(Frozen.of(Proposal(scope.Scope(State(), session.draft.changes, method))))
+        history.push(:fit(step))
+        last_fit = (step, method)
+      }
+      2 => {
+        session.send_all(["SAVEPOINT {name}"])
+        history.push(:savepoint(name))
+      }
+      3 => {
+        expect session.send("ROLLBACK {name}") == reply
+        if savepoint is some(at) { history.truncate(at + 1) }
+      }
+      else => {
+        expect session.send("RELEASE {name}") == reply
+        if savepoint is some(at) {
+          history.extend(history.split_off(at).filter(event => event is not :savepoint(_)))
+        }
+      }
+    }
+
+    var expected: Method? = none
+    if last_fit is some((number, method))
+        and history.find(:fit(number)) is some(at)
+        and held_height(history[..at]) == held_height(history) {
+      expected = method
+    }
+
+    expect session.current_proposal()?.method == expected
+    expect session.send("STATUS").ends_with("fitted=no") == (expected is none)
+    expect (session.send("OPEN c HEIGHTS") == "ERR no_fit") == (expected is none)
+  }
 }
