@@ -17,8 +17,8 @@
    observations that I left in. A local fit uses only those around my work, and holds the kept
    markers at exactly their published heights.
 6. An edition is saved whole or not at all, and once it's confirmed it's never lost or rewritten.
-7. Nobody sees my work until I commit it, and rolling back to a savepoint restores exactly what I
-   had then.
+7. Nobody sees my work until I commit it, and rolling back to a savepoint restores exactly the draft
+   that I had then.
 8. A rough run never stands in for a more precise run of its section in a longer loop.
 9. No loop is listed twice, and every loop of the fit's observations can be put together from those
    listed.
@@ -32,6 +32,7 @@
     fit would if that marker had never been fixed.
 15. Fitting without a hold never changes my draft, and my next `FIT` or `FIT LOCAL` uses that hold
     again.
+16. `COMMIT` never publishes a fit that I rolled back past.
 
 ## Other rules
 - A committed hold is permanent, and every later fit uses it, apart from a `FIT WITHOUT` its marker.
@@ -75,8 +76,9 @@
   observation since it was last sent, even to agree with it. `COMMIT` then gets `ERR no_fit` until
   the next `FIT`.
 - A fit can be committed, or a cursor opened on it, only while the draft is as it was when it was
-  fitted. Rolling back to that point counts. An open cursor lasts through edits, until the next
-  `FIT`, `COMMIT` or `ABORT`. Opening a name that's in use replaces that cursor.
+  fitted. Rolling back to a savepoint that was set after the fit counts. An open cursor lasts
+  through edits and rollbacks, until the next `FIT`, `COMMIT` or `ABORT`. Opening a name that's in
+  use replaces that cursor.
 - Heights are rounded to the nearest micrometer. A half is rounded up, and so is anything within a
   millionth of it. Their sigmas come from the observations' own, and aren't scaled by `sigma0`.
 - Each page of `MARKERS` is from the latest edition, so a commit between pages gives a mixed list.

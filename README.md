@@ -170,7 +170,7 @@ but each stands alone, so read the replies to a campaign before you commit it.
 | `EXCLUDE id`, `INCLUDE id` | Leaves a new or published observation out of fits, or puts it back. |
 | `LOOSEN marker [n]` | Lets a local fit move a published marker, and all within n sections of it (0 to 1,000, and 0 if left out). Sending it again replaces n. It's never published. |
 | `DROP id`, `FREE marker`, `TIGHTEN marker` | Takes an observation, a hold or that marker's own `LOOSEN` out of the draft. |
-| `SAVEPOINT name`, `ROLLBACK name`, `RELEASE name` | As in SQL. |
+| `SAVEPOINT name`, `ROLLBACK name`, `RELEASE name` | As in SQL. `ROLLBACK` also forgets a fit from after its savepoint, and doesn't bring back an earlier one, so fit again. |
 | `STATUS`, `ABORT` | Counts what's in the draft, or starts the session afresh. `loosened=` is only there while the draft has a `LOOSEN`. |
 | `FIT` | Fits the markers that the draft mentions, and all that's connected to them. See below for `ERR conflict`. |
 | `FIT LOCAL` | Fits the same network locally, with the same reply, refusals and limits. |
@@ -288,8 +288,9 @@ fitted height is the least squares one is only tested.
 - They take on trust the store's tables and index, and that it saves a change whole or not at all.
 - † These also take on trust that nothing but other commits changes the saved data between a fit and
   its commit. Nothing checks, as the server starts or runs, that saved heights are still connected.
-- `COMMIT` is proved to publish a fit of your draft as it is now. **That it's your last fit, and of
-  the sort that you asked for, is only tested.** So is that a cursor shows that same fit.
+- `COMMIT` is proved to publish a fit of your draft as it is now. **That it's your last fit, of the
+  sort that you asked for, and not one that you rolled back past, is only tested.** So is that a
+  cursor shows that same fit.
 - Reading a request, passing it to the right part of the session and writing its reply are only
   tested. The proofs say nothing of a request that panics, or runs out of time or memory.
 

@@ -169,6 +169,8 @@ pub fn Draft.release(edit self, name: Name) {
   }
 }
 
+pub fn Draft.savepoint_count(self) -> Size { @savepoints.size }
+
 fn Draft.find_savepoint(self, name: Name) -> Size {
   @savepoints.find_last_where(savepoint => savepoint.name == name)
     else fail Refusal(:no_such_savepoint, name)

@@ -12,9 +12,13 @@ const max_cursors = 16
 
 pub type Session {
   pub readonly draft: Draft = Draft(),
-  proposal: Frozen<Proposal>? = none,
-  cursors: Map<Name, Cursor> = Map(),  // They read the proposal, even once the draft has moved on.
+  proposal: Frozen<Proposal>? = none,  // The last fit, unless a rollback has taken it back.
+  savepoints_before_fit: Size = 0,     // How many of the draft's savepoints are older than that.
+  cursors: Map<Name, OpenCursor> = Map(),
 }
+
+// A cursor goes on reading its fit, even once that can't be committed.
+type OpenCursor { cursor: Cursor, proposal: Frozen<Proposal> }
 
 pub fn Session.new() -> Session { Session {} }
 
@@ -26,8 +30,8 @@ pub fn Session.run(edit self, state: State, command: Command) -> Text {
   match command {
     :revise(revision) => @draft.apply(edit_for(revision, state, @draft.changes))
     :savepoint(name) => @draft.save(name)
-    :rollback(name) => @draft.roll_back(name)
-    :release(name) => @draft.release(name)
+    :rollback(name) => @roll_back(name)
+    :release(name) => @release(name)
     :open(name, report) => return "OK {@open(name, report)}"
     :fetch(name, count) => return protocol.listing(@fetch(name, count))
     :close(name) => if @cursors.swap_remove(name) is none { fail Refusal(:no_such_cursor, name) }
@@ -40,6 +44,7 @@ pub fn Session.run(edit self, state: State, command: Command) -> Text {
 
 pub fn Session.adopt(edit self, take proposal: Frozen<Proposal>) {
   @proposal = proposal
+  @savepoints_before_fit = @draft.savepoint_count()
   @cursors.clear()
 }
 
@@ -51,20 +56,30 @@ pub fn Session.current_proposal(self) -> Frozen<Proposal>? {
   if proposal.changes == @draft.changes { proposal } else { none }
 }
 
+// A fit from after the savepoint is forgotten, even if it's of the same draft.
+fn Session.roll_back(edit self, name: Name) {
+  @draft.roll_back(name)
+  if @draft.savepoint_count() <= @savepoints_before_fit { @proposal = none }
+}
+
+fn Session.release(edit self, name: Name) {
+  @draft.release(name)
+  @savepoints_before_fit = min(@savepoints_before_fit, @draft.savepoint_count())
+}
+
 // Returns the number of rows. A cursor of the same name is replaced.
 fn Session.open(edit self, name: Name, report: Report) -> Size {
   proposal = @current_proposal() else fail Refusal(:no_fit)
   if @cursors.size >= max_cursors and not @cursors.has(name) { fail Refusal(:too_many_cursors) }
   cursor = Cursor(proposal.fit, report)
   size = cursor.size()
-  @cursors[name] = cursor
+  @cursors[name] = OpenCursor { cursor, proposal }
   size
 }
 
 fn Session.fetch(edit self, name: Name, count: Size) -> List<Text> {
-  edit cursor = @cursors.get(name) else fail Refusal(:no_such_cursor, name)
-  proposal = @proposal else panic("a cursor is opened on a fit")
-  cursor.fetch(proposal.fit, count)
+  edit open = @cursors.get(name) else fail Refusal(:no_such_cursor, name)
+  open.cursor.fetch(open.proposal.fit, count)
 }
 
 fn Session.status(self) -> Text {
