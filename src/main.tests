@@ -1,5 +1,6 @@
 // These tests run the real main on a simulated network, disk and clock.
 import random
+import runtime
 import tasks
 import server/scenarios {
   checkpoint, close, power_loss, send_sigterm, set_disk_fault, start, wait, write_bytes,
@@ -772,6 +773,39 @@ test "a cursor outlasts a forgotten fit, and a fit from before the savepoint is 
     expect send("ann", "COMMIT x") == "OK 2"
     expect send("ann", "EDITION").ends_with(" local")
     expect send("ann", "HEIGHT F") == "OK 2503000 fitted 2"
+  })
+}
+
+// ## Work that's refused for memory
+
+fn send_while_short(connection: Str, request: Str) -> Text {
+  runtime.simulate_memory_shortage(true)
+  reply = send(connection, request)
+  runtime.simulate_memory_shortage(false)
+  reply
+}
+
+test "a campaign with a gap isn't published until its surveyor continues" {
+  with_wrong_hold(() => {
+    send_all("ann", ["OBS fg F G 100000 500"])
+    expect send_while_short("ann", "OBS ag A G 2600000 500") == "ERR full"
+    expect publish("ann", ["OBS gh G H 5000 500"]) == "ERR incomplete"
+    expect send("ann", "COMMIT x") == "ERR incomplete"
+    expect send("ann", "EDITION").starts_with("OK 1 ")
+
+    expect publish("ann", ["OBS ag A G 2600000 500"]) == "ERR incomplete"
+    expect send("ann", "CONTINUE\nCOMMIT x\nHEIGHT G") == "OK\nOK 2\nOK 2600857 fitted 2"
+  })
+}
+
+test "a fit that's refused for memory stops commits through a rollback, until ABORT" {
+  with_server(() => {
+    log_in("ann")
+    send_all("ann", ["FIX A 0", "SAVEPOINT s"])
+    expect send_while_short("ann", "FIT") == "ERR full"
+    expect send("ann", "ROLLBACK s\nCOMMIT x") == "OK\nERR incomplete"
+    expect publish("ann", ["ABORT", "FIX A 0"]) == "OK 1"
+    expect send("ann", "CONTINUE\nCONTINUE now") == "OK\nERR bad_arguments"
   })
 }
 

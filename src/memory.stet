@@ -7,6 +7,10 @@ import serving
 // double. `config.has_memory_for_growth` won't do, since it doesn't count drafts or running fits.
 pub fn spare_bytes() -> Int {
   limit = runtime.read(:memory_limit) else return Int.max_value()
-  used = runtime.read(:memory) else panic("a process with a memory limit measures its memory")
+
+  // A shortage that a test simulates only shows in the second of these.
+  used = runtime.read(:memory)
+    else runtime.read(:memory_long_lived)
+    else panic("a process with a memory limit measures its memory")
   max(serving.Split.quick.of(limit) - used, 0)
 }
