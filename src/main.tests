@@ -809,6 +809,30 @@ test "a fit that's refused for memory stops commits through a rollback, until AB
   })
 }
 
+test "a commit is incomplete just when its own work has been refused for memory" (seed: u32) {
+  with_server(() => {
+    surveyors: List<Text> = ["ann", "bo"]
+    for surveyor in surveyors { log_in(surveyor) }
+    expect publish("ann", triangle) == "OK 1"
+
+    var rng = random.new(seed), refused = Set<Text>()
+    for _ in 0..40 {
+      who = surveyors[rng.below(2)]
+      line = if rng.below(6) == 0 { "CONTINUE" } else { sample_lines[rng.below(sample_lines.size)] }
+      reply = if rng.below(3) == 0 { send_while_short(who, line) } else { send(who, line) }
+      if reply == "ERR full" and line.cut(' ').0 is not "OPEN" | "FETCH" { refused.add(who) }
+      if line is "CONTINUE" | "ABORT" { refused.swap_remove(who) }
+
+      // With a new fit, there's often no other reason to refuse it.
+      if rng.below(2) == 0 { continue }
+      if rng.below(2) == 0 { _ = send(who, "FIT") }
+      before = send(who, "STATUS\nEDITION")
+      expect (send(who, "COMMIT x") == "ERR incomplete") == refused.has(who)
+      if refused.has(who) { expect send(who, "STATUS\nEDITION") == before }
+    }
+  })
+}
+
 // ## Privacy
 // The same requests are sent to two servers. On just one of them, Ann is also working in private.
 
@@ -820,7 +844,7 @@ const sample_lines: List<Text> = [
   "OPEN c SUSPECTS", "OPEN c MOVES", "OPEN d RESIDUALS", "OPEN e HEIGHTS", "FETCH c 2", "FETCH d 9",
   "FETCH e 9", "CLOSE d", "HEIGHT B", "HEIGHT D", "HEIGHT X 1", "OBSERVATION ab", "OBSERVATION ad",
   "EDITION", "EDITION 2", "MARKERS", "MARKERS C", "COMMIT second", "INCLUDE ab", "INCLUDE ad",
-  "ROLLBACK s", "RELEASE s", "DROP ad", "FREE X", "TIGHTEN B", "ABORT",
+  "ROLLBACK s", "RELEASE s", "DROP ad", "FREE X", "TIGHTEN B", "CONTINUE", "ABORT",
 ]
 
 // "private" and "ann" are two connections of the same surveyor.
