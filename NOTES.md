@@ -33,6 +33,8 @@
 15. Fitting without a hold never changes my draft, and my next `FIT` or `FIT LOCAL` uses that hold
     again.
 16. `COMMIT` never publishes a fit that I rolled back past.
+17. After my work is refused for memory, nothing of mine is published until I send `CONTINUE` or
+    `ABORT`.
 
 ## Other rules
 - A committed hold is permanent, and every later fit uses it, apart from a `FIT WITHOUT` its marker.
@@ -95,5 +97,7 @@
   and the draft is kept. A commit may get `ERR not_saved` or `ERR outcome_unknown`. If fits and
   commits together still reach the limit, the runtime may end a large session, and its draft is
   lost.
+- A line is parsed first. So a malformed one never gets `ERR full`, and a `COMMIT` with a missing or
+  malformed title gets `ERR bad_arguments` even when the session is incomplete.
 - Sessions share the server's time and memory. So a slow reply, `ERR busy` or `ERR full` can show
   that others are at work, though not what's in their drafts.

@@ -172,6 +172,7 @@ but each stands alone, so read the replies to a campaign before you commit it.
 | `DROP id`, `FREE marker`, `TIGHTEN marker` | Takes an observation, a hold or that marker's own `LOOSEN` out of the draft. |
 | `SAVEPOINT name`, `ROLLBACK name`, `RELEASE name` | As in SQL. `ROLLBACK` also forgets a fit from after its savepoint, and doesn't bring back an earlier one, so fit again. |
 | `STATUS`, `ABORT` | Counts what's in the draft, or starts the session afresh. `loosened=` is only there while the draft has a `LOOSEN`. |
+| `CONTINUE` | Says that you've seen your `ERR full`s, so that you can commit again. It always gets `OK`, and changes nothing else. |
 | `FIT` | Fits the markers that the draft mentions, and all that's connected to them. See below for `ERR conflict`. |
 | `FIT LOCAL` | Fits the same network locally, with the same reply, refusals and limits. |
 | `FIT WITHOUT marker` | A plain fit that leaves out that fixed marker's hold, and covers its network too. |
@@ -226,6 +227,10 @@ of CPU or 1 GiB is refused.
 
 Work gets `ERR full` while three fifths of the server's memory is in use. That's the machine's or
 the container's memory, unless `STET_MEMORY` is set. Four of the largest fits at once need 8 GB.
+
+Once an edit, a `SAVEPOINT`, a `ROLLBACK` or a fit has got `ERR full`, every `COMMIT` on that
+connection gets `ERR incomplete`, ahead of its other refusals, until you send `CONTINUE` or `ABORT`.
+So send what was refused again, fit, and then `CONTINUE`. A cursor's `ERR full` doesn't count.
 
 ## How sure it is
 The proofs cover which markers get heights, the loops' errors and what a commit may change. That a

@@ -10,6 +10,11 @@ pub type RowCount = Int where 1 <= it <= max_rows
 
 pub type Request = query(Query) | command(Command) | fit(Method) | commit(title: Name)
 
+// Whether what's committed later could depend on it.
+pub fn Request.is_work(self) -> Bool {
+  self is :fit(_) | :command(:revise(_) | :savepoint(_) | :rollback(_))
+}
+
 // A request that only concerns the session.
 pub type Command =
   | revise(Revision)
@@ -19,6 +24,7 @@ pub type Command =
   | open(cursor: Name, report: Report)
   | fetch(cursor: Name, count: RowCount)
   | close(cursor: Name)
+  | carry_on  // CONTINUE
   | abort
   | status
 
@@ -26,7 +32,7 @@ pub type Command =
 pub fn Command.needs_memory(self) -> Bool {
   match self {
     :revise(_) | :savepoint(_) | :rollback(_) | :open(..) | :fetch(..) => true
-    :release(_) | :close(_) | :abort | :status => false
+    :release(_) | :close(_) | :carry_on | :abort | :status => false
   }
 }
 
@@ -74,6 +80,7 @@ pub fn parse(line: [u8]) -> Request {
     "OPEN" => :command(parse_open(arguments))
     "FETCH" => :command(parse_fetch(arguments))
     "CLOSE" => :command(:close(only_name(arguments)))
+    "CONTINUE" => without(arguments, :command(:carry_on))
     "ABORT" => without(arguments, :command(:abort))
     "STATUS" => without(arguments, :command(:status))
     "FIT" => :fit(parse_method(arguments))

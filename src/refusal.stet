@@ -21,6 +21,7 @@ pub type Reason =
   | empty_draft          // There's nothing to fit.
   | not_fixed            // Neither the draft nor an edition has a hold on that marker to leave out.
   | no_fit               // The draft hasn't been fitted as it is now, or that was rolled back.
+  | incomplete           // Some work was refused for memory, so send CONTINUE or ABORT first.
   | no_such_cursor       // It was never opened, or has been closed.
   | too_many_cursors     // Close one first.
   | too_large            // The network is more than one fit may cover.

@@ -15,6 +15,9 @@ pub type Session {
   proposal: Frozen<Proposal>? = none,  // The last fit, unless a rollback has taken it back.
   savepoints_before_fit: Size = 0,     // How many of the draft's savepoints are older than that.
   cursors: Map<Name, OpenCursor> = Map(),
+
+  // Some work was refused for memory, and the surveyor hasn't yet said that they've seen that.
+  pub readonly is_incomplete: Bool = false,
 }
 
 // A cursor goes on reading its fit, even once that can't be committed.
@@ -35,6 +38,7 @@ pub fn Session.run(edit self, state: State, command: Command) -> Text {
     :open(name, report) => return "OK {@open(name, report)}"
     :fetch(name, count) => return protocol.listing(@fetch(name, count))
     :close(name) => if @cursors.swap_remove(name) is none { fail Refusal(:no_such_cursor, name) }
+    :carry_on => @is_incomplete = false
     :abort => self = Session()
     :status => return @status()
   }
@@ -47,6 +51,8 @@ pub fn Session.adopt(edit self, take proposal: Frozen<Proposal>) {
   @savepoints_before_fit = @draft.savepoint_count()
   @cursors.clear()
 }
+
+pub fn Session.mark_incomplete(edit self) { @is_incomplete = true }
 
 // Returns the last fit, if the draft is as it was then.
 pub fn Session.current_proposal(self) -> Frozen<Proposal>? {

@@ -8,7 +8,7 @@ import server/saved_state
 import server/slots
 import ./memory
 import ./proposal
-import ./protocol
+import ./protocol { Request }
 import ./publishing
 import ./queries
 import ./refusal { Refusal }
@@ -86,7 +86,15 @@ fn respond(edit session: Session, surveyor: Str, line: [u8]) -> Text
   // **No fit changes the draft,** so a hold that one leaves out is still there for the next.
   claim if protocol.parse(line) returns :fit(_) { identical(session.draft, (old session).draft) }
 
-  match protocol.parse(line) {
+  request = protocol.parse(line)
+  carry_out(edit session, surveyor, request) catch Refusal(refusal) {
+    if refusal.reason is :full and request.is_work() { session.mark_incomplete() }
+    fail refusal
+  }
+}
+
+fn carry_out(edit session: Session, surveyor: Str, request: Request) -> Text {
+  match request {
     :query(query) => queries.answer(database.state(), query)
     :command(command) => {
       if command.needs_memory() and memory.spare_bytes() == 0 { fail Refusal(:full) }
@@ -98,6 +106,7 @@ fn respond(edit session: Session, surveyor: Str, line: [u8]) -> Text
       "OK {reports.summary(calculated.fit)}"
     }
     :commit(title) => {
+      if session.is_incomplete { fail Refusal(:incomplete) }
       fitted = session.current_proposal() else fail Refusal(:no_fit)
       edition = publishing.commit(fitted, title, surveyor)
       session = Session()

@@ -65,6 +65,35 @@ def drafts_fill_it():
     assert set(client.ask_all(line_of_sections(0, 50_000))) == {"OK"}
 
 
+def fill_server():
+    """Returns the sessions that hold the memory."""
+    others = [Client()]
+    while "ERR full" not in others[-1].ask_all(line_of_sections(0, 99_000)):
+        others.append(Client())
+    return others
+
+
+def empty_server(others):
+    assert all(other.ask("ABORT") == "OK" for other in others)
+    time.sleep(1)
+
+
+def a_gap_stops_a_commit():
+    client, fitter = Client(), Client()
+    assert client.ask_all(["FIX A 0", "OBS ab A B 1000 500"]) == ["OK", "OK"]
+    assert fitter.ask_all(["FIX X 0", "SAVEPOINT s"]) == ["OK", "OK"]
+    others = fill_server()
+    assert client.ask_all(["CONTINUE", "OBS ab2 A B 3000 500"]) == ["OK", "ERR full"]
+    assert fitter.ask("FIT") == "ERR full"
+
+    empty_server(others)
+    assert client.ask_all(["OBS bc B C 5 500", "FIT", "COMMIT x"])[2] == "ERR incomplete"
+    assert fitter.ask_all(["ROLLBACK s", "COMMIT x"]) == ["OK", "ERR incomplete"]
+    assert fitter.ask_all(["ABORT", "FIX X 0", "FIT", "COMMIT x"])[3] == "OK 1"
+    replies = client.ask_all(["OBS ab2 A B 3000 500", "FIT", "CONTINUE", "COMMIT x", "HEIGHT B"])
+    assert replies[2:] == ["OK", "OK 2", "OK 2000 fitted 2"]
+
+
 def some_work(rng, first):
     """Returns requests that take memory in one of the ways that a session can."""
     count = rng.randrange(5_000, 30_000)
@@ -75,7 +104,7 @@ def some_work(rng, first):
         ["SAVEPOINT s"] + sections + [f"EXCLUDE {line.split()[1]}" for line in sections],
         ["SAVEPOINT s"] + sections + [f"DROP {line.split()[1]}" for line in sections] + ["ROLLBACK s"],
         sections + ["FIT"] + [f"OPEN c{i} RESIDUALS" for i in range(16)],
-        sections + ["FIT", "COMMIT campaign"],
+        sections + ["FIT", "CONTINUE", "COMMIT campaign"],
     ])
 
 
@@ -93,8 +122,9 @@ def any_work_fills_it(seed):
     assert all(client.ask("STATUS").startswith("OK") for client in clients)
 
 
-with small_server():
-    drafts_fill_it()
+for case in [drafts_fill_it, a_gap_stops_a_commit]:
+    with small_server():
+        case()
 
 # With 9, a fit needs all the memory that's left, and with 16, a commit runs out of it.
 for seed in [0, 1, 9, 16]:
