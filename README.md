@@ -285,6 +285,8 @@ fitted height is the least squares one is only tested.
   earlier fit.
 - A refused edit, savepoint or cursor command changes nothing.
 - No fit of any sort changes the draft.
+- Once an edit, a `SAVEPOINT`, a `ROLLBACK` or a fit has got `ERR full`, the session commits nothing
+  until `CONTINUE` or `ABORT`. That nothing else has this effect is only tested.
 - No request but `COMMIT` writes to the store, and that commits only its own session's draft. The
   compiler also checks that a request uses no port but the store, the queue of fits, tasks, the
   clock, the log and random numbers.

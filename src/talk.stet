@@ -86,6 +86,18 @@ fn respond(edit session: Session, surveyor: Str, line: [u8]) -> Text
   // **No fit changes the draft,** so a hold that one leaves out is still there for the next.
   claim if protocol.parse(line) returns :fit(_) { identical(session.draft, (old session).draft) }
 
+  // **Once work is refused for memory, nothing is published until CONTINUE or ABORT.**
+  claim if fails Refusal { reason: :full, .. }
+      and protocol.parse(line) returns :fit(_)
+        | :command(:revise(_) | :savepoint(_) | :rollback(_)) {
+    session.is_incomplete
+  }
+
+  claim if (old session).is_incomplete {
+    publishing.commit never called
+      and (session.is_incomplete or protocol.parse(line) returns :command(:carry_on | :abort))
+  }
+
   request = protocol.parse(line)
   carry_out(edit session, surveyor, request) catch Refusal(refusal) {
     if refusal.reason is :full and request.is_work() { session.mark_incomplete() }
