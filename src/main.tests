@@ -1,4 +1,5 @@
 // These tests run the real main on a simulated network, disk and clock.
+import net
 import random
 import runtime
 import tasks
@@ -830,6 +831,54 @@ test "a commit is incomplete just when its own work has been refused for memory"
       expect (send(who, "COMMIT x") == "ERR incomplete") == refused.has(who)
       if refused.has(who) { expect send(who, "STATUS\nEDITION") == before }
     }
+  })
+}
+
+// ## Clients that pause
+
+const one_hold = "OK observations=0 excluded=0 holds=1 fitted=no\n"
+
+// Unlike `send`, this reads nothing, so it waits for as long as the server does.
+fn put(socket: net.Conn, text: Str) { expect Net.write(socket, text) is :sent }
+
+// Reads for as long as anything arrives.
+fn replies_on(socket: net.Conn) -> Text {
+  var bytes = List<u8>()
+  while tasks.limit_waits(1s, () => Net.read(socket, edit bytes, 1 << 20)) is :ok(_) {}
+  bytes.utf8_lossy()
+}
+
+fn connect() -> net.Conn { net.connect("127.0.0.1", 8090) }
+
+// Publishes a line of sections, and opens another connection, whose draft has one hold.
+fn with_line(sections: Size, scenario: fn(net.Conn)) {
+  with_server(() => {
+    log_in("bo")
+    expect publish("bo", List.filled_by(sections, i => "OBS s{i} M{i} M{i + 1} 1 1")) == "OK 1"
+    socket = connect()
+    put(socket, "LOGIN token-that-ann-uses\nFIX Z 0\n")
+    expect replies_on(socket) == "OK ann\nOK\n"
+    scenario(socket)
+  })
+}
+
+test "a draft outlasts a pause halfway through a line" {
+  with_line(1, socket => {
+    put(socket, "STA")
+    wait(75s)
+    put(socket, "TUS\n")
+    expect replies_on(socket) == one_hold
+  })
+}
+
+test "a draft outlasts a pause with replies unread" {
+  with_line(2_000, socket => {
+    listing = send("bo", "MARKERS")
+    expect listing.starts_with("OK 1000\n")
+    put(socket, "MARKERS\n".repeat(400))
+    wait(75s)
+    put(socket, "STATUS\n")
+    expect replies_on(socket) == "{listing}\n".repeat(400) + one_hold
   })
 }
 
