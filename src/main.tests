@@ -882,6 +882,75 @@ test "a draft outlasts a pause with replies unread" {
   })
 }
 
+// Returns requests that leave the draft as it is, each with its line ending and its reply.
+fn harmless_requests() -> List<(Text, Text)> {
+  [
+    ("STATUS\n", one_hold),
+    ("FIX Z 0\r\n", "OK\n"),
+    ("\n", "ERR unknown_command\n"),
+    ("MARKERS\n".repeat(20), "{send("bo", "MARKERS")}\n".repeat(20)),
+    ("{"STATUS".pad_end(1_024)}\n", one_hold),
+    ("{"STATUS".pad_end(1_024)}\r\n", one_hold),
+    ("{"STATUS".pad_end(1_025)}\n", "ERR line_too_long\n"),
+    ("{"STATUS".pad_end(1_024)}\r \n", "ERR line_too_long\n"),
+    ("{"x".repeat(5_000)}\n", "ERR line_too_long\n"),
+  ]
+}
+
+test "no pause of under eight hours changes a reply, wherever it comes" (seed: u32) {
+  set_time_limit(120s)
+  with_line(250, socket => {
+    requests = harmless_requests()
+    var rng = random.new(seed), unsent = "", expected = "", replies = ""
+    for _ in 0..8 {
+      (request, reply) = requests[rng.below(requests.size)]
+      unsent.add(request)
+      expected.add(reply)
+
+      size = 1 + rng.below(unsent.size)
+      put(socket, unsent[..size])
+      unsent = copy unsent[size..]
+      wait([0s, 61s, 8h - 1m][rng.below(3)], jumps: 2)
+      expect send("other", "LOGIN token-that-bo-uses\nHEIGHT M1") == "OK bo\nOK none untied 1"
+      close("other")
+      replies.add(replies_on(socket))
+    }
+
+    put(socket, "{unsent}STATUS\n")
+    expect replies + replies_on(socket) == expected + one_hold
+  })
+}
+
+// Each is sent before a pause: nothing, half a line, and requests whose replies back up.
+fn each_pause() -> Text { each("", "STA", "MARKERS\n".repeat(400)) }
+
+test "a pause of eight hours ends a session" {
+  with_line(250, socket => {
+    put(socket, each_pause())
+    wait(8h + 5m, jumps: 2)
+    _ = replies_on(socket)
+    expect tasks.limit_waits(1s, () => Net.wait_for_close(socket)) is :closed
+  })
+}
+
+test "a paused client doesn't keep the server from stopping" {
+  with_line(250, socket => {
+    put(socket, each_pause())
+    wait(30s)
+    since = checkpoint()
+    send_sigterm()
+    expect since.exit_codes() == [0] and checkpoint().at - since.at <= 10_000
+  })
+}
+
+test "a stranger has a minute, whether it's silent or sends a byte now and then" {
+  with_server(() => {
+    bytes = each("", "L")
+    for _ in 0..5 { expect not write_bytes("stranger", bytes, 11s).is_closed() }
+    expect write_bytes("stranger", bytes, 11s).is_closed()
+  })
+}
+
 // ## Privacy
 // The same requests are sent to two servers. On just one of them, Ann is also working in private.
 
