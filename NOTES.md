@@ -35,6 +35,7 @@
 16. `COMMIT` never publishes a fit that I rolled back past.
 17. After my work is refused for memory, nothing of mine is published until I send `CONTINUE` or
     `ABORT`.
+18. A pause of under eight hours never costs me my draft.
 
 ## Other rules
 - A committed hold is permanent, and every later fit uses it, apart from a `FIT WITHOUT` its marker.
@@ -88,8 +89,9 @@
 - A part with no fixed marker still gets loops, residuals and scores.
 - After `ERR outcome_unknown`, or no reply to `COMMIT`, look at `EDITION` or `OBSERVATION`. Sending
   the commit or the campaign again can't publish it twice.
-- A connection is closed if its first line isn't a valid `LOGIN`, or after eight silent hours. Later
-  bad lines are only refused. A line may have 1,024 bytes.
+- A connection is closed if its first line isn't a valid `LOGIN`. That line has a minute to begin,
+  and another to end. Later bad lines are only refused. A line may have 1,024 bytes.
+- A shutdown ends every session, and waits up to ten seconds for replies to be read.
 - A session may have 16 cursors and 1,000 savepoints, and make 200,000 edits while it has a
   savepoint.
 - Four fits run at once. Another waits for up to two minutes, and then gets `ERR busy`.

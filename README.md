@@ -225,6 +225,9 @@ fit is usually quicker, and takes up to about a third longer if nearly everythin
 `FIT WITHOUT` takes as long as a plain fit with the other holds. A fit that needs over two minutes
 of CPU or 1 GiB is refused.
 
+After `LOGIN`, a connection is closed once it has paused for eight hours, whether that's between
+requests, halfway through a line or with replies unread.
+
 Work gets `ERR full` while three fifths of the server's memory is in use. That's the machine's or
 the container's memory, unless `STET_MEMORY` is set. Four of the largest fits at once need 8 GB.
 

@@ -6,6 +6,7 @@ import server/config
 import server/listener
 import server/saved_state
 import server/slots
+import ./inbox { Inbox, max_line_size }
 import ./memory
 import ./proposal
 import ./protocol { Request }
@@ -16,17 +17,15 @@ import ./reports
 import ./session { Session }
 import ./state { database }
 
-const max_line_size = 1_024
-
 // How much a client may send before it reads its replies. A full draft's lines take under 13 MB.
 const max_sent_ahead = 16 << 20
 
-// A session's work is lost when it ends, so a surveyor who has logged in may think for a long time.
-const session_idle_timeout = 8h
+// A session's work is lost when it ends, so a surveyor who has logged in may pause for a long time.
+const max_pause = 8h
 
 pub const options: listener.Options = listener.Options {
   limits: tasks.Limits { cpu: :per_slice(2m) },  // The largest edition takes seconds to write.
-  request_read_timeout: 60s,
+  request_read_timeout: 60s,                     // This only limits a stranger's first line.
   shutdown_timeout: 10s,
 }
 
@@ -40,10 +39,15 @@ pub fn handle_connection(edit connection: listener.Connection, tokens: config.To
   }
 
   connection.send("OK {surveyor}\n")
-  connection.idle_timeout = session_idle_timeout
-  var session = Session()
+  connection.idle_timeout = max_pause
+  connection.write_timeout = max_pause
+  var session = Session(), received = Inbox()
   loop {
-    reply = respond(edit session, surveyor, read_request(edit connection)) catch Refusal(refusal) {
+    reply = respond(
+      edit session,
+      surveyor,
+      read_request(edit connection, edit received),
+    ) catch Refusal(refusal) {
       refusal.reply()
     }
 
@@ -55,7 +59,7 @@ pub fn handle_connection(edit connection: listener.Connection, tokens: config.To
 
 // Returns the surveyor's name.
 fn log_in(edit connection: listener.Connection, tokens: config.Tokens) -> Text {
-  token = protocol.parse_login(read_request(edit connection)) else fail Refusal(:login_required)
+  token = protocol.parse_login(read_first_line(edit connection)) else fail Refusal(:login_required)
   match auth_throttle.verify_token_text(connection.socket, token, tokens) {
     :valid(surveyor) => surveyor
     :invalid => fail Refusal(:bad_token)
@@ -63,11 +67,21 @@ fn log_in(edit connection: listener.Connection, tokens: config.Tokens) -> Text {
   }
 }
 
-fn read_request(edit connection: listener.Connection) -> List<u8> {
+fn read_first_line(edit connection: listener.Connection) -> List<u8> {
   connection.mark_idle()  // A shutdown doesn't wait for a connection that is between requests.
   connection.read_line(max_line_size) catch :too_long {
     connection.skip_line()
     fail Refusal(:line_too_long)
+  }
+}
+
+// The listener never sees half of a line, so it takes a pause there for silence between requests.
+fn read_request(edit connection: listener.Connection, edit received: Inbox) -> List<u8> {
+  loop {
+    if not tasks.yield_now() { fail listener.EndReason.aborted }
+    if received.next_line() is some(line) { return line }
+    connection.mark_idle()
+    received.add(connection.read_some(64 << 10))
   }
 }
 
