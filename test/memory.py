@@ -41,6 +41,12 @@ class Client:
             replies += [self.replies.readline().strip() for _ in batch]
         return replies
 
+    def send_then_read(self, lines):
+        """Reads nothing until all of them have been sent."""
+        self.socket.settimeout(45)
+        self.socket.sendall("".join(f"{line}\n" for line in lines).encode())
+        return [self.replies.readline().strip() for _ in lines]
+
 
 def line_of_sections(first, count):
     return [f"OBS s{i:031} M{i:031} M{i + 1:031} 1 1" for i in range(first, first + count)]
@@ -94,6 +100,17 @@ def a_gap_stops_a_commit():
     assert replies[2:] == ["OK", "OK 2", "OK 2000 fitted 2"]
 
 
+def a_campaign_is_answered():
+    client = Client()
+    assert client.ask("FIX A 0") == "OK"
+    others = fill_server()
+    campaign = [f"OBS s{i:031} M{i:031} M{i + 1:031} 1000000 500" for i in range(99_000)]
+    replies = client.send_then_read(campaign)
+    assert set(replies) <= {"OK", "ERR full"} and "ERR full" in replies
+    assert client.ask("STATUS") == f"OK observations={replies.count('OK')} excluded=0 holds=1 fitted=no"
+    empty_server(others)
+
+
 def some_work(rng, first):
     """Returns requests that take memory in one of the ways that a session can."""
     count = rng.randrange(5_000, 30_000)
@@ -122,7 +139,7 @@ def any_work_fills_it(seed):
     assert all(client.ask("STATUS").startswith("OK") for client in clients)
 
 
-for case in [drafts_fill_it, a_gap_stops_a_commit]:
+for case in [drafts_fill_it, a_gap_stops_a_commit, a_campaign_is_answered]:
     with small_server():
         case()
 
