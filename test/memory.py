@@ -1,6 +1,7 @@
 #!/usr/bin/env python3
 # Fills the memory of the built server. A request may then be refused, but no session may be lost.
 import os, random, socket, subprocess, tempfile, time
+from concurrent.futures import ThreadPoolExecutor
 from contextlib import contextmanager
 
 PORT = int(os.environ["PORT"])
@@ -42,7 +43,7 @@ class Client:
         return replies
 
     def send_then_read(self, lines):
-        """Reads nothing until all of them have been sent."""
+        """Reads nothing until all of them have been sent, and then a line for each."""
         self.socket.settimeout(45)
         self.socket.sendall("".join(f"{line}\n" for line in lines).encode())
         return [self.replies.readline().strip() for _ in lines]
@@ -111,6 +112,54 @@ def a_campaign_is_answered():
     empty_server(others)
 
 
+def largest_campaign(rng):
+    """Returns just under 16 MiB of edits, with names of any one length, and a few queries."""
+    width, lines, size = rng.randrange(5, 32), [], 0
+    while size < (16 << 20) - 2000:
+        i = len(lines)
+        is_query = rng.randrange(1000) == 0
+        lines.append(f"HEIGHT Q{i}" if is_query else f"OBS s{i:0{width}} A M{i:0{width}} 1 1")
+        size += len(lines[-1]) + 1
+    return lines
+
+
+def check_replies(client, lines, replies):
+    for line, reply in zip(lines, replies, strict=True):
+        if line.startswith("HEIGHT"):
+            assert reply == f"ERR no_such_marker {line.split()[1]}"
+        else:
+            assert reply in ["OK", "ERR full", "ERR draft_full"]
+    assert client.ask("STATUS").startswith(f"OK observations={replies.count('OK')} excluded=0 holds=1 ")
+
+
+def the_largest_campaigns_are_answered():
+    """Together they're more than the memory that's left."""
+    clients, rng = [Client() for _ in range(5)], random.Random(3)
+    assert all(client.ask("FIX A 0") == "OK" for client in clients)
+    campaigns = [largest_campaign(rng) for _ in clients]
+    others = fill_server()
+    with ThreadPoolExecutor(len(clients)) as pool:
+        replies = list(pool.map(Client.send_then_read, clients, campaigns))
+    for result in zip(clients, campaigns, replies):
+        check_replies(*result)
+    empty_server(others)
+
+
+def a_campaign_waits_behind_listings():
+    """Those replies are far larger than their requests, so it's the campaign that has to be held."""
+    client = Client()
+    assert client.ask_all(line_of_sections(0, 2_000) + ["FIT", "COMMIT line"])[-1] == "OK 1"
+    assert client.ask("FIX A 0") == "OK"
+    others = fill_server()
+    campaign = largest_campaign(random.Random(4))
+    client.socket.settimeout(45)
+    client.socket.sendall("".join(f"{line}\n" for line in ["MARKERS"] * 200 + campaign).encode())
+    listings = [[client.replies.readline() for _ in range(1001)] for _ in range(200)]
+    assert all(listing == listings[0] and listing[0] == "OK 1000\n" for listing in listings)
+    check_replies(client, campaign, [client.replies.readline().strip() for _ in campaign])
+    empty_server(others)
+
+
 def some_work(rng, first):
     """Returns requests that take memory in one of the ways that a session can."""
     count = rng.randrange(5_000, 30_000)
@@ -139,7 +188,8 @@ def any_work_fills_it(seed):
     assert all(client.ask("STATUS").startswith("OK") for client in clients)
 
 
-for case in [drafts_fill_it, a_gap_stops_a_commit, a_campaign_is_answered]:
+cases = [drafts_fill_it, a_gap_stops_a_commit, a_campaign_is_answered]
+for case in cases + [the_largest_campaigns_are_answered, a_campaign_waits_behind_listings]:
     with small_server():
         case()
 
