@@ -35,7 +35,8 @@
 16. `COMMIT` never publishes a fit that I rolled back past.
 17. After my work is refused for memory, nothing of mine is published until I send `CONTINUE` or
     `ABORT`.
-18. A pause of under eight hours never costs me my draft.
+18. A pause of under eight hours never costs me my draft, and nor does sending a campaign of up to
+    16 MiB before I read.
 
 ## Other rules
 - A committed hold is permanent, and every later fit uses it, apart from a `FIT WITHOUT` its marker.

@@ -226,7 +226,9 @@ fit is usually quicker, and takes up to about a third longer if nearly everythin
 of CPU or 1 GiB is refused.
 
 After `LOGIN`, a connection is closed once it has paused for eight hours, whether that's between
-requests, halfway through a line or with replies unread.
+requests, halfway through a line or with replies unread. Requests that are sent behind unread replies
+wait in an unnamed file in the data folder, of up to 16 MiB for each connection. If that can't be
+written they wait in memory, and if that's short too, the client's write waits until it isn't.
 
 Work gets `ERR full` while three fifths of the server's memory is in use. That's the machine's or
 the container's memory, unless `STET_MEMORY` is set. Four of the largest fits at once need 8 GB.
@@ -326,13 +328,16 @@ every save as well as proved.
 - That no reply depends on another session's work. The same requests are sent to two servers, and
   only one has private work going on. That doesn't compare timing, or fill the server.
 - That sessions outlast a lack of memory. test/memory.py fills a small server, with sessions that
-  take turns.
+  take turns, and then sends it the largest campaigns before reading.
+- That sessions outlast a pause. Eight hours are only simulated, and slow/pause.py waits 75 s.
 - Scores, sigmas, that a cursor gives each row once, sign-in, races between sessions and recovery
   from crashes. test/largest.py runs the largest networks.
 
 ## The code
 - **main**, **talk** and **protocol** start the server, serve a connection and parse its lines.
   **memory** says when the server is too full for more work.
+- **wire** reads and writes for a session. Its **backlog** holds what's sent ahead, and its **inbox**
+  cuts that into lines.
 - **session** and **draft** hold a surveyor's private work, and **reports** has the cursors.
 - **proposal** runs a fit: **scope** gathers its **network**, **local** narrows that for a local
   fit, and **fit** combines **forest** (ties and provisional heights), **solver** and **ordering**

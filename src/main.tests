@@ -4,7 +4,7 @@ import random
 import runtime
 import tasks
 import server/scenarios {
-  checkpoint, close, power_loss, send_sigterm, set_disk_fault, start, wait, write_bytes,
+  checkpoint, close, DiskFault, power_loss, send_sigterm, set_disk_fault, start, wait, write_bytes,
 }
 
 with scenarios
@@ -834,7 +834,7 @@ test "a commit is incomplete just when its own work has been refused for memory"
   })
 }
 
-// ## Clients that pause
+// ## Clients that pause, or send before they read
 
 const one_hold = "OK observations=0 excluded=0 holds=1 fitted=no\n"
 
@@ -918,6 +918,60 @@ test "no pause of under eight hours changes a reply, wherever it comes" (seed: u
 
     put(socket, "{unsent}STATUS\n")
     expect replies + replies_on(socket) == expected + one_hold
+  })
+}
+
+test "a campaign that's sent before any reading is answered in order" (seed: u32) {
+  set_time_limit(120s)
+  (is_short, disk) = each<(Bool, DiskFault)>((true, :ok), (false, :ok), (false, :full))
+  with_line(250, socket => {
+    requests = harmless_requests()
+    var rng = random.new(seed), sent = "", expected = ""
+    for _ in 0..8 {
+      edits = 2_000 + rng.below(2_000)
+      (request, reply) = requests[rng.below(requests.size)]
+      sent.add("FIX Z {"0".repeat(1 + rng.below(80))}\n".repeat(edits) + request)
+      expected.add("OK\n".repeat(edits) + reply)
+    }
+
+    set_disk_fault(disk)
+    runtime.simulate_memory_shortage(is_short)
+    tasks.limit_waits(1s, () => put(socket, sent))
+    replies = replies_on(socket)
+    runtime.simulate_memory_shortage(false)
+    expect replies == if is_short { expected.replace("OK\n", "ERR full\n") } else { expected }
+    put(socket, "STATUS\n")
+    expect replies_on(socket) == one_hold
+  })
+}
+
+test "with neither disk nor memory to spare, a campaign waits for them, and the draft is kept" {
+  with_line(250, socket => {
+    (listings, edits) = ("MARKERS\n".repeat(400), "FIX Z 0\n".repeat(50_000))
+    set_disk_fault(:full)
+    runtime.simulate_memory_shortage(true)
+    since = checkpoint()
+    _ = tasks.all(
+      () => put(socket, "{listings}{edits}STATUS\n"),
+      () => {
+        wait(20s)
+        runtime.simulate_memory_shortage(false)
+      },
+    )
+
+    expect 20_000 <= checkpoint().at - since.at <= 22_000
+    expect replies_on(socket).ends_with("OK\n".repeat(50_000) + one_hold)
+  })
+}
+
+test "a client that has finished sending still gets every reply" {
+  with_line(250, socket => {
+    listing = send("bo", "MARKERS")
+    put(socket, "MARKERS\n".repeat(400) + "STATUS\nSTA")
+    Net.shutdown(socket)
+    wait(75s)
+    expect replies_on(socket) == "{listing}\n".repeat(400) + one_hold
+    expect tasks.limit_waits(1s, () => Net.wait_for_close(socket)) is :closed
   })
 }
 

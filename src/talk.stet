@@ -6,7 +6,7 @@ import server/config
 import server/listener
 import server/saved_state
 import server/slots
-import ./inbox { Inbox, max_line_size }
+import ./inbox { max_line_size }
 import ./memory
 import ./proposal
 import ./protocol { Request }
@@ -16,12 +16,7 @@ import ./refusal { Refusal }
 import ./reports
 import ./session { Session }
 import ./state { database }
-
-// How much a client may send before it reads its replies. A full draft's lines take under 13 MB.
-const max_sent_ahead = 16 << 20
-
-// A session's work is lost when it ends, so a surveyor who has logged in may pause for a long time.
-const max_pause = 8h
+import ./wire { Wire }
 
 pub const options: listener.Options = listener.Options {
   limits: tasks.Limits { cpu: :per_slice(2m) },  // The largest edition takes seconds to write.
@@ -29,7 +24,7 @@ pub const options: listener.Options = listener.Options {
   shutdown_timeout: 10s,
 }
 
-pub fn handle_connection(edit connection: listener.Connection, tokens: config.Tokens) {
+pub fn handle_connection(edit connection: listener.Connection, tokens: config.Tokens, data: Path) {
   // A request can only get to the store through `respond`.
   claim never uses saved_state.Store except [respond]
 
@@ -38,22 +33,17 @@ pub fn handle_connection(edit connection: listener.Connection, tokens: config.To
     return connection.send("{refusal.reply()}\n")
   }
 
-  connection.send("OK {surveyor}\n")
-  connection.idle_timeout = max_pause
-  connection.write_timeout = max_pause
-  var session = Session(), received = Inbox()
+  var session = Session(), client = Wire(data)
+  client.send(edit connection, "OK {surveyor}\n")
   loop {
-    reply = respond(
-      edit session,
-      surveyor,
-      read_request(edit connection, edit received),
-    ) catch Refusal(refusal) {
+    reply = {
+      line = client.read_line(edit connection)
+      respond(edit session, surveyor, line)
+    } catch Refusal(refusal) {
       refusal.reply()
     }
 
-    // A plain `send` would hold the reply back behind a later FIT, and would wait for a client that
-    // is itself still sending.
-    connection.send_while_reading("{reply}\n", max_sent_ahead)
+    client.send(edit connection, "{reply}\n")
   }
 }
 
@@ -72,16 +62,6 @@ fn read_first_line(edit connection: listener.Connection) -> List<u8> {
   connection.read_line(max_line_size) catch :too_long {
     connection.skip_line()
     fail Refusal(:line_too_long)
-  }
-}
-
-// The listener never sees half of a line, so it takes a pause there for silence between requests.
-fn read_request(edit connection: listener.Connection, edit received: Inbox) -> List<u8> {
-  loop {
-    if not tasks.yield_now() { fail listener.EndReason.aborted }
-    if received.next_line() is some(line) { return line }
-    connection.mark_idle()
-    received.add(connection.read_some(64 << 10))
   }
 }
 

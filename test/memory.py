@@ -108,7 +108,12 @@ def a_campaign_is_answered():
     campaign = [f"OBS s{i:031} M{i:031} M{i + 1:031} 1000000 500" for i in range(99_000)]
     replies = client.send_then_read(campaign)
     assert set(replies) <= {"OK", "ERR full"} and "ERR full" in replies
-    assert client.ask("STATUS") == f"OK observations={replies.count('OK')} excluded=0 holds=1 fitted=no"
+    counts = f"observations={replies.count('OK')} excluded=0 holds=1"
+    assert client.ask("STATUS") == f"OK {counts} fitted=no"
+
+    # The runtime ends the largest sessions first, so those have to outlast it too.
+    for other in others:
+        assert all(reply.startswith(("OK", "ERR")) for reply in other.send_then_read(campaign))
     empty_server(others)
 
 
@@ -129,7 +134,8 @@ def check_replies(client, lines, replies):
             assert reply == f"ERR no_such_marker {line.split()[1]}"
         else:
             assert reply in ["OK", "ERR full", "ERR draft_full"]
-    assert client.ask("STATUS").startswith(f"OK observations={replies.count('OK')} excluded=0 holds=1 ")
+    counts = f"observations={replies.count('OK')} excluded=0 holds=1"
+    assert client.ask("STATUS") == f"OK {counts} fitted=no"
 
 
 def the_largest_campaigns_are_answered():
@@ -158,6 +164,17 @@ def a_campaign_waits_behind_listings():
     assert all(listing == listings[0] and listing[0] == "OK 1000\n" for listing in listings)
     check_replies(client, campaign, [client.replies.readline().strip() for _ in campaign])
     empty_server(others)
+
+
+def paused_clients_leave_memory_alone():
+    """What they've sent is as much as the whole server may use."""
+    colleague, paused = Client(), [Client() for _ in range(12)]
+    assert colleague.ask_all(line_of_sections(0, 2_000) + ["FIT", "COMMIT line"])[-1] == "OK 1"
+    for client in paused:
+        client.socket.sendall(b"MARKERS\n" * (2 << 20))
+    replies = colleague.ask_all(line_of_sections(2_000, 20_000) + ["FIT", "COMMIT more"])
+    assert all(reply.startswith("OK") for reply in replies)
+    assert all(client.replies.readline() == "OK 1000\n" for client in paused)
 
 
 def some_work(rng, first):
@@ -189,7 +206,8 @@ def any_work_fills_it(seed):
 
 
 cases = [drafts_fill_it, a_gap_stops_a_commit, a_campaign_is_answered]
-for case in cases + [the_largest_campaigns_are_answered, a_campaign_waits_behind_listings]:
+cases += [the_largest_campaigns_are_answered, a_campaign_waits_behind_listings]
+for case in cases + [paused_clients_leave_memory_alone]:
     with small_server():
         case()
 
