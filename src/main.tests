@@ -746,6 +746,43 @@ test "a fit without a published hold is stale only once its network has changed"
   })
 }
 
+// ## Lines that fail badly
+
+// Fits a level line whose ends are fixed this far apart.
+fn fit_failing_line(sections: Size, error: Int) {
+  log_in("ann")
+  send_all("ann", ["FIX M0000 0", "FIX M{sections.zero_pad(4)} {error}"])
+  send_all("ann", List.filled_by(sections, i => {
+    "OBS s{i} M{i.zero_pad(4)} M{(i + 1).zero_pad(4)} 0 500"
+  }))
+
+  expect send("ann", "FIT").starts_with("OK")
+}
+
+test "halves go up on a line that fails by a kilometer, so a spur moves nothing" {
+  with_server(() => {
+    fit_failing_line(3_000, 1_000_000_500)
+    expect send("ann", "COMMIT x\nHEIGHT M1801") == "OK 1\nOK 600333634 fitted 1"
+    heights = send("ann", "MARKERS\nMARKERS M0999\nMARKERS M1999")
+      .lines()
+      .filter_map(row => if row.starts_with("M") { row.words().get(1)?.to_int() } else { none })
+    expect heights == List.filled_by(3_000, i => (666_667 * i + 1) / 2)
+
+    send_all("ann", ["OBS spur M1500 Z 5 500"])
+    expect send("ann", "FIT").contains(" moves=1 ")
+    expect report("ann", "MOVES") == ["Z none 500000255 none"]
+  })
+}
+
+test "halves go up on a short line that fails by nine kilometers" {
+  with_server(() => {
+    fit_failing_line(30, 9_000_000_015)
+    heights = report("ann", "HEIGHTS")
+    expect heights[13].starts_with("M0013 3900000007 ")
+    expect heights[15].starts_with("M0015 4500000008 ")
+  })
+}
+
 // ## Rolling back past a fit
 
 test "a rollback forgets a later fit, and doesn't bring back an earlier one" {
