@@ -61,6 +61,46 @@ test "a half is rounded up, whichever observation comes first" {
 
 test "an empty network has an empty fit" { expect Fit(network_of([], [])).estimates.is_empty() }
 
+// ## Rounding
+
+// Builds a network around heights that it has chosen, many of which are halves. It's made of rings,
+// each with one sigma and the same error in every section. So at each marker, the errors that lead
+// in balance those that lead out, and the chosen heights are exactly the least squares ones.
+test "heights and residuals are exact, with halves going up, however badly loops fail" (seed: u32) {
+  set_time_limit(120s)
+  var rng = random.new(seed), fixed: List<Height?> = [0], twice_heights: List<Int> = [0]
+  var edges = List<(Size, Size, Rise, Sigma)>(), amounts = List<Int>()
+  for _ in 0..=rng.below(8) {
+    var ring: List<Size> = [rng.below(fixed.size)]
+    for _ in 0..=rng.below([3, 30, 300][rng.below(3)]) {
+      (is_fixed, height) = (rng.below(100) == 0, rng.below(2_000_000_000) - 1_000_000_000)
+      ring.push(fixed.size)
+      fixed.push(if is_fixed { height } else { none })
+      twice_heights.push(2 * height + if is_fixed { 0 } else { rng.below(2) })
+
+      crossing = rng.below(fixed.size)
+      if rng.below(20) == 0 and not ring.has(crossing) { ring.push(crossing) }
+    }
+
+    sigma = [1, 3, 500, 999_983, 1_000_000][rng.below(5)]
+    error = rng.below([1, 1_000, 7_999_999_999][rng.below(3)])
+    for i, from in ring {
+      to = ring[(i + 1) % ring.size]
+      twice_rise = twice_heights[to] - twice_heights[from]
+
+      // The two runs of a section average its rise, and their residuals are halves if that is.
+      for rise in [twice_rise.floor_div(2), twice_rise.ceil_div(2)] {
+        edges.push((from, to, rise + error, sigma))
+        amounts.push(twice_rise.ceil_div(2) - rise - error)
+      }
+    }
+  }
+
+  fit = Fit(network_of(fixed, edges))
+  expect fit.heights() == twice_heights.map(twice => some(twice.ceil_div(2)))
+  expect fit.residuals.map(residual => residual.amount) == amounts
+}
+
 // ## Growth
 
 // A test's steps are counted, so this is the same on any machine.
