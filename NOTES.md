@@ -83,8 +83,9 @@
   fitted. Rolling back to a savepoint that was set after the fit counts. An open cursor lasts
   through edits and rollbacks, until the next `FIT`, `COMMIT` or `ABORT`. Opening a name that's in
   use replaces that cursor.
-- Heights are rounded to the nearest micrometer. A half is rounded up, and so is anything within a
-  millionth of it. Their sigmas come from the observations' own, and aren't scaled by `sigma0`.
+- Heights and residuals are rounded to the nearest micrometer, however badly a loop fails. A half is
+  rounded up, and so is anything within a millionth of it.
+- Heights' sigmas come from the observations' own, and aren't scaled by `sigma0`.
 - Each page of `MARKERS` is from the latest edition, so a commit between pages gives a mixed list.
 - An observation has no score if less than a millionth of an error in it would show in its residual.
 - A part with no fixed marker still gets loops, residuals and scores.

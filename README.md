@@ -307,7 +307,8 @@ fitted height is the least squares one is only tested.
   tested. The proofs say nothing of a request that panics, or runs out of time or memory.
 
 ### Checked at run time
-Each loop's legs join end to end. The rules on saved data, apart from connection, are checked on
+Each loop's legs join end to end. A fit's heights are refined until none moves by a ten-millionth of a
+micrometer, and a fit that never got there would get `ERR internal_error`. The rules on saved data, apart from connection, are checked on
 every save as well as proved.
 
 ### Only tested
@@ -315,6 +316,9 @@ every save as well as proved.
   that the heights need, that each run is paired with the one before it, that each loop's tolerance
   and verdict are right, that a fit isn't refused without cause, and that the preview's figures are
   what's published. These are compared with a plain model, while two surveyors work at random.
+- That halves go up in heights and residuals, on networks whose exact answers are known, up to the
+  largest sizes, errors and ratios of sigmas. Sigmas and scores aren't refined, so one that's just at
+  a half may be rounded either way.
 - That a local fit's reports are those of a plain fit with its kept markers fixed, that `HEIGHTS`
   lists the right markers, and that a plain fit gives exactly the same heights after local editions
   as without them. These use the same model.
@@ -340,7 +344,7 @@ every save as well as proved.
   cuts that into lines.
 - **session** and **draft** hold a surveyor's private work, and **reports** has the cursors.
 - **proposal** runs a fit: **scope** gathers its **network**, **local** narrows that for a local
-  fit, and **fit** combines **forest** (ties and provisional heights), **solver** and **ordering**
-  (least squares), and **loops**.
+  fit, and **fit** combines **forest** (ties and provisional heights), **solver**, **ordering** and
+  **refining** (least squares), and **loops**.
 - **publishing** commits it to **state**, which has the stored tables and their rules, and
   **queries** reads those. **ties** proves that a commit leaves every height connected.

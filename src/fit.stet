@@ -2,7 +2,8 @@
 import ./forest { Forest, Place }
 import ./loops { Loop }
 import ./network { Edge, is_connected, Network }
-import ./solver { Link, Solution }
+import ./refining { Difference, nearest, nearest_to_float }
+import ./solver
 import ./survey { allowed_sigmas }
 
 // If less than this part of an observation's error would show in its residual, the others don't
@@ -58,19 +59,26 @@ pub fn Fit.new(take network: Network) -> Fit {
 
   forest = Forest(network)
   (unknowns, unknown_count) = number_unknowns(forest.places)
-  links = network.edges.map(edge => link_for(edge, forest.places, unknowns))
+  differences = network.edges.map(edge => difference_for(edge, forest.places, unknowns))
+  links = differences.map(difference => difference.link())
   solution = solver.solve(unknown_count, links)
+  corrections = refining.refine(solution, differences)
 
   var residuals = List<Residual>(), squares = 0.0
   for i, link in links {
     amount = solution.values[link.to] - solution.values[link.from] - link.rise
-    residuals.push(residual_of(amount, link.weight, solution.link_variances[i]))
+    residuals.push(Residual {
+      amount: nearest(differences[i].residual(corrections)),
+      score: score_of(amount, link.weight, solution.link_variances[i]),
+    })
+
     squares += link.weight * amount * amount
   }
 
   estimates = List<Estimate?>.filled_by(network.nodes.size, node => {
     if forest.is_tied[node] {
-      estimate_at(forest.places[node], solution, unknowns[node])
+      unknown = unknowns[node]
+      estimate_at(forest.places[node], corrections[unknown], solution.value_variances[unknown])
     } else {
       none
     }
@@ -93,35 +101,29 @@ fn number_unknowns(places: [Place]) -> (List<Size>, Size) {
   (unknowns, count)
 }
 
-fn link_for(edge: Edge, places: [Place], unknowns: [Size]) -> Link {
+fn difference_for(edge: Edge, places: [Place], unknowns: [Size]) -> Difference {
   provisional_rise = places[edge.to].provisional - places[edge.from].provisional
-  Link {
+  Difference {
     from: unknowns[edge.from],
     to: unknowns[edge.to],
-    rise: F64(edge.rise - provisional_rise),
-    weight: 1.0 / F64(edge.sigma * edge.sigma),
+    rise: edge.rise - provisional_rise,
+    sigma: edge.sigma,
   }
 }
 
-fn estimate_at(place: Place, solution: Solution, unknown: Size) -> Estimate {
+fn estimate_at(place: Place, correction: i128, variance: F64) -> Estimate {
   if place.is_root { return Estimate { height: place.provisional, sigma: 0 } }
   Estimate {
-    height: place.provisional + nearest(solution.values[unknown]),
-    sigma: nearest(solution.value_variances[unknown].sqrt()),
+    height: place.provisional + nearest(correction),
+    sigma: nearest_to_float(variance.sqrt()),
   }
 }
 
-// The score is Baarda's standardized residual. It's rounded as it will be shown, so that what's
-// shown is what's judged.
-fn residual_of(amount: F64, weight: F64, fitted_variance: F64) -> Residual {
+// Baarda's standardized residual. It's rounded as it will be shown, so that what's shown is what's
+// judged.
+fn score_of(amount: F64, weight: F64, fitted_variance: F64) -> F64? {
   redundancy = 1.0 - fitted_variance * weight
-  if redundancy < min_redundancy { return Residual { amount: nearest(amount), score: none } }
+  if redundancy < min_redundancy { return none }
   score = amount.abs() * (weight / redundancy).sqrt()
-  Residual { amount: nearest(amount), score: (score * 100.0).round() / 100.0 }
-}
-
-// A half is rounded up. Halves are common, as when a section is leveled twice, so the margin keeps
-// a float's last bits from moving such a height back and forth between editions.
-fn nearest(value: F64) -> Int {
-  (value + 0.500_001).floor().to_int() else panic("a fit is no larger than the sum of all rises")
+  (score * 100.0).round() / 100.0
 }

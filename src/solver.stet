@@ -12,10 +12,11 @@ pub const ground = 0
 // Says that the value at `to` should be `rise` more than the one at `from`.
 pub data Link { from: Size, to: Size, rise: F64, weight: F64 }
 
-pub data Solution {
-  values: List<F64>,
-  value_variances: List<F64>,
-  link_variances: List<F64>,  // The variance of the fitted difference between each link's ends.
+pub type Solution {
+  pub readonly values: List<F64>,
+  pub readonly value_variances: List<F64>,
+  pub readonly link_variances: List<F64>,  // Of the fitted difference between each link's ends.
+  stars: List<Star>,
 }
 
 // All the ways from one node to another, merged. `moment` is the sum of their weighted rises.
@@ -36,10 +37,20 @@ pub fn solve(node_count: Size, links: [Link]) -> Solution {
   stars = remove_nodes(node_count, links)
   spreads = find_spreads(node_count, stars)
   Solution {
-    values: find_values(node_count, stars),
+    values: find_values(node_count, stars, star => star.offset),
     value_variances: List.filled_by(node_count, node => variance_between(spreads, node, ground)),
     link_variances: links.map(link => variance_between(spreads, link.from, link.to)),
+    stars,
   }
+}
+
+// How far each value would move if its node were pulled this hard. A pull is a weighted rise.
+pub fn Solution.shifts_under(self, take pulls: List<F64>) -> List<F64> {
+  for star in @stars {
+    for arm in star.arms { pulls[arm.neighbor] += arm.share * pulls[star.node] }
+  }
+
+  find_values(pulls.size, @stars, star => pulls[star.node] / star.weight)
 }
 
 // Plans the removal of every node but the ground.
@@ -113,10 +124,10 @@ fn star_of(removal: Removal, bonds: [Bond]) -> Star {
   Star { node: removal.node, weight, offset: -moment / weight, arms }
 }
 
-fn find_values(node_count: Size, stars: [Star]) -> List<F64> {
+fn find_values(node_count: Size, stars: [Star], offset_of: fn(Star) -> F64) -> List<F64> {
   var values = List.filled(node_count, 0.0)
   for star in reverse stars {
-    var value = star.offset
+    var value = offset_of(star)
     for arm in star.arms { value += arm.share * values[arm.neighbor] }
     values[star.node] = value
   }

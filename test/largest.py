@@ -165,6 +165,19 @@ def one_section_and_two_surveyors():
     assert pairs == set(map(frozenset, zip(ranked, ranked[1:])))
 
 
+def halves_beyond_a_rough_line():
+    """The hardest heights to round. The most precise ring fails by 10 km a section, at the end of the
+    roughest line, whose first two runs put every marker at a half."""
+    client, size = Client(), MAX_DRAFT - 3
+    line = [f"OBS h{i} {name('H', i)} {name('H', i + 1)} 0 1000000" for i in range(size)]
+    client.publish(line + ["FIX H 0"] + [f"OBS h.{i} H {name('H', 0)} {i} 1000000" for i in [0, 1]])
+
+    ring = [name("H", size + i % size) for i in range(size + 1)]
+    client.load([f"OBS k{i} {ring[i]} {ring[i + 1]} 9999999999 1" for i in range(size)])
+    assert client.ask("FIT").startswith("OK")
+    assert [int(row[1]) for row in client.report("HEIGHTS")] == [0] + [1] * (2 * size)
+
+
 def many_at_one_marker():
     """Each client adds a spur to the same network, and fits again for as long as it's stale."""
     Client().publish(["FIX hub 1000"])
@@ -201,7 +214,7 @@ def read_back():
     while page := client.listing(f"MARKERS {rows[-1][0]}"):
         rows += page
     heights = {row[0]: row[1] for row in rows}
-    assert len(rows) == len(heights) == MAX_NETWORK + 316 * 316 + 2 + 31
+    assert len(rows) == len(heights) == MAX_NETWORK + 316 * 316 + 2 + (MAX_DRAFT - 1) + 31
     assert heights[name("L", 7)] == "none"
     assert all(heights[f"end{i}"] == str(1000 + i) for i in range(30))
 
@@ -210,7 +223,7 @@ server = start_server()
 try:
     with ThreadPoolExecutor() as pool:
         jobs = [one_long_loop, grid_with_a_blunder, one_section_and_two_surveyors]
-        jobs += [many_at_one_marker, campaign_sent_before_any_reading]
+        jobs += [halves_beyond_a_rough_line, many_at_one_marker, campaign_sent_before_any_reading]
         for job in [pool.submit(f) for f in jobs]:
             job.result()
 
