@@ -1,12 +1,7 @@
 # Notes
 
 ## Open questions
-- **Should there be a way to correct a marker that an edition has fixed?** The ticket for
-  `FIT WITHOUT` says that `COMMIT` publishes such a fit as it was previewed. If the hold that it
-  left out is a published one, that would move a fixed height or let it go, which SPEC.md and rule 2
-  forbid. So that fit can only be previewed, and its `COMMIT` gets `ERR already_fixed marker`. A fit
-  without a hold that's only in the draft is committed as the ticket says. To allow the other, the
-  owner would have to change rule 2.
+None.
 
 ## Rules that must always hold
 1. A marker with no connection to a fixed marker never receives a height.
@@ -16,7 +11,8 @@
 5. The heights that are published are the weighted least squares fit that I previewed, of just the
    observations that I left in. A local fit uses only those around my work, and holds the kept
    markers at exactly their published heights.
-6. An edition is saved whole or not at all, and once it's confirmed it's never lost or rewritten.
+6. An edition is saved whole or not at all, and once it's confirmed it's never lost or rewritten,
+   unless the data is cut short or replaced from outside.
 7. Nobody sees my work until I commit it, and rolling back to a savepoint restores exactly the draft
    that I had then.
 8. A rough run never stands in for a more precise run of its section in a longer loop.

@@ -160,7 +160,8 @@ a new benchmark E is said to be at 52 m, but the leveling puts it 50 mm lower.
 ## Commands
 Each request is one line, and gets `OK …` or `ERR reason [name]`. src/refusal.stet explains the
 reasons. A listing is `OK n` and then n rows. You may send up to 16 MiB of requests without reading,
-but each stands alone, so read the replies to a campaign before you commit it.
+even while memory is short. Only `ERR full` stops a later `COMMIT` (see Limits), so read the replies
+to a campaign before you commit it.
 
 | Command | What it does |
 |-|-|
@@ -236,6 +237,14 @@ the container's memory, unless `STET_MEMORY` is set. Four of the largest fits at
 Once an edit, a `SAVEPOINT`, a `ROLLBACK` or a fit has got `ERR full`, every `COMMIT` on that
 connection gets `ERR incomplete`, ahead of its other refusals, until you send `CONTINUE` or `ABORT`.
 So send what was refused again, fit, and then `CONTINUE`. A cursor's `ERR full` doesn't count.
+
+- **Old editions stay in memory,** and a restart loads them again. One that moves 50,000 markers takes
+  about 1 MB. In the end they leave no room for work, until the server is given more memory.
+- **A fit runs on after its connection closes,** even one that's still waiting for its turn. Only four
+  run at once, so slow ones that were abandoned can get a colleague `ERR busy`.
+- **Editions can be lost if the data is cut short or replaced from outside.** After a crash, a file
+  that was cut short looks like a torn write, so the server starts without the later editions and
+  gives their numbers out again. Stop the server before you move or replace its folder.
 
 ## How sure it is
 The proofs cover which markers get heights, the loops' errors and what a commit may change. That a
