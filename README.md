@@ -227,9 +227,10 @@ fit is usually quicker, and takes up to about a third longer if nearly everythin
 of CPU or 1 GiB is refused.
 
 After `LOGIN`, a connection is closed once it has paused for eight hours, whether that's between
-requests, halfway through a line or with replies unread. Requests that are sent behind unread replies
-wait in an unnamed file in the data folder, of up to 16 MiB for each connection. If that can't be
-written they wait in memory, and if that's short too, the client's write waits until it isn't.
+requests, halfway through a line or with replies unread. Requests that are sent behind unread
+replies wait in an unnamed file in the data folder, of up to 16 MiB for each connection. If that
+can't be written they wait in memory, and if that's short too, the client's write waits for memory,
+which counts as a pause.
 
 Work gets `ERR full` while three fifths of the server's memory is in use. That's the machine's or
 the container's memory, unless `STET_MEMORY` is set. Four of the largest fits at once need 8 GB.
@@ -238,10 +239,10 @@ Once an edit, a `SAVEPOINT`, a `ROLLBACK` or a fit has got `ERR full`, every `CO
 connection gets `ERR incomplete`, ahead of its other refusals, until you send `CONTINUE` or `ABORT`.
 So send what was refused again, fit, and then `CONTINUE`. A cursor's `ERR full` doesn't count.
 
-- **Old editions stay in memory,** and a restart loads them again. One that moves 50,000 markers takes
-  about 1 MB. In the end they leave no room for work, until the server is given more memory.
-- **A fit runs on after its connection closes,** even one that's still waiting for its turn. Only four
-  run at once, so slow ones that were abandoned can get a colleague `ERR busy`.
+- **Old editions stay in memory,** and a restart loads them again. One that moves 50,000 markers
+  takes about 1 MB. In the end they leave no room for work, until the server is given more memory.
+- **A fit runs on after its connection closes,** even one that's still waiting for its turn. Only
+  four run at once, so slow ones that were abandoned can get a colleague `ERR busy`.
 - **Editions can be lost if the data is cut short or replaced from outside.** After a crash, a file
   that was cut short looks like a torn write, so the server starts without the later editions and
   gives their numbers out again. Stop the server before you move or replace its folder.
@@ -297,10 +298,11 @@ fitted height is the least squares one is only tested.
 **Of a session**
 - A rollback restores exactly the draft that there was at that savepoint. It doesn't bring back an
   earlier fit.
-- A refused edit, savepoint or cursor command changes nothing.
+- A refused edit, savepoint or cursor command leaves the draft, the fit and the cursors alone.
 - No fit of any sort changes the draft.
 - Once an edit, a `SAVEPOINT`, a `ROLLBACK` or a fit has got `ERR full`, the session commits nothing
-  until `CONTINUE` or `ABORT`. That nothing else has this effect is only tested.
+  until `CONTINUE` or `ABORT`. That nothing else has this effect, and that either of those ends it,
+  are only tested.
 - No request but `COMMIT` writes to the store, and that commits only its own session's draft. The
   compiler also checks that a request uses no port but the store, the queue of fits, tasks, the
   clock, the log and random numbers.
@@ -316,9 +318,9 @@ fitted height is the least squares one is only tested.
   tested. The proofs say nothing of a request that panics, or runs out of time or memory.
 
 ### Checked at run time
-Each loop's legs join end to end. A fit's heights are refined until none moves by a ten-millionth of a
-micrometer, and a fit that never got there would get `ERR internal_error`. The rules on saved data, apart from connection, are checked on
-every save as well as proved.
+Each loop's legs join end to end. A fit's heights are refined until none moves by a ten-millionth of
+a micrometer, and a fit that never got there would get `ERR internal_error`. The rules on saved
+data, apart from connection, are checked on every save as well as proved.
 
 ### Only tested
 - That the heights are the least squares ones, that there's a loop for each observation beyond those
@@ -326,8 +328,8 @@ every save as well as proved.
   and verdict are right, that a fit isn't refused without cause, and that the preview's figures are
   what's published. These are compared with a plain model, while two surveyors work at random.
 - That halves go up in heights and residuals, on networks whose exact answers are known, up to the
-  largest sizes, errors and ratios of sigmas. Sigmas and scores aren't refined, so one that's just at
-  a half may be rounded either way.
+  largest sizes, errors and ratios of sigmas. Sigmas and scores aren't refined, so one that's just
+  at a half may be rounded either way.
 - That a local fit's reports are those of a plain fit with its kept markers fixed, that `HEIGHTS`
   lists the right markers, and that a plain fit gives exactly the same heights after local editions
   as without them. These use the same model.
@@ -349,8 +351,8 @@ every save as well as proved.
 ## The code
 - **main**, **talk** and **protocol** start the server, serve a connection and parse its lines.
   **memory** says when the server is too full for more work.
-- **wire** reads and writes for a session. Its **backlog** holds what's sent ahead, and its **inbox**
-  cuts that into lines.
+- **wire** reads and writes for a session. Its **backlog** holds what's sent ahead, and its
+  **inbox** cuts that into lines.
 - **session** and **draft** hold a surveyor's private work, and **reports** has the cursors.
 - **proposal** runs a fit: **scope** gathers its **network**, **local** narrows that for a local
   fit, and **fit** combines **forest** (ties and provisional heights), **solver**, **ordering** and

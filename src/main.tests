@@ -1034,6 +1034,18 @@ test "a paused client doesn't keep the server from stopping" {
   })
 }
 
+test "a shutdown answers the requests that have arrived, even behind a slow commit" {
+  with_line(1, socket => {
+    set_disk_fault(:slow(2s))
+    put(socket, "FIT\nCOMMIT z\nSTATUS\n")
+    wait(1s)
+    since = checkpoint()
+    send_sigterm()
+    expect since.exit_codes() == [0]
+    expect replies_on(socket).ends_with("\nOK 2\nOK observations=0 excluded=0 holds=0 fitted=no\n")
+  })
+}
+
 test "a stranger has a minute, whether it's silent or sends a byte now and then" {
   with_server(() => {
     bytes = each("", "L")

@@ -1,4 +1,5 @@
-// Why a request was refused. A refused request changes nothing, unless its outcome is unknown.
+// Why a request was refused. A refused request changes nothing, unless its outcome is unknown, or
+// it's work that got `full`, which leaves its session incomplete.
 import ./survey { Name }
 
 // The client is sent the name of the case.

@@ -166,8 +166,8 @@ def one_section_and_two_surveyors():
 
 
 def halves_beyond_a_rough_line():
-    """The hardest heights to round. The most precise ring fails by 10 km a section, at the end of the
-    roughest line, whose first two runs put every marker at a half."""
+    """The hardest heights to round. The most precise ring fails by 10 km a section, at the end of
+    the roughest line, whose first two runs put every marker at a half."""
     client, size = Client(), MAX_DRAFT - 3
     line = [f"OBS h{i} {name('H', i)} {name('H', i + 1)} 0 1000000" for i in range(size)]
     client.publish(line + ["FIX H 0"] + [f"OBS h.{i} H {name('H', 0)} {i} 1000000" for i in [0, 1]])

@@ -152,7 +152,7 @@ def the_largest_campaigns_are_answered():
 
 
 def a_campaign_waits_behind_listings():
-    """Those replies are far larger than their requests, so it's the campaign that has to be held."""
+    """Those replies are far larger than their requests, so the campaign has to be held."""
     client = Client()
     assert client.ask_all(line_of_sections(0, 2_000) + ["FIT", "COMMIT line"])[-1] == "OK 1"
     assert client.ask("FIX A 0") == "OK"
