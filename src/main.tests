@@ -170,6 +170,22 @@ fn publish(connection: Str, requests: [Text]) -> Text {
   send(connection, "COMMIT campaign")
 }
 
+// Starts a server on which Ann has published this campaign as edition 1, and is still logged in.
+fn with_edition(campaign: [Text], scenario: fn()) {
+  with_server(() => {
+    log_in("ann")
+    expect publish("ann", campaign) == "OK 1"
+    scenario()
+  })
+}
+
+// Only what was synced is left, and every connection is gone.
+fn log_in_after_power_loss(surveyor: Str) {
+  power_loss()
+  start([])
+  log_in(surveyor)
+}
+
 test "a commit publishes the heights, and a later campaign is fitted together with it" {
   with_server(() => {
     for surveyor in ["ann", "bo"] { log_in(surveyor) }
@@ -225,9 +241,7 @@ test "a fit is stale once its network has changed anywhere, but not if another n
 }
 
 test "a marker has a height only while it's connected to a fixed one" {
-  with_server(() => {
-    log_in("ann")
-    expect publish("ann", ["OBS xy X Y 100 10", "FIX A 0"]) == "OK 1"
+  with_edition(["OBS xy X Y 100 10", "FIX A 0"], () => {
     expect send("ann", "HEIGHT Y") == "OK none untied 1"
     expect publish("ann", ["OBS ax A X 7 10"]) == "OK 2"
     expect send("ann", "HEIGHT Y") == "OK 107 fitted 2"
@@ -239,9 +253,7 @@ test "a marker has a height only while it's connected to a fixed one" {
 }
 
 test "the preview lists lost heights, then the largest moves, then new heights" {
-  with_server(() => {
-    log_in("ann")
-    expect publish("ann", triangle + ["OBS cz C Z 1 10"]) == "OK 1"
+  with_edition(triangle + ["OBS cz C Z 1 10"], () => {
     send_all("ann", ["OBS ac A C 1450 10", "OBS a0 A 0 5 10", "EXCLUDE cz"])
     expect send("ann", "FIT").contains("moves=4")
     expect report("ann", "MOVES")
@@ -407,18 +419,10 @@ const loop_and_spur: List<Text> = [
   "OBS ef E F 500000 500",
 ]
 
-fn with_base(scenario: fn()) {
-  with_server(() => {
-    log_in("ann")
-    expect publish("ann", loop_and_spur) == "OK 1"
-    scenario()
-  })
-}
-
 const new_line: List<Text> = ["OBS bn B N 400000 500", "OBS nc N C 601400 500"]
 
 test "a LOOSEN mentions its marker, and is never published" {
-  with_base(() => {
+  with_edition(loop_and_spur, () => {
     send_all("ann", ["LOOSEN F"])
     expect send("ann", "FIT").starts_with("OK markers=6 observations=6 ")
     send_all("ann", ["LOOSEN F 0"])
@@ -432,7 +436,7 @@ test "a LOOSEN mentions its marker, and is never published" {
 }
 
 test "only a published marker can be loosened, and only its own LOOSEN taken back" {
-  with_base(() => {
+  with_edition(loop_and_spur, () => {
     send_all("ann", new_line + ["LOOSEN B 2"])
     expect send("ann", "TIGHTEN C") == "ERR not_in_draft C"
     expect send("ann", "LOOSEN N") == "ERR no_such_marker N"
@@ -446,7 +450,7 @@ const new_line_fit =
   "OK markers=3 observations=2 untied=0 loops=1 failing=0 suspects=0 moves=1 sigma0=1.98"
 
 test "a local fit hangs a new line on the published heights, and leaves them alone" {
-  with_base(() => {
+  with_edition(loop_and_spur, () => {
     send_all("ann", new_line)
     plain = send("ann", "FIT")
     expect plain.contains(" markers=7 ") and plain.contains(" moves=6 ")
@@ -456,9 +460,7 @@ test "a local fit hangs a new line on the published heights, and leaves them alo
       == ["B 1000000 0 kept", "C 2000000 0 kept", "N 1399300 354 fitted"]
     expect send("ann", "COMMIT line") == "OK 2"
 
-    power_loss()
-    start([])
-    log_in("bo")
+    log_in_after_power_loss("bo")
     expect send("bo", "HEIGHT B\nHEIGHT D") == "OK 1000000 fitted 2\nOK 3000000 fitted 1"
     expect send("bo", "EDITION 2").ends_with("Z ann local")
     expect send("bo", "EDITION 1").ends_with("Z ann")
@@ -466,7 +468,7 @@ test "a local fit hangs a new line on the published heights, and leaves them alo
 }
 
 test "a plain fit readjusts local work" {
-  with_base(() => {
+  with_edition(loop_and_spur, () => {
     send_all("ann", new_line)
     expect send("ann", "FIT LOCAL\nCOMMIT line") == "{new_line_fit}\nOK 2"
     send_all("ann", ["LOOSEN N"])
@@ -484,7 +486,7 @@ test "a plain fit readjusts local work" {
 test "a commit publishes the last fit, of either sort" {
   (first, last, height, ending) =
     each(("FIT", "FIT LOCAL", 1_000_000, "Z ann local"), ("FIT LOCAL", "FIT", 999_900, "Z ann"))
-  with_base(() => {
+  with_edition(loop_and_spur, () => {
     send_all("ann", new_line)
     expect send("ann", "{first}\n{last}\nCOMMIT line").ends_with("\nOK 2")
     expect send("ann", "HEIGHT B") == "OK {height} fitted 2"
@@ -493,7 +495,7 @@ test "a commit publishes the last fit, of either sort" {
 }
 
 test "a local fit shows that a marker has sunk, and moves it once it's loosened" {
-  with_base(() => {
+  with_edition(loop_and_spur, () => {
     send_all("ann", ["OBS bc2 B C 970000 500", "OBS cd2 C D 1030000 500"])
     expect send("ann", "FIT LOCAL")
       == "OK markers=3 observations=4 untied=0 loops=4 failing=2 suspects=2 moves=0 sigma0=42.43"
@@ -507,7 +509,7 @@ test "a local fit shows that a marker has sunk, and moves it once it's loosened"
 }
 
 test "a LOOSEN reaches n sections, through fixed markers, and can be rolled back" {
-  with_base(() => {
+  with_edition(loop_and_spur, () => {
     send_all("ann", new_line + ["LOOSEN B"])
     expect send("ann", "FIT LOCAL")
       == "OK markers=4 observations=4 untied=0 loops=2 failing=0 suspects=0 moves=2 sigma0=1.25"
@@ -548,7 +550,7 @@ test "a kept height is exactly the published one, so its rounding can move a loo
 }
 
 test "a marker is only kept while it's connected to a fixed one" {
-  with_base(() => {
+  with_edition(loop_and_spur, () => {
     send_all("ann", ["EXCLUDE ef", "OBS fg F G 100000 500"])
     expect send("ann", "FIT LOCAL")
       == "OK markers=3 observations=1 untied=2 loops=0 failing=0 suspects=0 moves=1 sigma0=none"
@@ -563,7 +565,7 @@ test "a marker is only kept while it's connected to a fixed one" {
 }
 
 test "an edition outside a local fit's reports makes it stale" {
-  with_base(() => {
+  with_edition(loop_and_spur, () => {
     log_in("bo")
     send_all("ann", new_line)
     expect send("ann", "FIT LOCAL") == new_line_fit
@@ -575,7 +577,7 @@ test "an edition outside a local fit's reports makes it stale" {
 }
 
 test "a new hold is checked against its kept neighbors, and doesn't move them" {
-  with_base(() => {
+  with_edition(loop_and_spur, () => {
     send_all("ann", ["FIX D 3002000"])
     expect send("ann", "FIT LOCAL")
       == "OK markers=3 observations=2 untied=0 loops=2 failing=2 suspects=2 moves=1 sigma0=4.00"
@@ -588,19 +590,13 @@ test "a new hold is checked against its kept neighbors, and doesn't move them" {
 // ## Fitting without a hold
 
 // The same loop and spur, with D fixed 6 mm above where the leveling puts it.
-fn with_wrong_hold(scenario: fn()) {
-  with_server(() => {
-    log_in("ann")
-    expect publish("ann", loop_and_spur + ["FIX D 3006000"]) == "OK 1"
-    scenario()
-  })
-}
+const wrong_hold: List<Text> = loop_and_spur + ["FIX D 3006000"]
 
 const closing_fit =
   "OK markers=6 observations=6 untied=0 loops=1 failing=0 suspects=0 moves=5 sigma0=0.00"
 
 test "a fit without a hold shows where the leveling puts the marker, even on an empty draft" {
-  with_wrong_hold(() => {
+  with_edition(wrong_hold, () => {
     expect send("ann", "FIT WITHOUT D") == closing_fit
     expect report("ann", "MOVES")[..2] == ["D 3006000 3000000 -6000", "C 2004000 2000000 -4000"]
     heights = report("ann", "HEIGHTS")
@@ -613,7 +609,7 @@ test "a fit without a hold shows where the leveling puts the marker, even on an 
 }
 
 test "a hold is left out of both the draft and the editions, and no other is" {
-  with_wrong_hold(() => {
+  with_edition(wrong_hold, () => {
     send_all("ann", ["FIX D 3006000"])
     expect send("ann", "FIT WITHOUT D") == closing_fit
     expect send("ann", "STATUS") == "OK observations=0 excluded=0 holds=1 fitted=yes"
@@ -624,7 +620,7 @@ test "a hold is left out of both the draft and the editions, and no other is" {
 }
 
 test "the next fit uses the hold again" {
-  with_wrong_hold(() => {
+  with_edition(wrong_hold, () => {
     send_all("ann", ["OBS bd B D 2001000 500"])
     local = send("ann", "FIT LOCAL")
     expect send("ann", "FIT WITHOUT D")
@@ -641,7 +637,7 @@ test "the next fit uses the hold again" {
 }
 
 test "a fit without a hold covers its marker's network and the draft's, and may leave one untied" {
-  with_base(() => {
+  with_edition(loop_and_spur, () => {
     send_all("ann", ["FIX X 5", "OBS xy X Y 10 1"])
     expect send("ann", "FIT WITHOUT A")
       == "OK markers=8 observations=7 untied=6 loops=1 failing=0 suspects=0 moves=8 sigma0=0.00"
@@ -651,7 +647,7 @@ test "a fit without a hold covers its marker's network and the draft's, and may 
 }
 
 test "FIT WITHOUT takes just one marker, which has to be fixed" {
-  with_wrong_hold(() => {
+  with_edition(wrong_hold, () => {
     expect send("ann", "FIT WITHOUT B\nFIT WITHOUT Z") == "ERR not_fixed B\nERR not_fixed Z"
     for rest in ["WITHOUT", "WITHOUT A D", "without D", "LOCAL WITHOUT D", "WITHOUT D LOCAL"] {
       expect send("ann", "FIT {rest}") == "ERR bad_arguments"
@@ -673,7 +669,7 @@ test "a fit without a hold is refused for a conflict, even one about that hold" 
 const held_spur: List<Text> = ["OBS fg F G 100000 500", "FIX G 2650000"]
 
 test "a fit without a draft's hold is committed as previewed, and the hold isn't published" {
-  with_wrong_hold(() => {
+  with_edition(wrong_hold, () => {
     send_all("ann", held_spur)
     expect send("ann", "FIT").ends_with(" moves=3 sigma0=34.90")
     expect send("ann", "FIT WITHOUT G")
@@ -682,9 +678,7 @@ test "a fit without a draft's hold is committed as previewed, and the hold isn't
     expect send("ann", "STATUS") == "OK observations=1 excluded=0 holds=1 fitted=yes"
     expect send("ann", "COMMIT spur") == "OK 2"
 
-    power_loss()
-    start([])
-    log_in("bo")
+    log_in_after_power_loss("bo")
     expect send("bo", "HEIGHT G") == "OK 2603000 fitted 2"
     expect send("bo", "EDITION").ends_with("Z ann")
   })
@@ -701,7 +695,7 @@ test "a marker that has only its hold is committed as untied, and the other hold
 }
 
 test "a fit without a hold follows savepoints, and goes stale" {
-  with_wrong_hold(() => {
+  with_edition(wrong_hold, () => {
     log_in("bo")
     send_all("ann", held_spur)
     expect send("ann", "FIT WITHOUT G").starts_with("OK")
@@ -721,9 +715,7 @@ test "a fit without a published hold can't be committed, wherever it puts the ma
   // D is moved, put at just its fixed height, or cut off.
   height = each(3_006_000, 3_000_000)
   draft = each<List<Text>>([], ["FIX D {height}"], held_spur, ["EXCLUDE cd", "EXCLUDE de"])
-  with_server(() => {
-    log_in("ann")
-    expect publish("ann", loop_and_spur + ["FIX D {height}"]) == "OK 1"
+  with_edition(loop_and_spur + ["FIX D {height}"], () => {
     markers = send("ann", "MARKERS")
     for line in draft { expect send("ann", line) == "OK" }
     expect send("ann", "FIT WITHOUT D").starts_with("OK")
@@ -736,7 +728,7 @@ test "a fit without a published hold can't be committed, wherever it puts the ma
 }
 
 test "a fit without a published hold is stale only once its network has changed" {
-  with_wrong_hold(() => {
+  with_edition(wrong_hold, () => {
     log_in("bo")
     expect send("ann", "FIT WITHOUT D") == closing_fit
     expect publish("bo", ["FIX X 0"]) == "OK 2"
@@ -786,7 +778,7 @@ test "halves go up on a short line that fails by nine kilometers" {
 // ## Rolling back past a fit
 
 test "a rollback forgets a later fit, and doesn't bring back an earlier one" {
-  with_wrong_hold(() => {
+  with_edition(wrong_hold, () => {
     send_all("ann", held_spur)
     expect send("ann", "FIT WITHOUT G").starts_with("OK")
     expect send("ann", "SAVEPOINT s\nFIT\nROLLBACK s").lines().all(line => line.starts_with("OK"))
@@ -799,7 +791,7 @@ test "a rollback forgets a later fit, and doesn't bring back an earlier one" {
 }
 
 test "a cursor outlasts a forgotten fit, and a fit from before the savepoint is kept" {
-  with_wrong_hold(() => {
+  with_edition(wrong_hold, () => {
     send_all("ann", ["OBS bf B F 1504000 500"])
     replies = send("ann", "FIT LOCAL\nSAVEPOINT s\nFIT\nOPEN h HEIGHTS\nROLLBACK s")
     expect replies.lines().all(line => line.starts_with("OK"))
@@ -824,7 +816,7 @@ fn send_while_short(connection: Str, request: Str) -> Text {
 }
 
 test "a campaign with a gap isn't published until its surveyor continues" {
-  with_wrong_hold(() => {
+  with_edition(wrong_hold, () => {
     send_all("ann", ["OBS fg F G 100000 500"])
     expect send_while_short("ann", "OBS ag A G 2600000 500") == "ERR full"
     expect publish("ann", ["OBS gh G H 5000 500"]) == "ERR incomplete"
@@ -885,22 +877,22 @@ fn replies_on(socket: net.Conn) -> Text {
   bytes.utf8_lossy()
 }
 
-fn connect() -> net.Conn { net.connect("127.0.0.1", 8090) }
+// Logs Bo in on a bare socket, and puts one hold in that session's draft.
+fn open_session() -> net.Conn {
+  socket = net.connect("127.0.0.1", 8090)
+  put(socket, "LOGIN token-that-bo-uses\nFIX Z 0\n")
+  expect replies_on(socket) == "OK bo\nOK\n"
+  socket
+}
 
-// Publishes a line of sections, and opens another connection, whose draft has one hold.
-fn with_line(sections: Size, scenario: fn(net.Conn)) {
-  with_server(() => {
-    log_in("bo")
-    expect publish("bo", List.filled_by(sections, i => "OBS s{i} M{i} M{i + 1} 1 1")) == "OK 1"
-    socket = connect()
-    put(socket, "LOGIN token-that-ann-uses\nFIX Z 0\n")
-    expect replies_on(socket) == "OK ann\nOK\n"
-    scenario(socket)
-  })
+// The longer it is, the longer the reply to MARKERS.
+fn line_of(sections: Size) -> List<Text> {
+  List.filled_by(sections, i => "OBS s{i} M{i} M{i + 1} 1 1")
 }
 
 test "a draft outlasts a pause halfway through a line" {
-  with_line(1, socket => {
+  with_edition(line_of(1), () => {
+    socket = open_session()
     put(socket, "STA")
     wait(75s)
     put(socket, "TUS\n")
@@ -909,8 +901,9 @@ test "a draft outlasts a pause halfway through a line" {
 }
 
 test "a draft outlasts a pause with replies unread" {
-  with_line(2_000, socket => {
-    listing = send("bo", "MARKERS")
+  with_edition(line_of(2_000), () => {
+    socket = open_session()
+    listing = send("ann", "MARKERS")
     expect listing.starts_with("OK 1000\n")
     put(socket, "MARKERS\n".repeat(400))
     wait(75s)
@@ -925,7 +918,7 @@ fn harmless_requests() -> List<(Text, Text)> {
     ("STATUS\n", one_hold),
     ("FIX Z 0\r\n", "OK\n"),
     ("\n", "ERR unknown_command\n"),
-    ("MARKERS\n".repeat(20), "{send("bo", "MARKERS")}\n".repeat(20)),
+    ("MARKERS\n".repeat(20), "{send("ann", "MARKERS")}\n".repeat(20)),
     ("{"STATUS".pad_end(1_024)}\n", one_hold),
     ("{"STATUS".pad_end(1_024)}\r\n", one_hold),
     ("{"STATUS".pad_end(1_025)}\n", "ERR line_too_long\n"),
@@ -936,7 +929,8 @@ fn harmless_requests() -> List<(Text, Text)> {
 
 test "no pause of under eight hours changes a reply, wherever it comes" (seed: u32) {
   set_time_limit(120s)
-  with_line(250, socket => {
+  with_edition(line_of(250), () => {
+    socket = open_session()
     requests = harmless_requests()
     var rng = random.new(seed), unsent = "", expected = "", replies = ""
     for _ in 0..8 {
@@ -948,7 +942,7 @@ test "no pause of under eight hours changes a reply, wherever it comes" (seed: u
       put(socket, unsent[..size])
       unsent = copy unsent[size..]
       wait([0s, 61s, 8h - 1m][rng.below(3)], jumps: 2)
-      expect send("other", "LOGIN token-that-bo-uses\nHEIGHT M1") == "OK bo\nOK none untied 1"
+      expect send("other", "LOGIN token-that-ann-uses\nHEIGHT M1") == "OK ann\nOK none untied 1"
       close("other")
       replies.add(replies_on(socket))
     }
@@ -961,7 +955,8 @@ test "no pause of under eight hours changes a reply, wherever it comes" (seed: u
 test "a campaign that's sent before any reading is answered in order" (seed: u32) {
   set_time_limit(120s)
   (is_short, disk) = each<(Bool, DiskFault)>((true, :ok), (false, :ok), (false, :full))
-  with_line(250, socket => {
+  with_edition(line_of(250), () => {
+    socket = open_session()
     requests = harmless_requests()
     var rng = random.new(seed), sent = "", expected = ""
     for _ in 0..8 {
@@ -983,7 +978,8 @@ test "a campaign that's sent before any reading is answered in order" (seed: u32
 }
 
 test "with neither disk nor memory to spare, a campaign waits for them, and the draft is kept" {
-  with_line(250, socket => {
+  with_edition(line_of(250), () => {
+    socket = open_session()
     (listings, edits) = ("MARKERS\n".repeat(400), "FIX Z 0\n".repeat(50_000))
     set_disk_fault(:full)
     runtime.simulate_memory_shortage(true)
@@ -1002,8 +998,9 @@ test "with neither disk nor memory to spare, a campaign waits for them, and the 
 }
 
 test "a client that has finished sending still gets every reply" {
-  with_line(250, socket => {
-    listing = send("bo", "MARKERS")
+  with_edition(line_of(250), () => {
+    socket = open_session()
+    listing = send("ann", "MARKERS")
     put(socket, "MARKERS\n".repeat(400) + "STATUS\nSTA")
     Net.shutdown(socket)
     wait(75s)
@@ -1016,7 +1013,8 @@ test "a client that has finished sending still gets every reply" {
 fn each_pause() -> Text { each("", "STA", "MARKERS\n".repeat(400)) }
 
 test "a pause of eight hours ends a session" {
-  with_line(250, socket => {
+  with_edition(line_of(250), () => {
+    socket = open_session()
     put(socket, each_pause())
     wait(8h + 5m, jumps: 2)
     _ = replies_on(socket)
@@ -1025,7 +1023,8 @@ test "a pause of eight hours ends a session" {
 }
 
 test "a paused client doesn't keep the server from stopping" {
-  with_line(250, socket => {
+  with_edition(line_of(250), () => {
+    socket = open_session()
     put(socket, each_pause())
     wait(30s)
     since = checkpoint()
@@ -1035,7 +1034,8 @@ test "a paused client doesn't keep the server from stopping" {
 }
 
 test "a shutdown answers the requests that have arrived, even behind a slow commit" {
-  with_line(1, socket => {
+  with_edition(line_of(1), () => {
+    socket = open_session()
     set_disk_fault(:slow(2s))
     put(socket, "FIT\nCOMMIT z\nSTATUS\n")
     wait(1s)
@@ -1141,6 +1141,23 @@ test "no reply depends on what another session does meanwhile" (seed: u32) {
 
 // ## Races and failures
 
+// Ann and Bo each send their fit and a COMMIT at the same time. Each tries twice, since the other's
+// commit can make the first fit stale. Returns the reply to Ann's second COMMIT.
+fn race_to_commit(anns_fit: Str, bos_fit: Str) -> Text {
+  fits = [("ann", anns_fit), ("bo", bos_fit)]
+  last_replies = simulate(only: [], () => tasks.map(fits, ((who, fit)) => {
+    var reply = ""
+    for _ in 0..2 {
+      _ = send(who, fit)
+      reply = send(who, "COMMIT race")
+    }
+
+    reply
+  }))
+
+  last_replies[0]
+}
+
 test "when two surveyors commit to one network at once, only one succeeds" {
   with_server(() => {
     for surveyor in ["ann", "bo"] { log_in(surveyor) }
@@ -1173,11 +1190,7 @@ test "an exclusion that's committed during another's fit and commit is never und
     expect publish("ann", two_runs) == "OK 1"
     send_all("ann", ["INCLUDE q", "OBS r B C 200000 500"])
     send_all("bo", ["EXCLUDE q"])
-
-    // Each tries twice, since the other's commit can make the first fit stale.
-    _ = simulate(only: [], () => tasks.map(["ann", "bo"], who => {
-      for _ in 0..2 { _ = [send(who, "FIT"), send(who, "COMMIT race")] }
-    }))
+    _ = race_to_commit("FIT", "FIT")
 
     expect send("ann", "OBSERVATION q").contains(" excluded ")
     expect send("ann", "HEIGHT B").starts_with("OK 1000000 ")
@@ -1185,15 +1198,11 @@ test "an exclusion that's committed during another's fit and commit is never und
 }
 
 test "a local commit never puts back a height that a colleague has moved meanwhile" {
-  with_base(() => {
+  with_edition(loop_and_spur, () => {
     log_in("bo")
     send_all("ann", ["OBS fg F G 100000 500"])
     send_all("bo", ["LOOSEN F", "OBS ef2 E F 502000 500"])
-
-    // Each tries twice, since the other's commit can make the first fit stale.
-    _ = simulate(only: [], () => tasks.map(["ann", "bo"], who => {
-      for _ in 0..2 { _ = [send(who, "FIT LOCAL"), send(who, "COMMIT race")] }
-    }))
+    _ = race_to_commit("FIT LOCAL", "FIT LOCAL")
 
     // If Ann's edition came first, then Bo's fit keeps G, which holds F back.
     expect send("ann", "HEIGHT F\nHEIGHT G")
@@ -1206,18 +1215,13 @@ test "a local commit never puts back a height that a colleague has moved meanwhi
 }
 
 test "a fit without a draft's hold never releases one that a colleague publishes meanwhile" {
-  with_base(() => {
+  with_edition(loop_and_spur, () => {
     log_in("bo")
     send_all("ann", ["FIX F 2500000", "OBS fg F G 100000 500"])
     send_all("bo", ["FIX F 2500000"])
+    anns_reply = race_to_commit("FIT WITHOUT F", "FIT")
 
-    // Each tries twice, since the other's commit can make the first fit stale.
-    fits = [("ann", "FIT WITHOUT F"), ("bo", "FIT")]
-    replies = simulate(only: [], () => tasks.map(fits, ((who, fit)) => {
-      [1, 2].map(_ => [send(who, fit), send(who, "COMMIT race")][1])
-    }))
-
-    expect (replies[0].last() else "", send("ann", "HEIGHT F\nHEIGHT G"))
+    expect (anns_reply, send("ann", "HEIGHT F\nHEIGHT G"))
       == if send("ann", "EDITION 2").ends_with(" ann") {
         ("ERR no_fit", "OK 2500000 fixed 3\nOK 2600000 fitted 2")
       } else {
@@ -1240,17 +1244,13 @@ test "when two surveyors use one id in separate networks at once, only one succe
 }
 
 test "a session's work ends with its connection, and editions survive a power failure" {
-  with_server(() => {
-    log_in("ann")
-    expect publish("ann", triangle) == "OK 1"
+  with_edition(triangle, () => {
     send_all("ann", ["EXCLUDE ab"])
     close("ann")
     log_in("ann")
     expect publish("ann", ["EXCLUDE ca"]) == "OK 2"
 
-    power_loss()
-    start([])
-    log_in("bo")
+    log_in_after_power_loss("bo")
     expect send("bo", "HEIGHT B 1\nHEIGHT B") == "OK 6000 fitted 1\nOK 6010 fitted 2"
     expect publish("bo", ["INCLUDE ca"]) == "OK 3"
     expect send("bo", "HEIGHT B") == "OK 6000 fitted 3"
