@@ -6,23 +6,72 @@ import tasks
 import server/scenarios {
   checkpoint, close, DiskFault, power_loss, send_sigterm, set_disk_fault, start, wait, write_bytes,
 }
+import ./scenes/samples {
+  every_request, held_spur, loop_and_spur, new_line, triangle, two_runs, unpublished_work,
+  wrong_hold,
+}
 
 with scenarios
 
-fn with_server(scenario: fn()) {
+pub fn with_server(scenario: fn()) {
   tokens = "TOKENS=ann:token-that-ann-uses,bo:token-that-bo-uses"
   scenarios.run(main, settings: ["--listen", "127.0.0.1:8090", tokens], scenario)
 }
 
-// Sends a request on the named connection, which stays open. Returns the reply, which is empty if
-// there wasn't one.
-fn send(connection: Str, request: Str) -> Text {
-  write_bytes(connection, "{request}\n", 10s).bytes().utf8_lossy().trim_end()
+// Starts a server on which Ann has published this campaign as edition 1, and is still logged in.
+pub fn with_edition(campaign: [Text], scenario: fn()) {
+  with_server(() => {
+    log_in("ann")
+    expect publish("ann", campaign) == "OK 1"
+    scenario()
+  })
 }
 
 // Opens a connection that's named after the surveyor.
-fn log_in(surveyor: Str) {
+pub fn log_in(surveyor: Str) {
   expect send(surveyor, "LOGIN token-that-{surveyor}-uses") == "OK {surveyor}"
+}
+
+// Only what was synced is left, and every connection is gone.
+pub fn log_in_after_power_loss(surveyor: Str) {
+  power_loss()
+  start([])
+  log_in(surveyor)
+}
+
+// Sends a request on the named connection, which stays open. Returns the reply, which is empty if
+// there wasn't one.
+pub fn send(connection: Str, request: Str) -> Text {
+  write_bytes(connection, "{request}\n", 10s).bytes().utf8_lossy().trim_end()
+}
+
+// Sends commands that each get a plain OK.
+pub fn send_all(connection: Str, requests: [Text]) {
+  expect send(connection, requests.join("\n")).lines() == requests.map(_ => "OK")
+}
+
+// Fits the draft and commits it, and returns the reply to that.
+pub fn publish(connection: Str, requests: [Text]) -> Text {
+  send_all(connection, requests)
+  expect send(connection, "FIT").starts_with("OK")
+  send(connection, "COMMIT campaign")
+}
+
+// Returns all the rows of a report.
+pub fn report(connection: Str, kind: Str) -> List<Text> {
+  opened = send(connection, "OPEN all {kind}")
+  lines = send(connection, "FETCH all 1000").lines().map(line => copy line)
+  expect lines[0] == opened
+  copy lines[1..]
+}
+
+// A loop may start anywhere and go either way, so this leaves out its ends and its signs.
+pub fn loop_rows(connection: Str) -> List<Text> {
+  report(connection, "LOOPS").map(row => {
+    words = row.words().list()
+    ids = words[5..].map(leg => copy leg[1..]).sorted()
+    "{words[0]} {words[1].trim_prefix("-")} {words[2]} {ids.join(" ")}"
+  })
 }
 
 test "a connection that doesn't begin with a valid token is closed" {
@@ -67,19 +116,6 @@ test "each connection has its own draft" {
   })
 }
 
-// Sends commands that each get a plain OK.
-fn send_all(connection: Str, requests: [Text]) {
-  expect send(connection, requests.join("\n")).lines() == requests.map(_ => "OK")
-}
-
-// The loop is 30 too high, which is within its tolerance of 51.
-const triangle: List<Text> = [
-  "OBS ab A B 1010 10",
-  "OBS bc B C 510 10",
-  "OBS ca C A -1490 10",
-  "FIX A 5000",
-]
-
 test "a fit is current for as long as the draft is what was fitted" {
   with_server(() => {
     log_in("ann")
@@ -94,14 +130,6 @@ test "a fit is current for as long as the draft is what was fitted" {
     send_all("ann", ["ROLLBACK s"])
     expect send("ann", "STATUS").ends_with("fitted=yes")
   })
-}
-
-// Returns all the rows of a report.
-fn report(connection: Str, kind: Str) -> List<Text> {
-  opened = send(connection, "OPEN all {kind}")
-  lines = send(connection, "FETCH all 1000").lines().map(line => copy line)
-  expect lines[0] == opened
-  copy lines[1..]
 }
 
 test "cursors find a blunder, and excluding it mends the loops" {
@@ -161,29 +189,6 @@ test "a session may have sixteen cursors" {
     expect send("ann", "CLOSE c0\nCLOSE c0") == "OK\nERR no_such_cursor c0"
     expect send("ann", "OPEN extra LOOPS") == "OK 1"
   })
-}
-
-// Fits the draft and commits it, and returns the reply to that.
-fn publish(connection: Str, requests: [Text]) -> Text {
-  send_all(connection, requests)
-  expect send(connection, "FIT").starts_with("OK")
-  send(connection, "COMMIT campaign")
-}
-
-// Starts a server on which Ann has published this campaign as edition 1, and is still logged in.
-fn with_edition(campaign: [Text], scenario: fn()) {
-  with_server(() => {
-    log_in("ann")
-    expect publish("ann", campaign) == "OK 1"
-    scenario()
-  })
-}
-
-// Only what was synced is left, and every connection is gone.
-fn log_in_after_power_loss(surveyor: Str) {
-  power_loss()
-  start([])
-  log_in(surveyor)
 }
 
 test "a commit publishes the heights, and a later campaign is fitted together with it" {
@@ -283,15 +288,6 @@ test "every edition can still be read after later ones" {
 
 // ## Sections that were leveled more than once
 
-// A loop may start anywhere and go either way, so this leaves out its ends and its signs.
-fn loop_rows(connection: Str) -> List<Text> {
-  report(connection, "LOOPS").map(row => {
-    words = row.words().list()
-    ids = words[5..].map(leg => copy leg[1..]).sorted()
-    "{words[0]} {words[1].trim_prefix("-")} {words[2]} {ids.join(" ")}"
-  })
-}
-
 test "two precise runs are compared with each other, wherever a rough one was sent" {
   var runs: List<Text> = ["OBS r1 A B 1000000 100", "OBS r2 A B 1005000 5000"]
   if each(false, true) { runs.reverse() }
@@ -339,8 +335,6 @@ test "a line between fixed markers is listed as well as the loop of a section on
 }
 
 // ## Two surveyors who decide on one observation
-
-const two_runs: List<Text> = ["FIX A 0", "OBS p A B 1000000 500", "OBS q A B 1010000 500"]
 
 // Ann has included q just to review the network, and then Bo excludes it.
 fn overtake_a_review() {
@@ -407,19 +401,6 @@ test "a conflict is named before a reused id or a moved hold, which stay once it
 }
 
 // ## Local fits
-
-// A loop of five markers, with a spur from E to F.
-const loop_and_spur: List<Text> = [
-  "FIX A 0",
-  "OBS ab A B 1000000 500",
-  "OBS bc B C 1000000 500",
-  "OBS cd C D 1000000 500",
-  "OBS de D E -1000000 500",
-  "OBS ea E A -2000000 500",
-  "OBS ef E F 500000 500",
-]
-
-const new_line: List<Text> = ["OBS bn B N 400000 500", "OBS nc N C 601400 500"]
 
 test "a LOOSEN mentions its marker, and is never published" {
   with_edition(loop_and_spur, () => {
@@ -589,9 +570,6 @@ test "a new hold is checked against its kept neighbors, and doesn't move them" {
 
 // ## Fitting without a hold
 
-// The same loop and spur, with D fixed 6 mm above where the leveling puts it.
-const wrong_hold: List<Text> = loop_and_spur + ["FIX D 3006000"]
-
 const closing_fit =
   "OK markers=6 observations=6 untied=0 loops=1 failing=0 suspects=0 moves=5 sigma0=0.00"
 
@@ -665,8 +643,6 @@ test "a fit without a hold is refused for a conflict, even one about that hold" 
     expect send("ann", "FIT WITHOUT B") == "ERR already_fixed B"
   })
 }
-
-const held_spur: List<Text> = ["OBS fg F G 100000 500", "FIX G 2650000"]
 
 test "a fit without a draft's hold is committed as previewed, and the hold isn't published" {
   with_edition(wrong_hold, () => {
@@ -848,7 +824,12 @@ test "a commit is incomplete just when its own work has been refused for memory"
     var rng = random.new(seed), refused = Set<Text>()
     for _ in 0..40 {
       who = surveyors[rng.below(2)]
-      line = if rng.below(6) == 0 { "CONTINUE" } else { sample_lines[rng.below(sample_lines.size)] }
+      line = if rng.below(6) == 0 {
+        "CONTINUE"
+      } else {
+        every_request[rng.below(every_request.size)]
+      }
+
       reply = if rng.below(3) == 0 { send_while_short(who, line) } else { send(who, line) }
       if reply == "ERR full" and line.cut(' ').0 is not "OPEN" | "FETCH" { refused.add(who) }
       if line is "CONTINUE" | "ABORT" { refused.swap_remove(who) }
@@ -1057,17 +1038,6 @@ test "a stranger has a minute, whether it's silent or sends a byte now and then"
 // ## Privacy
 // The same requests are sent to two servers. On just one of them, Ann is also working in private.
 
-// Every command and report, on names that overlap with each other and with what's published.
-const sample_lines: List<Text> = [
-  "OBS ad A D 700 10", "OBS ad D E 90 5", "OBS bd B D -900 10", "OBS xy X Y 3 1", "FIX D 5700",
-  "FIX X 1", "FIX X 2", "LOOSEN B", "LOOSEN D 1", "SAVEPOINT s", "EXCLUDE ab", "EXCLUDE ad",
-  "STATUS", "FIT", "FIT LOCAL", "FIT WITHOUT A", "FIT WITHOUT D", "FIT WITHOUT X", "OPEN c LOOPS",
-  "OPEN c SUSPECTS", "OPEN c MOVES", "OPEN d RESIDUALS", "OPEN e HEIGHTS", "FETCH c 2", "FETCH d 9",
-  "FETCH e 9", "CLOSE d", "HEIGHT B", "HEIGHT D", "HEIGHT X 1", "OBSERVATION ab", "OBSERVATION ad",
-  "EDITION", "EDITION 2", "MARKERS", "MARKERS C", "COMMIT second", "INCLUDE ab", "INCLUDE ad",
-  "ROLLBACK s", "RELEASE s", "DROP ad", "FREE X", "TIGHTEN B", "CONTINUE", "ABORT",
-]
-
 // "private" and "ann" are two connections of the same surveyor.
 data Request { connection: Text, line: Text }
 
@@ -1105,11 +1075,9 @@ fn sent_by(connection: Str, lines: [Text]) -> List<Request> {
 }
 
 test "no reply depends on another session's draft, savepoints, fit or cursors" {
-  secret = sample_lines[..sample_lines.find("FETCH c 2") else panic("it's in the list")]
-
   // Each request gets to be first, since the outsider's own earlier ones could hide a leak.
-  lines = [each(sample_lines)] + sample_lines
-  expect_private(sent_by("private", secret) + sent_by(each("ann", "bo"), lines))
+  lines = [each(every_request)] + every_request
+  expect_private(sent_by("private", unpublished_work) + sent_by(each("ann", "bo"), lines))
 }
 
 test "no reply depends on commits that were refused" {
@@ -1119,7 +1087,7 @@ test "no reply depends on commits that were refused" {
     ])
       + sent_by("bo", ["EXCLUDE ca", "FIT", "COMMIT first"])
       + sent_by("private", ["COMMIT stale"])
-      + sent_by("bo", sample_lines)
+      + sent_by("bo", every_request)
   )
 }
 
@@ -1127,7 +1095,7 @@ test "no reply depends on what another session does meanwhile" (seed: u32) {
   var rng = random.new(seed), script = List<Request>()
   for _ in 0..80 {
     connection = ["ann", "bo", "private", "private"][rng.below(4)]
-    line = sample_lines[rng.below(sample_lines.size)]
+    line = every_request[rng.below(every_request.size)]
 
     // Much of a session needs a current fit, which a random order would seldom have.
     if rng.below(3) == 0 { script.push(Request { connection, line: "FIT" }) }
