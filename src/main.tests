@@ -4,8 +4,8 @@ import runtime
 import tasks
 import server/scenarios { close, power_loss, set_disk_fault, start, write_bytes }
 import ./scenes/samples {
-  every_request, held_spur, loop_and_spur, new_line, triangle, two_runs, unpublished_work,
-  wrong_hold,
+  closing_fit, every_request, held_spur, loop_and_spur, new_line, new_line_fit, triangle, two_runs,
+  unpublished_work, wrong_hold,
 }
 
 with scenarios
@@ -81,22 +81,6 @@ test "each connection has its own draft" {
   })
 }
 
-test "a fit is current for as long as the draft is what was fitted" {
-  with_server(() => {
-    log_in("ann")
-    expect send("ann", "FIT") == "ERR empty_draft"
-    send_all("ann", triangle)
-    expect send("ann", "FIT")
-      == "OK markers=3 observations=3 untied=0 loops=1 failing=0 suspects=0 moves=3 sigma0=1.73"
-    expect send("ann", "STATUS").ends_with("fitted=yes")
-
-    send_all("ann", ["SAVEPOINT s", "EXCLUDE ab"])
-    expect send("ann", "STATUS").ends_with("fitted=no")
-    send_all("ann", ["ROLLBACK s"])
-    expect send("ann", "STATUS").ends_with("fitted=yes")
-  })
-}
-
 test "cursors find a blunder, and excluding it mends the loops" {
   with_server(() => {
     log_in("ann")
@@ -125,37 +109,6 @@ test "cursors find a blunder, and excluding it mends the loops" {
   })
 }
 
-test "a cursor gives each row once, and lasts through edits until the next fit" {
-  with_server(() => {
-    log_in("ann")
-    send_all("ann", triangle)
-    expect send("ann", "OPEN c HEIGHTS") == "ERR no_fit"
-    _ = send("ann", "FIT")
-    expect send("ann", "OPEN c HEIGHTS") == "OK 3"
-    expect send("ann", "FETCH c 2") == "OK 2\nA 5000 0 fixed\nB 6000 8 fitted"
-
-    send_all("ann", ["EXCLUDE ab"])
-    expect send("ann", "OPEN d HEIGHTS") == "ERR no_fit"
-    expect send("ann", "FETCH c 2") == "OK 1\nC 6500 8 fitted"
-    expect send("ann", "FETCH c 2") == "OK 0"
-
-    _ = send("ann", "FIT")
-    expect send("ann", "FETCH c 2") == "ERR no_such_cursor c"
-  })
-}
-
-test "a session may have sixteen cursors" {
-  with_server(() => {
-    log_in("ann")
-    send_all("ann", triangle)
-    _ = send("ann", "FIT")
-    for i in 0..16 { expect send("ann", "OPEN c{i} LOOPS") == "OK 1" }
-    expect send("ann", "OPEN extra LOOPS") == "ERR too_many_cursors"
-    expect send("ann", "CLOSE c0\nCLOSE c0") == "OK\nERR no_such_cursor c0"
-    expect send("ann", "OPEN extra LOOPS") == "OK 1"
-  })
-}
-
 test "a commit publishes the heights, and a later campaign is fitted together with it" {
   with_server(() => {
     for surveyor in ["ann", "bo"] { log_in(surveyor) }
@@ -168,18 +121,6 @@ test "a commit publishes the heights, and a later campaign is fitted together wi
   })
 }
 
-test "only a fit of the draft as it is now can be committed, and it has to change something" {
-  with_server(() => {
-    log_in("ann")
-    send_all("ann", triangle)
-    expect send("ann", "COMMIT first") == "ERR no_fit"
-    _ = send("ann", "FIT")
-    expect send("ann", "EXCLUDE ab\nCOMMIT first") == "OK\nERR no_fit"
-    expect publish("ann", ["INCLUDE ab"]) == "OK 1"
-    expect publish("ann", ["INCLUDE ab", "FIX A 5000"]) == "ERR unchanged"
-  })
-}
-
 test "a published hold and a published id are permanent" {
   with_server(() => {
     for surveyor in ["ann", "bo"] { log_in(surveyor) }
@@ -189,24 +130,6 @@ test "a published hold and a published id are permanent" {
     expect send("ann", "OBS ab X Y 1 1") == "ERR duplicate ab"
     expect send("bo", "FIT") == "ERR duplicate ab"
     expect send("bo", "DROP ab\nFIT") == "OK\nERR already_fixed A"
-  })
-}
-
-test "a fit is stale once its network has changed anywhere, but not if another network has" {
-  with_server(() => {
-    for surveyor in ["ann", "bo"] { log_in(surveyor) }
-    expect publish("ann", triangle) == "OK 1"
-    send_all("ann", ["OBS bd B D 100 10"])
-    _ = send("ann", "FIT")
-
-    // This moves no height, and isn't at a marker that Ann has mentioned.
-    expect publish("bo", ["OBS ce C E 100 10"]) == "OK 2"
-    expect send("ann", "COMMIT late") == "ERR stale C"
-    expect send("ann", "HEIGHT D") == "ERR no_such_marker D"
-
-    _ = send("ann", "FIT")
-    expect publish("bo", ["OBS xy X Y 100 10"]) == "OK 3"
-    expect send("ann", "COMMIT again") == "OK 4"
   })
 }
 
@@ -392,9 +315,6 @@ test "only a published marker can be loosened, and only its own LOOSEN taken bac
   })
 }
 
-const new_line_fit =
-  "OK markers=3 observations=2 untied=0 loops=1 failing=0 suspects=0 moves=1 sigma0=1.98"
-
 test "a local fit hangs a new line on the published heights, and leaves them alone" {
   with_edition(loop_and_spur, () => {
     send_all("ann", new_line)
@@ -426,17 +346,6 @@ test "a plain fit readjusts local work" {
     expect send("ann", "EDITION 3").ends_with("Z ann")
     expect send("ann", "HEIGHT N\nHEIGHT B") == "OK 1399400 fitted 3\nOK 999900 fitted 3"
     expect send("ann", "HEIGHT B 2") == "OK 1000000 fitted 2"
-  })
-}
-
-test "a commit publishes the last fit, of either sort" {
-  (first, last, height, ending) =
-    each(("FIT", "FIT LOCAL", 1_000_000, "Z ann local"), ("FIT LOCAL", "FIT", 999_900, "Z ann"))
-  with_edition(loop_and_spur, () => {
-    send_all("ann", new_line)
-    expect send("ann", "{first}\n{last}\nCOMMIT line").ends_with("\nOK 2")
-    expect send("ann", "HEIGHT B") == "OK {height} fitted 2"
-    expect send("ann", "EDITION").ends_with(ending)
   })
 }
 
@@ -510,18 +419,6 @@ test "a marker is only kept while it's connected to a fixed one" {
   })
 }
 
-test "an edition outside a local fit's reports makes it stale" {
-  with_edition(loop_and_spur, () => {
-    log_in("bo")
-    send_all("ann", new_line)
-    expect send("ann", "FIT LOCAL") == new_line_fit
-    send_all("bo", ["OBS fg F G 100000 500"])
-    expect send("bo", "FIT LOCAL\nCOMMIT spur").ends_with("\nOK 2")
-    expect send("ann", "COMMIT line") == "ERR stale F"
-    expect send("ann", "FIT LOCAL\nCOMMIT line") == "{new_line_fit}\nOK 3"
-  })
-}
-
 test "a new hold is checked against its kept neighbors, and doesn't move them" {
   with_edition(loop_and_spur, () => {
     send_all("ann", ["FIX D 3002000"])
@@ -534,9 +431,6 @@ test "a new hold is checked against its kept neighbors, and doesn't move them" {
 }
 
 // ## Fitting without a hold
-
-const closing_fit =
-  "OK markers=6 observations=6 untied=0 loops=1 failing=0 suspects=0 moves=5 sigma0=0.00"
 
 test "a fit without a hold shows where the leveling puts the marker, even on an empty draft" {
   with_edition(wrong_hold, () => {
@@ -635,23 +529,6 @@ test "a marker that has only its hold is committed as untied, and the other hold
   })
 }
 
-test "a fit without a hold follows savepoints, and goes stale" {
-  with_edition(wrong_hold, () => {
-    log_in("bo")
-    send_all("ann", held_spur)
-    expect send("ann", "FIT WITHOUT G").starts_with("OK")
-    send_all("ann", ["SAVEPOINT s", "FREE G"])
-    expect send("ann", "STATUS").ends_with("fitted=no")
-    expect send("ann", "FIT WITHOUT G") == "ERR not_fixed G"
-    send_all("ann", ["ROLLBACK s"])
-    expect send("ann", "STATUS").ends_with("fitted=yes")
-
-    send_all("bo", ["OBS ch C H 5000 500"])
-    expect send("bo", "FIT LOCAL\nCOMMIT h").ends_with("\nOK 2")
-    expect send("ann", "COMMIT spur") == "ERR stale C"
-  })
-}
-
 test "a fit without a published hold can't be committed, wherever it puts the marker" {
   // D is moved, put at just its fixed height, or cut off.
   height = each(3_006_000, 3_000_000)
@@ -665,17 +542,6 @@ test "a fit without a published hold can't be committed, wherever it puts the ma
     expect send("ann", "COMMIT moved") == "ERR already_fixed D"
     expect send("ann", "STATUS") == status and send("ann", "MARKERS") == markers
     expect send("ann", "EDITION 2") == "ERR no_such_edition"
-  })
-}
-
-test "a fit without a published hold is stale only once its network has changed" {
-  with_edition(wrong_hold, () => {
-    log_in("bo")
-    expect send("ann", "FIT WITHOUT D") == closing_fit
-    expect publish("bo", ["FIX X 0"]) == "OK 2"
-    expect send("ann", "COMMIT moved") == "ERR already_fixed D"
-    expect publish("bo", ["OBS fg F G 100000 500"]) == "OK 3"
-    expect send("ann", "COMMIT moved") == "ERR stale F"
   })
 }
 
@@ -713,37 +579,6 @@ test "halves go up on a short line that fails by nine kilometers" {
     heights = report("ann", "HEIGHTS")
     expect heights[13].starts_with("M0013 3900000007 ")
     expect heights[15].starts_with("M0015 4500000008 ")
-  })
-}
-
-// ## Rolling back past a fit
-
-test "a rollback forgets a later fit, and doesn't bring back an earlier one" {
-  with_edition(wrong_hold, () => {
-    send_all("ann", held_spur)
-    expect send("ann", "FIT WITHOUT G").starts_with("OK")
-    expect send("ann", "SAVEPOINT s\nFIT\nROLLBACK s").lines().all(line => line.starts_with("OK"))
-    expect send("ann", "STATUS") == "OK observations=1 excluded=0 holds=1 fitted=no"
-    expect send("ann", "COMMIT x") == "ERR no_fit"
-
-    expect send("ann", "FIT WITHOUT G\nCOMMIT x").ends_with("\nOK 2")
-    expect send("ann", "HEIGHT G") == "OK 2603000 fitted 2"
-  })
-}
-
-test "a cursor outlasts a forgotten fit, and a fit from before the savepoint is kept" {
-  with_edition(wrong_hold, () => {
-    send_all("ann", ["OBS bf B F 1504000 500"])
-    replies = send("ann", "FIT LOCAL\nSAVEPOINT s\nFIT\nOPEN h HEIGHTS\nROLLBACK s")
-    expect replies.lines().all(line => line.starts_with("OK"))
-    expect send("ann", "COMMIT x\nOPEN m MOVES") == "ERR no_fit\nERR no_fit"
-    expect send("ann", "FETCH h 1") == "OK 1\nA 0 0 fixed"
-
-    expect send("ann", "FIT LOCAL").starts_with("OK")
-    send_all("ann", ["SAVEPOINT t", "EXCLUDE bf", "ROLLBACK t"])
-    expect send("ann", "COMMIT x") == "OK 2"
-    expect send("ann", "EDITION").ends_with(" local")
-    expect send("ann", "HEIGHT F") == "OK 2503000 fitted 2"
   })
 }
 

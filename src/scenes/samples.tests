@@ -27,10 +27,18 @@ pub const loop_and_spur: List<Text> = [
 // The same loop and spur, with D fixed 6 mm above where the leveling puts it.
 pub const wrong_hold: List<Text> = loop_and_spur + ["FIX D 3006000"]
 
+// What a fit says of that, once either of its holds is left out.
+pub const closing_fit =
+  "OK markers=6 observations=6 untied=0 loops=1 failing=0 suspects=0 moves=5 sigma0=0.00"
+
 // ## Later work on the loop and spur
 
 // A line from B to C through a new marker, which is 1.4 mm too high.
 pub const new_line: List<Text> = ["OBS bn B N 400000 500", "OBS nc N C 601400 500"]
+
+// What FIT LOCAL says of that line.
+pub const new_line_fit =
+  "OK markers=3 observations=2 untied=0 loops=1 failing=0 suspects=0 moves=1 sigma0=1.98"
 
 // A further spur, whose end is fixed well above where the leveling puts it.
 pub const held_spur: List<Text> = ["OBS fg F G 100000 500", "FIX G 2650000"]
