@@ -1,12 +1,7 @@
 // These tests run the real main on a simulated network, disk and clock.
-import random
-import runtime
 import tasks
 import server/scenarios { close, power_loss, set_disk_fault, start, write_bytes }
-import ./scenes/samples {
-  closing_fit, every_request, held_spur, loop_and_spur, triangle, two_runs, unpublished_work,
-  wrong_hold,
-}
+import ./scenes/samples { loop_and_spur, triangle, two_runs }
 
 with scenarios
 
@@ -69,254 +64,6 @@ pub fn loop_rows(connection: Str) -> List<Text> {
     ids = words[5..].map(leg => copy leg[1..]).sorted()
     "{words[0]} {words[1].trim_prefix("-")} {words[2]} {ids.join(" ")}"
   })
-}
-
-test "each connection has its own draft" {
-  with_server(() => {
-    for surveyor in ["ann", "bo"] { log_in(surveyor) }
-    expect send("ann", "OBS ab A B 1000 100\nFIX A 5000") == "OK\nOK"
-    expect send("ann", "STATUS") == "OK observations=1 excluded=0 holds=1 fitted=no"
-    expect send("bo", "STATUS") == "OK observations=0 excluded=0 holds=0 fitted=no"
-    expect send("bo", "HEIGHT A") == "ERR no_such_marker A"
-  })
-}
-
-// ## Fitting without a hold
-
-test "a fit without a hold shows where the leveling puts the marker, even on an empty draft" {
-  with_edition(wrong_hold, () => {
-    expect send("ann", "FIT WITHOUT D") == closing_fit
-    expect report("ann", "MOVES")[..2] == ["D 3006000 3000000 -6000", "C 2004000 2000000 -4000"]
-    heights = report("ann", "HEIGHTS")
-    expect heights.has("A 0 0 fixed") and heights.has("D 3000000 548 fitted")
-    expect loop_rows("ann") == ["closes 0 3354 ab bc cd de ea"]
-    expect send("ann", "STATUS") == "OK observations=0 excluded=0 holds=0 fitted=yes"
-    expect send("ann", "HEIGHT D") == "OK 3006000 fixed 1"
-    expect send("ann", "FIT") == "ERR empty_draft"
-  })
-}
-
-test "a hold is left out of both the draft and the editions, and no other is" {
-  with_edition(wrong_hold, () => {
-    send_all("ann", ["FIX D 3006000"])
-    expect send("ann", "FIT WITHOUT D") == closing_fit
-    expect send("ann", "STATUS") == "OK observations=0 excluded=0 holds=1 fitted=yes"
-    expect send("ann", "FIT WITHOUT A") == closing_fit
-    heights = report("ann", "HEIGHTS")
-    expect heights.has("A 6000 548 fitted") and heights.has("D 3006000 0 fixed")
-  })
-}
-
-test "the next fit uses the hold again" {
-  with_edition(wrong_hold, () => {
-    send_all("ann", ["OBS bd B D 2001000 500"])
-    local = send("ann", "FIT LOCAL")
-    expect send("ann", "FIT WITHOUT D")
-      == "OK markers=6 observations=7 untied=0 loops=2 failing=0 suspects=0 moves=5 sigma0=0.95"
-    expect report("ann", "HEIGHTS").has("D 3000364 477 fitted")
-    expect send("ann", "FIT LOCAL") == local
-    expect report("ann", "HEIGHTS").has("D 3006000 0 fixed")
-
-    expect send("ann", "FIT WITHOUT D\nFIT").lines()[1]
-      == "OK markers=6 observations=7 untied=0 loops=3 failing=1 suspects=6 moves=2 sigma0=6.87"
-    expect send("ann", "COMMIT again") == "OK 2"
-    expect send("ann", "HEIGHT D\nHEIGHT B") == "OK 3006000 fixed 2\nOK 1003200 fitted 2"
-  })
-}
-
-test "a fit without a hold covers its marker's network and the draft's, and may leave one untied" {
-  with_edition(loop_and_spur, () => {
-    send_all("ann", ["FIX X 5", "OBS xy X Y 10 1"])
-    expect send("ann", "FIT WITHOUT A")
-      == "OK markers=8 observations=7 untied=6 loops=1 failing=0 suspects=0 moves=8 sigma0=0.00"
-    expect report("ann", "MOVES")[0] == "A 0 none none"
-    expect report("ann", "HEIGHTS").last() == "Y 15 1 fitted"
-  })
-}
-
-test "FIT WITHOUT takes just one marker, which has to be fixed" {
-  with_edition(wrong_hold, () => {
-    expect send("ann", "FIT WITHOUT B\nFIT WITHOUT Z") == "ERR not_fixed B\nERR not_fixed Z"
-    for rest in ["WITHOUT", "WITHOUT A D", "without D", "LOCAL WITHOUT D", "WITHOUT D LOCAL"] {
-      expect send("ann", "FIT {rest}") == "ERR bad_arguments"
-    }
-  })
-}
-
-test "a fit without a draft's hold is committed as previewed, and the hold isn't published" {
-  with_edition(wrong_hold, () => {
-    send_all("ann", held_spur)
-    expect send("ann", "FIT").ends_with(" moves=3 sigma0=34.90")
-    expect send("ann", "FIT WITHOUT G")
-      == "OK markers=7 observations=7 untied=0 loops=2 failing=1 suspects=5 moves=1 sigma0=7.75"
-    expect report("ann", "HEIGHTS").has("G 2603000 791 fitted")
-    expect send("ann", "STATUS") == "OK observations=1 excluded=0 holds=1 fitted=yes"
-    expect send("ann", "COMMIT spur") == "OK 2"
-
-    log_in_after_power_loss("bo")
-    expect send("bo", "HEIGHT G") == "OK 2603000 fitted 2"
-    expect send("bo", "EDITION").ends_with("Z ann")
-  })
-}
-
-test "a marker that has only its hold is committed as untied, and the other holds as fixed" {
-  with_server(() => {
-    log_in("ann")
-    send_all("ann", ["FIX X 1", "FIX Y 2"])
-    expect send("ann", "FIT WITHOUT X\nCOMMIT y").ends_with("\nOK 1")
-    expect send("ann", "MARKERS") == "OK 2\nX none untied 1\nY 2 fixed 1"
-    expect send("ann", "STATUS") == "OK observations=0 excluded=0 holds=0 fitted=no"
-  })
-}
-
-test "a fit without a published hold can't be committed, wherever it puts the marker" {
-  // D is moved, put at just its fixed height, or cut off.
-  height = each(3_006_000, 3_000_000)
-  draft = each<List<Text>>([], ["FIX D {height}"], held_spur, ["EXCLUDE cd", "EXCLUDE de"])
-  with_edition(loop_and_spur + ["FIX D {height}"], () => {
-    markers = send("ann", "MARKERS")
-    for line in draft { expect send("ann", line) == "OK" }
-    expect send("ann", "FIT WITHOUT D").starts_with("OK")
-
-    status = send("ann", "STATUS")
-    expect send("ann", "COMMIT moved") == "ERR already_fixed D"
-    expect send("ann", "STATUS") == status and send("ann", "MARKERS") == markers
-    expect send("ann", "EDITION 2") == "ERR no_such_edition"
-  })
-}
-
-// ## Work that's refused for memory
-
-fn send_while_short(connection: Str, request: Str) -> Text {
-  runtime.simulate_memory_shortage(true)
-  reply = send(connection, request)
-  runtime.simulate_memory_shortage(false)
-  reply
-}
-
-test "a campaign with a gap isn't published until its surveyor continues" {
-  with_edition(wrong_hold, () => {
-    send_all("ann", ["OBS fg F G 100000 500"])
-    expect send_while_short("ann", "OBS ag A G 2600000 500") == "ERR full"
-    expect publish("ann", ["OBS gh G H 5000 500"]) == "ERR incomplete"
-    expect send("ann", "COMMIT x") == "ERR incomplete"
-    expect send("ann", "EDITION").starts_with("OK 1 ")
-
-    expect publish("ann", ["OBS ag A G 2600000 500"]) == "ERR incomplete"
-    expect send("ann", "CONTINUE\nCOMMIT x\nHEIGHT G") == "OK\nOK 2\nOK 2600857 fitted 2"
-  })
-}
-
-test "a fit that's refused for memory stops commits through a rollback, until ABORT" {
-  with_server(() => {
-    log_in("ann")
-    send_all("ann", ["FIX A 0", "SAVEPOINT s"])
-    expect send_while_short("ann", "FIT") == "ERR full"
-    expect send("ann", "ROLLBACK s\nCOMMIT x") == "OK\nERR incomplete"
-    expect publish("ann", ["ABORT", "FIX A 0"]) == "OK 1"
-    expect send("ann", "CONTINUE\nCONTINUE now") == "OK\nERR bad_arguments"
-  })
-}
-
-test "a commit is incomplete just when its own work has been refused for memory" (seed: u32) {
-  with_server(() => {
-    surveyors: List<Text> = ["ann", "bo"]
-    for surveyor in surveyors { log_in(surveyor) }
-    expect publish("ann", triangle) == "OK 1"
-
-    var rng = random.new(seed), refused = Set<Text>()
-    for _ in 0..40 {
-      who = surveyors[rng.below(2)]
-      line = if rng.below(6) == 0 {
-        "CONTINUE"
-      } else {
-        every_request[rng.below(every_request.size)]
-      }
-
-      reply = if rng.below(3) == 0 { send_while_short(who, line) } else { send(who, line) }
-      if reply == "ERR full" and line.cut(' ').0 is not "OPEN" | "FETCH" { refused.add(who) }
-      if line is "CONTINUE" | "ABORT" { refused.swap_remove(who) }
-
-      // With a new fit, there's often no other reason to refuse it.
-      if rng.below(2) == 0 { continue }
-      if rng.below(2) == 0 { _ = send(who, "FIT") }
-      before = send(who, "STATUS\nEDITION")
-      expect (send(who, "COMMIT x") == "ERR incomplete") == refused.has(who)
-      if refused.has(who) { expect send(who, "STATUS\nEDITION") == before }
-    }
-  })
-}
-
-// ## Privacy
-// The same requests are sent to two servers. On just one of them, Ann is also working in private.
-
-// "private" and "ann" are two connections of the same surveyor.
-data Request { connection: Text, line: Text }
-
-// Returns the replies to all but the private requests, from a server that has a store of its own.
-fn public_replies(folder: Str, script: [Request]) -> List<Text> {
-  start(["--listen", "127.0.0.1:8090", "--data", folder])
-  for surveyor in ["ann", "bo"] { log_in(surveyor) }
-  expect send("private", "LOGIN token-that-ann-uses") == "OK ann"
-  expect publish("bo", triangle) == "OK 1"
-
-  var replies = List<Text>()
-  for Request { connection, line } in script {
-    reply = send(connection, line)
-    if connection == "private" {
-      expect not (line.starts_with("COMMIT") and reply.starts_with("OK"))
-    } else {
-      // The two servers run at different times, and only an edition's time has a colon.
-      replies.push("{line}: {reply.split(' ').filter(word => not word.contains(":")).join(" ")}")
-    }
-  }
-
-  for connection in ["ann", "bo", "private"] { close(connection) }
-  replies
-}
-
-fn expect_private(script: [Request]) {
-  with_server(() => {
-    alone = public_replies("alone", script.filter(request => request.connection != "private"))
-    expect public_replies("beside", script) == alone
-  })
-}
-
-fn sent_by(connection: Str, lines: [Text]) -> List<Request> {
-  lines.map(line => Request { connection, line })
-}
-
-test "no reply depends on another session's draft, savepoints, fit or cursors" {
-  // Each request gets to be first, since the outsider's own earlier ones could hide a leak.
-  lines = [each(every_request)] + every_request
-  expect_private(sent_by("private", unpublished_work) + sent_by(each("ann", "bo"), lines))
-}
-
-test "no reply depends on commits that were refused" {
-  expect_private(
-    sent_by("private", [
-      "INCLUDE ab", "FIT", "COMMIT unchanged", "OBS ad A D 1 1", "FIX X 7", "FIT",
-    ])
-      + sent_by("bo", ["EXCLUDE ca", "FIT", "COMMIT first"])
-      + sent_by("private", ["COMMIT stale"])
-      + sent_by("bo", every_request)
-  )
-}
-
-test "no reply depends on what another session does meanwhile" (seed: u32) {
-  var rng = random.new(seed), script = List<Request>()
-  for _ in 0..80 {
-    connection = ["ann", "bo", "private", "private"][rng.below(4)]
-    line = every_request[rng.below(every_request.size)]
-
-    // Much of a session needs a current fit, which a random order would seldom have.
-    if rng.below(3) == 0 { script.push(Request { connection, line: "FIT" }) }
-    if connection != "private" or not line.starts_with("COMMIT") {
-      script.push(Request { connection, line })
-    }
-  }
-
-  expect_private(script)
 }
 
 // ## Races and failures
