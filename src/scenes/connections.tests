@@ -6,8 +6,8 @@ import tasks
 import server/scenarios {
   checkpoint, close, DiskFault, send_sigterm, set_disk_fault, wait, write_bytes,
 }
-import ../main { log_in, send, send_all, with_edition, with_server }
-import ./samples { triangle }
+import ../main { log_in, publish, send, send_all, with_edition, with_server }
+import ./samples { spur, triangle, wrong_hold }
 
 with scenarios
 
@@ -39,6 +39,15 @@ test "a session outlasts a bad line and a long pause" {
     expect send("ann", "x".repeat(5_000)) == "ERR line_too_long"
     wait(2h, jumps: 2)
     expect send("ann", "HEIGHT A") == "ERR no_such_marker A"
+  })
+}
+
+test "a command in small letters is unknown, and so is a second LOGIN" {
+  with_edition(wrong_hold, () => {
+    expect send("ann", "status") == "ERR unknown_command"
+    expect send("ann", "LOGIN token-that-bo-uses") == "ERR unknown_command"
+    expect publish("ann", spur) == "OK 2"
+    expect send("ann", "EDITION").ends_with("Z ann")
   })
 }
 

@@ -1,7 +1,7 @@
 // What a commit publishes, and how that's read back.
 import server/scenarios
 import ../main { log_in, publish, send, send_all, with_edition, with_server }
-import ./samples { triangle }
+import ./samples { triangle, wrong_hold }
 
 with scenarios
 
@@ -57,5 +57,21 @@ test "every edition can still be read after later ones" {
     expect send("ann", "EDITION").starts_with("OK 3 campaign ")
     expect send("ann", "MARKERS").starts_with("OK 5\nA 5000 fixed 3\n")
     expect send("ann", "MARKERS B") == "OK 3\nC 6520 fitted 3\nX none untied 2\nY none untied 2"
+  })
+}
+
+test "an edition that doesn't exist is refused, whatever is asked of it" {
+  with_edition(wrong_hold, () => {
+    for line in ["HEIGHT A 0", "EDITION 0", "OBSERVATION ab -1", "HEIGHT Z 2"] {
+      expect send("ann", line) == "ERR no_such_edition"
+    }
+  })
+}
+
+test "MARKERS lists those that come after a name, which needn't be a marker's" {
+  with_edition(wrong_hold, () => {
+    expect send("ann", "MARKERS Cc")
+      == "OK 3\nD 3006000 fixed 1\nE 2003000 fitted 1\nF 2503000 fitted 1"
+    expect send("ann", "MARKERS F") == "OK 0"
   })
 }

@@ -2,7 +2,7 @@
 import server/scenarios
 import ../main { log_in, publish, send, send_all, with_edition, with_server }
 import ./samples {
-  closing_fit, held_spur, loop_and_spur, new_line, new_line_fit, triangle, wrong_hold,
+  closing_fit, held_spur, loop_and_spur, new_line, new_line_fit, spur, triangle, wrong_hold,
 }
 
 with scenarios
@@ -51,6 +51,18 @@ test "a commit publishes the last fit, whatever its sort and whatever came befor
     expect send("ann", "{first}\n{last}\nCOMMIT line").ends_with("\nOK 2")
     expect send("ann", "HEIGHT B\nHEIGHT N") == "OK {b_height} fitted 2\nOK {n_standing} 2"
     expect send("ann", "EDITION").ends_with(ending)
+  })
+}
+
+test "a refused fit leaves the last one and its cursors" {
+  with_edition(wrong_hold, () => {
+    send_all("ann", spur)
+    expect send("ann", "FIT LOCAL\nOPEN h HEIGHTS").ends_with("\nOK 2")
+    expect send("ann", "FETCH h 1") == "OK 1\nF 2503000 0 kept"
+    expect send("ann", "FIT WITHOUT B") == "ERR not_fixed B"
+    expect send("ann", "FETCH h 1") == "OK 1\nG 2603000 500 fitted"
+    expect send("ann", "COMMIT x") == "OK 2"
+    expect send("ann", "EDITION").ends_with(" local")
   })
 }
 
@@ -108,7 +120,7 @@ test "an edition outside a local fit's reports makes it stale" {
     log_in("bo")
     send_all("ann", new_line)
     expect send("ann", "FIT LOCAL") == new_line_fit
-    send_all("bo", ["OBS fg F G 100000 500"])
+    send_all("bo", spur)
     expect send("bo", "FIT LOCAL\nCOMMIT spur").ends_with("\nOK 2")
     expect send("ann", "COMMIT line") == "ERR stale F"
     expect send("ann", "FIT LOCAL\nCOMMIT line") == "{new_line_fit}\nOK 3"
@@ -138,7 +150,7 @@ test "a fit without a published hold is stale only once its network has changed"
     expect send("ann", "FIT WITHOUT D") == closing_fit
     expect publish("bo", ["FIX X 0"]) == "OK 2"
     expect send("ann", "COMMIT moved") == "ERR already_fixed D"
-    expect publish("bo", ["OBS fg F G 100000 500"]) == "OK 3"
+    expect publish("bo", spur) == "OK 3"
     expect send("ann", "COMMIT moved") == "ERR stale F"
   })
 }

@@ -4,7 +4,7 @@ import ../main {
   log_in, log_in_after_power_loss, loop_rows, publish, report, send, send_all, with_edition,
   with_server,
 }
-import ./samples { loop_and_spur, new_line, new_line_fit }
+import ./samples { loop_and_spur, new_line, new_line_fit, spur, wrong_hold }
 
 with scenarios
 
@@ -56,6 +56,19 @@ test "a marker is only kept while it's connected to a fixed one" {
       == "OK markers=4 observations=2 untied=0 loops=1 failing=0 suspects=0 moves=1 sigma0=1.41"
     expect report("ann", "HEIGHTS")
       == ["D 3000000 0 kept", "E 2000000 0 kept", "F 2500000 0 kept", "G 2599500 354 fitted"]
+  })
+}
+
+test "a new observation that's excluded is published, and ties its marker once it's included" {
+  with_edition(wrong_hold, () => {
+    send_all("ann", spur + ["EXCLUDE fg"])
+    expect send("ann", "FIT LOCAL")
+      == "OK markers=2 observations=0 untied=1 loops=0 failing=0 suspects=0 moves=0 sigma0=none"
+    expect send("ann", "COMMIT x") == "OK 2"
+    expect send("ann", "OBSERVATION fg") == "OK F G 100000 500 excluded 2"
+
+    expect send("ann", "INCLUDE fg\nFIT LOCAL\nCOMMIT y").ends_with("\nOK 3")
+    expect send("ann", "HEIGHT G\nHEIGHT G 2") == "OK 2603000 fitted 3\nOK none untied 2"
   })
 }
 

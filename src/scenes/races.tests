@@ -2,7 +2,7 @@
 import tasks
 import server/scenarios
 import ../main { log_in, publish, send, send_all, with_edition, with_server }
-import ./samples { loop_and_spur, triangle, two_runs }
+import ./samples { loop_and_spur, spur, triangle, two_runs }
 
 with scenarios
 
@@ -78,7 +78,7 @@ test "an exclusion that's committed during another's fit and commit is never und
 test "a local commit never puts back a height that a colleague has moved meanwhile" {
   with_edition(loop_and_spur, () => {
     log_in("bo")
-    send_all("ann", ["OBS fg F G 100000 500"])
+    send_all("ann", spur)
     send_all("bo", ["LOOSEN F", "OBS ef2 E F 502000 500"])
     _ = race_to_commit("FIT LOCAL", "FIT LOCAL")
 

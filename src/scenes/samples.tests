@@ -40,8 +40,11 @@ pub const new_line: List<Text> = ["OBS bn B N 400000 500", "OBS nc N C 601400 50
 pub const new_line_fit =
   "OK markers=3 observations=2 untied=0 loops=1 failing=0 suspects=0 moves=1 sigma0=1.98"
 
-// A further spur, whose end is fixed well above where the leveling puts it.
-pub const held_spur: List<Text> = ["OBS fg F G 100000 500", "FIX G 2650000"]
+// One more section, beyond F.
+pub const spur: List<Text> = ["OBS fg F G 100000 500"]
+
+// The same, with its end fixed well above where the leveling puts it.
+pub const held_spur: List<Text> = spur + ["FIX G 2650000"]
 
 // ## Every command and report
 // Their names overlap with each other, and with those in `triangle`.

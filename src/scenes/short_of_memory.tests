@@ -3,7 +3,7 @@ import random
 import runtime
 import server/scenarios
 import ../main { log_in, publish, send, send_all, with_edition, with_server }
-import ./samples { every_request, triangle, wrong_hold }
+import ./samples { every_request, spur, triangle, wrong_hold }
 
 with scenarios
 
@@ -16,7 +16,7 @@ fn send_while_short(connection: Str, request: Str) -> Text {
 
 test "a campaign with a gap isn't published until its surveyor continues" {
   with_edition(wrong_hold, () => {
-    send_all("ann", ["OBS fg F G 100000 500"])
+    send_all("ann", spur)
     expect send_while_short("ann", "OBS ag A G 2600000 500") == "ERR full"
     expect publish("ann", ["OBS gh G H 5000 500"]) == "ERR incomplete"
     expect send("ann", "COMMIT x") == "ERR incomplete"
@@ -35,6 +35,23 @@ test "a fit that's refused for memory stops commits through a rollback, until AB
     expect send("ann", "ROLLBACK s\nCOMMIT x") == "OK\nERR incomplete"
     expect publish("ann", ["ABORT", "FIX A 0"]) == "OK 1"
     expect send("ann", "CONTINUE\nCONTINUE now") == "OK\nERR bad_arguments"
+  })
+}
+
+test "a shortage only refuses well-formed requests that need memory, and leaves the fit" {
+  with_edition(wrong_hold, () => {
+    send_all("ann", ["SAVEPOINT s"] + spur)
+    expect send("ann", "FIT\nOPEN h HEIGHTS").ends_with("\nOK 7")
+
+    expect send_while_short("ann", "FETCH h 1") == "ERR full"
+    expect send_while_short("ann", "CLOSE h\nRELEASE s") == "OK\nOK"
+    expect send_while_short("ann", "HEIGHT F") == "OK 2503000 fitted 1"
+    expect send_while_short("ann", "OBS gh G H") == "ERR bad_arguments"
+    expect send_while_short("ann", "DROP fg") == "ERR full"
+    expect send_while_short("ann", "COMMIT") == "ERR bad_arguments"
+    expect send_while_short("ann", "COMMIT x") == "ERR incomplete"
+
+    expect send("ann", "CONTINUE\nCOMMIT x") == "OK\nOK 2"
   })
 }
 
