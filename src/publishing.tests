@@ -5,16 +5,36 @@ import ./protocol
 import ./queries
 import ./session { Session }
 
+// The model's own name for FIT, FIT LOCAL and FIT WITHOUT a marker.
+type Sort = plain | local | without(Int)
+
+fn Sort.request(self) -> Text {
+  match self {
+    :plain => "FIT"
+    :local => "FIT LOCAL"
+    :without(marker) => "FIT WITHOUT {marker}"
+  }
+}
+
+fn Sort.left_out(self) -> Int? {
+  if self is :without(marker) { marker } else { none }
+}
+
+// What the model remembers of a fit, to judge its commit by.
+data Fitted {
+  sort: Sort,
+  network: Set<Int>,    // The markers that it had to cover.
+  used: Survey,         // Its observations, with each marker that it held as a fixed one.
+  preview: List<Text>,  // Its MOVES.
+  is_stale: Bool = false,
+}
+
 data Surveyor {
   session: Session = Session(),
   changes: Survey = Survey {},
   decided: Map<Text, Int> = Map(),  // How many editions there were at each INCLUDE or EXCLUDE.
   savepoint: (Survey, Map<Text, Int>)? = none,
-  network: Set<Int> = Set(),  // The markers that the last fit had to cover.
-  is_stale: Bool = false,
-  preview: List<Text> = [],
-  local_part: Survey? = none,  // What the last fit used, if it was local.
-  left_out: Int? = none,       // The marker whose hold it left out.
+  last_fit: Fitted? = none,
 }
 
 data World {
@@ -27,22 +47,30 @@ data World {
   local_work: Set<Int> = Set(),      // The markers whose network was last published by a local fit.
 }
 
+// Routes a request as `talk.carry_out` does, but with no server around it, which lets a test make
+// thousands of fits. The scenes cover what this leaves out:
+// - Memory is never short, so nothing gets `ERR full` or `ERR incomplete`.
+// - A fit runs at once, with no queue and no limits. Its reply is a bare OK, since the model judges
+//   its reports.
+// - The state is a plain value. So a commit works on a copy, which a refusal discards, as the store
+//   would.
 fn World.send(edit self, who: Int, line: Str) -> Text {
   edit session = @surveyors[who].session
   match protocol.parse(line) {
-    :command(command) => session.run(@state, command)
     :query(query) => queries.answer(@state, query)
+    :command(command) => session.run(@state, command)
     :fit(method) => {
       session.adopt(Frozen.of(Proposal(scope.Scope(@state, session.draft.changes, method))))
       "OK"
     }
     :commit(title) => {
-      fitted = session.current_proposal() else return "ERR no_fit"
+      fitted = session.current_proposal() else fail Refusal(:no_fit)
       var after = copy @state
       edition = Edition { title, surveyor: "", time: Moment.epoch(), is_local: fitted.is_local() }
-      _ = publish(edit after, fitted, edition)
+      number = publish(edit after, fitted, edition)
       @state = after
-      "OK"
+      session = Session()
+      "OK {number}"
     }
   } catch refusal {
     refusal.reply()
@@ -57,6 +85,8 @@ fn World.rows(edit self, who: Int, report: Str) -> List<Text> {
 fn World.height(self, marker: Int) -> Int? { @state.standing_of("{marker}")?.height() }
 
 fn World.heights(self) -> List<Int?> { List.filled_by(marker_count, marker => @height(marker)) }
+
+// ## Changing a draft
 
 fn World.revise(edit self, who: Int, edit rng: Rng, new_id: Str) {
   known = @published.with_changes(@surveyors[who].changes).measurements
@@ -135,64 +165,52 @@ fn World.loosen(edit self, who: Int, edit rng: Rng) {
   }
 }
 
-fn World.fit(edit self, who: Int, is_local: Bool = false, left_out: Int? = none) {
-  request = if left_out is some(marker) {
-    "FIT WITHOUT {marker}"
-  } else if is_local {
-    "FIT LOCAL"
-  } else {
-    "FIT"
+// ## Fitting
+
+fn World.fit(edit self, who: Int, sort: Sort = :plain) {
+  changes = @surveyors[who].changes
+  draft = copy @surveyors[who].session.draft.changes
+  reply = @send(who, sort.request())
+  expect @surveyors[who].session.draft.changes == draft
+
+  refusals = @fit_refusals(who, sort)
+  if not refusals.is_empty() {
+    expect refusals.has(reply)
+    if reply.starts_with("ERR already_fixed") { @start_again(who) }
+    return
   }
 
+  expect reply == "OK"
+  whole = @published.with_changes(changes).without_hold(sort.left_out())
+  var mentioned = changes.mentioned()
+  if sort is :without(marker) { mentioned.add(marker) }
+  network = whole.connected_to(mentioned)
+  used = if sort is :local { whole.local_part(changes, @heights()) } else { whole }
+  if sort is :plain {
+    expect @rows(who, "HEIGHTS").size == network.size
+  } else {
+    @check_reports(who, used.around(network), mentioned)
+  }
+
+  check_loops(used, network, @rows(who, "LOOPS"))
+  preview = @rows(who, "MOVES")
+  @surveyors[who].last_fit = Fitted { sort, network, used, preview }
+}
+
+// The replies that a fit may be refused with. There are none if it has to succeed.
+fn World.fit_refusals(self, who: Int, sort: Sort) -> List<Text> {
   changes = @surveyors[who].changes
-  if left_out is some(marker) and not @published.with_changes(changes).fixed.has(marker) {
-    expect @send(who, request) == "ERR not_fixed {marker}"
-    return
+  if sort is :without(marker) and not @published.with_changes(changes).fixed.has(marker) {
+    return ["ERR not_fixed {marker}"]
   }
 
   conflicts = @conflicts(who)
-  if not conflicts.is_empty() {
-    reply = @send(who, request)
-    expect conflicts.any(id => reply == "ERR conflict {id}")
-    return
-  }
+  if not conflicts.is_empty() { return conflicts.map(id => "ERR conflict {id}") }
 
-  moves_a_hold =
-    changes.fixed.any((marker, height) => { (@published.fixed.get(marker) else height) != height })
-  if moves_a_hold {
-    expect @send(who, request).starts_with("ERR already_fixed")
-    return @start_again(who)
-  }
-
-  draft = copy @surveyors[who].session.draft.changes
-  expect @send(who, request) == "OK" and @surveyors[who].session.draft.changes == draft
-  whole = @published.with_changes(changes).without_hold(left_out)
-  var mentioned = changes.mentioned()
-  if left_out is some(marker) { mentioned.add(marker) }
-  network = whole.connected_to(mentioned)
-  local_part: Survey? = if is_local { whole.local_part(changes, @heights()) } else { none }
-  survey = local_part else whole
-  if is_local or left_out is not none {
-    @check_reports(who, survey.around(network), mentioned)
-  } else {
-    expect @rows(who, "HEIGHTS").size == network.size
-  }
-
-  loops = @rows(who, "LOOPS")
-  expect loops.size == survey.redundancy(network)
-  for line in loops { check_loop(survey, line) }
-  check_independent(loops)
-  check_runs(survey.around(network), loops)
-
-  preview = @rows(who, "MOVES")
-  @surveyors[who] = Surveyor {
-    ..@surveyors[who],
-    network,
-    is_stale: false,
-    preview,
-    local_part,
-    left_out,
-  }
+  changes.fixed.filter_map((marker, height) => {
+    is_moved = (@published.fixed.get(marker) else height) != height
+    if is_moved { some("ERR already_fixed {marker}") } else { none }
+  })
 }
 
 // The reports are those of a plain fit on an empty server, where just the held markers are fixed.
@@ -218,6 +236,13 @@ fn World.check_reports(edit self, who: Int, part: Survey, mentioned: Set<Int>) {
     is_fixed = changes.fixed.has(marker) or @published.fixed.has(marker)
     if is_fixed { copy row } else { row.replace("fixed", "kept") }
   })
+}
+
+fn check_loops(survey: Survey, network: Set<Int>, lines: [Text]) {
+  expect lines.size == survey.redundancy(network)
+  for line in lines { check_loop(survey, line) }
+  check_independent(lines)
+  check_runs(survey.around(network), lines)
 }
 
 // Walks a loop as it's printed.
@@ -287,67 +312,73 @@ fn toggle(edit ids: Set<Text>, id: Text) {
   if not ids.add(id) { ids.swap_remove(id) }
 }
 
+// ## Committing
+
 fn World.commit(edit self, who: Int) {
   if @send(who, "STATUS").contains("fitted=no") { return }
-  surveyor = @surveyors[who]
+  changes = @surveyors[who].changes
+  fitted = @surveyors[who].last_fit else panic("STATUS says that there's a fit")
   heights_before = @heights()
-  after = @published.with_changes(surveyor.changes.without_hold(surveyor.left_out))
   reply = @send(who, "COMMIT campaign")
-  if surveyor.is_stale {
+  if fitted.is_stale {
     expect reply.starts_with("ERR stale")
     return
   }
 
   // A fixed height never moves, so a published hold is never let go.
-  if surveyor.left_out is some(marker) and @published.fixed.has(marker) {
+  if fitted.sort is :without(marker) and @published.fixed.has(marker) {
     expect reply == "ERR already_fixed {marker}" and @heights() == heights_before
     return
   }
 
-  // The same observations give the same heights, unless this fit or an earlier one was local.
-  may_move = surveyor.local_part is not none or @local_work.has_any(surveyor.network)
-  new_markers = surveyor.network.difference(@markers)
-  is_change = after != @published
-    or not new_markers.is_empty()
-    or (may_move and not surveyor.preview.is_empty())
-  expect reply == if is_change { "OK" } else { "ERR unchanged" }
-  if surveyor.local_part is some(part) {
-    @check_heights(part, marker => surveyor.network.has(marker))
-    @check_left_alone(surveyor.changes, after, heights_before)
-    @local_work.add_all(surveyor.network)
-  } else {
-    @local_work = @local_work.difference(surveyor.network)
+  after = @published.with_changes(changes.without_hold(fitted.sort.left_out()))
+  is_change = @would_change(fitted, after)
+  expect reply == if is_change { "OK {@editions.size + 1}" } else { "ERR unchanged" }
+  @check_published(fitted, after)
+  if fitted.sort is :local { @check_left_alone(changes, after, heights_before) }
+  moved = @moved_since(heights_before)
+  @check_preview(fitted.preview, moved, heights_before)
+
+  if is_change { @record_edition(who) }
+  @mark_if_stale(1 - who, fitted, after, moved)
+  @advance(fitted, after)
+  @start_again(who)
+}
+
+// The same observations give the same heights, unless this fit or an earlier one was local.
+fn World.would_change(self, fitted: Fitted, after: Survey) -> Bool {
+  may_move = fitted.sort is :local or @local_work.has_any(fitted.network)
+  after != @published
+    or not @markers.has_all(fitted.network)
+    or (may_move and not fitted.preview.is_empty())
+}
+
+// Apart from local work, the published heights are always the fit of all that's published, not just
+// of the last campaign.
+fn World.check_published(self, fitted: Fitted, after: Survey) {
+  if fitted.sort is :local {
+    @check_heights(fitted.used, marker => fitted.network.has(marker))
   }
 
-  @check_heights(after, marker => not @local_work.has(marker))
+  local_work = @local_work_after(fitted)
+  @check_heights(after, marker => not local_work.has(marker))
   for marker in 0..marker_count {
     expect @state.fixed_height("{marker}") == after.fixed.get(marker)
   }
+}
 
-  if is_change {
-    // No commit reverses what was published after its surveyor decided.
-    expect @conflicts(who).is_empty()
-    @editions.push(@read_edition(""))
-    @reversals.push(@reversed_by(who))
-  }
+fn World.moved_since(self, heights_before: [Int?]) -> List<Int> {
+  markers = List.filled_by(marker_count, marker => marker)
+  markers.filter(marker => @height(marker) != heights_before[marker])
+}
 
-  // What moved is exactly what the preview said would.
-  moved = List
-    .filled_by(marker_count, marker => marker)
-    .filter(marker => { @height(marker) != heights_before[marker] })
-  expect surveyor.preview.size == moved.size
+// What moved is exactly what the preview said would.
+fn World.check_preview(self, preview: [Text], moved: [Int], heights_before: [Int?]) {
+  expect preview.size == moved.size
   for marker in moved {
     start = "{marker} {text_of(heights_before[marker])} {text_of(@height(marker))} "
-    expect surveyor.preview.any(row => row.starts_with(start))
+    expect preview.any(row => row.starts_with(start))
   }
-
-  edit other = @surveyors[1 - who]
-  if after.around(other.network) != @published.around(other.network) { other.is_stale = true }
-  if moved.any(marker => other.network.has(marker)) { other.is_stale = true }
-  if other.network.has_any(new_markers) { other.is_stale = true }
-  @markers.add_all(new_markers)
-  @published = after
-  @start_again(who)
 }
 
 fn text_of(height: Int?) -> Text {
@@ -365,8 +396,6 @@ fn World.check_left_alone(self, changes: Survey, after: Survey, heights_before: 
   }
 }
 
-// Apart from local work, the published heights are always the fit of all that's published, not just
-// of the last campaign.
 fn World.check_heights(self, survey: Survey, is_covered: fn(Int) -> Bool) {
   for marker, exact in survey.heights() {
     if not is_covered(marker) { continue }
@@ -374,6 +403,39 @@ fn World.check_heights(self, survey: Survey, is_covered: fn(Int) -> Bool) {
       (some(height), some(best)) => expect (F64(height) - best).abs() < 0.501
       (height, best) => expect height is none and best is none
     }
+  }
+}
+
+// ## Keeping the model up with a commit
+// `fitted` is the fit that was committed, and `after` is all that's published with it.
+
+fn World.record_edition(edit self, who: Int) {
+  // No commit reverses what was published after its surveyor decided.
+  expect @conflicts(who).is_empty()
+  @editions.push(@read_edition(""))
+  @reversals.push(@reversed_by(who))
+}
+
+fn World.mark_if_stale(edit self, colleague: Int, fitted: Fitted, after: Survey, moved: [Int]) {
+  edit theirs = @surveyors[colleague].last_fit else return
+  if after.around(theirs.network) != @published.around(theirs.network)
+      or moved.any(marker => theirs.network.has(marker))
+      or theirs.network.has_any(fitted.network.difference(@markers)) {
+    theirs.is_stale = true
+  }
+}
+
+// This comes last, since the others compare with what was published before.
+fn World.advance(edit self, fitted: Fitted, after: Survey) {
+  @local_work = @local_work_after(fitted)
+  @markers.add_all(fitted.network)
+  @published = after
+}
+
+fn World.local_work_after(self, fitted: Fitted) -> Set<Int> {
+  match fitted.sort {
+    :local => @local_work.union(fitted.network)
+    :plain | :without(_) => @local_work.difference(fitted.network)
   }
 }
 
@@ -412,7 +474,9 @@ test "local and plain fits, in any order, agree with the model" (seed: u32) {
     if rng.below(2) == 0 { world.commit(who) }
     if rng.below(4) > 0 { world.revise(who, edit rng, "obs{step}") }
     if rng.below(3) == 0 { world.loosen(who, edit rng) }
-    if rng.below(4) > 0 { world.fit(who, is_local: rng.below(4) > 0) }
+    if rng.below(4) > 0 {
+      world.fit(who, if rng.below(4) > 0 { :local } else { :plain })
+    }
   }
 
   for i in 0..world.editions.size { expect world.read_edition("{i + 1}") == world.editions[i] }
@@ -432,21 +496,23 @@ test "fits without a hold, among the other sorts, agree with the model" (seed: u
       world.hold(who, marker, world.published.fixed.get(marker) else rng.below(1_000))
     }
 
-    if rng.below(3) > 0 { world.fit(who, left_out: marker) }
-    if rng.below(4) == 0 { world.fit(who, is_local: rng.below(2) == 0) }
+    if rng.below(3) > 0 { world.fit(who, :without(marker)) }
+    if rng.below(4) == 0 {
+      world.fit(who, if rng.below(2) == 0 { :local } else { :plain })
+    }
   }
 
   for i in 0..world.editions.size { expect world.read_edition("{i + 1}") == world.editions[i] }
 }
 
 test "a plain fit gives exactly the same heights, whatever local editions came before" (seed: u32) {
-  [mixed, plain] = [true, false].map(is_local => {
+  [mixed, plain] = [Sort.local, :plain].map(sort => {
     var world = World {}, rng = random.new(seed)
     world.hold(0, 0, 0)
     for step in 0..12 {
       world.revise(0, edit rng, "obs{step}")
       world.loosen(0, edit rng)
-      world.fit(0, is_local)
+      world.fit(0, sort)
       world.commit(0)
       world.start_again(0)
     }
