@@ -37,6 +37,8 @@ data Surveyor {
   last_fit: Fitted? = none,
 }
 
+const step_count = 60
+
 data World {
   state: State = State(),
   published: Survey = Survey {},
@@ -163,6 +165,28 @@ fn World.loosen(edit self, who: Int, edit rng: Rng) {
   } else {
     expect @send(who, "LOOSEN {marker} {radius}") == "ERR no_such_marker {marker}"
   }
+}
+
+// Takes a decision back, or sets or returns to the surveyor's savepoint.
+fn World.reconsider(edit self, who: Int, edit rng: Rng, id: Text) {
+  surveyor = @surveyors[who]
+  kind = rng.below(3)
+  if kind == 0 and surveyor.decided.has(id) {
+    expect @send(who, "DROP {id}") == "OK"
+    @surveyors[who].changes.measurements.swap_remove(id)
+    @surveyors[who].decided.swap_remove(id)
+  } else if kind == 1 and surveyor.savepoint is some((changes, decided)) {
+    expect @send(who, "ROLLBACK s") == "OK"
+    @surveyors[who] = Surveyor { ..@surveyors[who], changes, decided }
+  } else {
+    expect @send(who, "SAVEPOINT s") == "OK"
+    @surveyors[who].savepoint = (surveyor.changes, surveyor.decided)
+  }
+}
+
+fn World.start_again(edit self, who: Int) {
+  expect @send(who, "ABORT") == "OK"
+  @surveyors[who] = Surveyor {}
 }
 
 // ## Fitting
@@ -439,8 +463,6 @@ fn World.local_work_after(self, fitted: Fitted) -> Set<Int> {
   }
 }
 
-const step_count = 60
-
 // Asks about every marker and observation that there could be. With no number, it's the latest.
 fn World.read_edition(edit self, number: Str) -> List<Text> {
   var replies: List<Text> = [@send(0, "EDITION {number}")]
@@ -449,45 +471,39 @@ fn World.read_edition(edit self, number: Str) -> List<Text> {
   replies
 }
 
-fn World.start_again(edit self, who: Int) {
-  expect @send(who, "ABORT") == "OK"
-  @surveyors[who] = Surveyor {}
-}
+// ## Drawn tests
 
-test "fits, previews and commits agree with a plain model" (seed: u32) {
+// At each step, one of the surveyors may commit, may change their draft, and then goes on to `fit`.
+fn take_turns(seed: u32, fit: fn(edit World, Int, edit Rng)) {
   var world = World {}, rng = random.new(seed)
   for step in 0..step_count {
     who = rng.below(2)
     if rng.below(2) == 0 { world.commit(who) }
     if rng.below(4) > 0 { world.revise(who, edit rng, "obs{step}") }
-    if rng.below(4) > 0 { world.fit(who) }
+    fit(edit world, who, edit rng)
   }
 
   // However many came after it, each edition reads as it did at first.
   for i in 0..world.editions.size { expect world.read_edition("{i + 1}") == world.editions[i] }
 }
 
+test "fits, previews and commits agree with a plain model" (seed: u32) {
+  take_turns(seed, (world, who, rng) => {
+    if rng.below(4) > 0 { world.fit(who) }
+  })
+}
+
 test "local and plain fits, in any order, agree with the model" (seed: u32) {
-  var world = World {}, rng = random.new(seed)
-  for step in 0..step_count {
-    who = rng.below(2)
-    if rng.below(2) == 0 { world.commit(who) }
-    if rng.below(4) > 0 { world.revise(who, edit rng, "obs{step}") }
+  take_turns(seed, (world, who, rng) => {
     if rng.below(3) == 0 { world.loosen(who, edit rng) }
     if rng.below(4) > 0 {
       world.fit(who, if rng.below(4) > 0 { :local } else { :plain })
     }
-  }
-
-  for i in 0..world.editions.size { expect world.read_edition("{i + 1}") == world.editions[i] }
+  })
 }
 
 test "fits without a hold, among the other sorts, agree with the model" (seed: u32) {
-  var world = World {}, rng = random.new(seed)
-  for step in 0..step_count {
-    who = rng.below(2)
-    if rng.below(2) == 0 { world.commit(who) }
-    if rng.below(4) > 0 { world.revise(who, edit rng, "obs{step}") }
+  take_turns(seed, (world, who, rng) => {
     if rng.below(6) == 0 { world.loosen(who, edit rng) }
 
     // A new hold is often the one that's left out, since only such a fit can be committed.
@@ -500,9 +516,7 @@ test "fits without a hold, among the other sorts, agree with the model" (seed: u
     if rng.below(4) == 0 {
       world.fit(who, if rng.below(2) == 0 { :local } else { :plain })
     }
-  }
-
-  for i in 0..world.editions.size { expect world.read_edition("{i + 1}") == world.editions[i] }
+  })
 }
 
 test "a plain fit gives exactly the same heights, whatever local editions came before" (seed: u32) {
@@ -536,23 +550,6 @@ test "loops agree with the model where most sections are leveled several times" 
     for i in 0..6 { world.revise(0, edit rng, "obs{i}.{campaign}") }
     world.fit(0)
     world.commit(0)
-  }
-}
-
-// Takes a decision back, or sets or returns to the surveyor's savepoint.
-fn World.reconsider(edit self, who: Int, edit rng: Rng, id: Text) {
-  surveyor = @surveyors[who]
-  kind = rng.below(3)
-  if kind == 0 and surveyor.decided.has(id) {
-    expect @send(who, "DROP {id}") == "OK"
-    @surveyors[who].changes.measurements.swap_remove(id)
-    @surveyors[who].decided.swap_remove(id)
-  } else if kind == 1 and surveyor.savepoint is some((changes, decided)) {
-    expect @send(who, "ROLLBACK s") == "OK"
-    @surveyors[who] = Surveyor { ..@surveyors[who], changes, decided }
-  } else {
-    expect @send(who, "SAVEPOINT s") == "OK"
-    @surveyors[who].savepoint = (surveyor.changes, surveyor.decided)
   }
 }
 
