@@ -1,6 +1,6 @@
 import random
-import runtime
 import ./samples { network_of }
+import ./steps { steps_for }
 import ./survey { Height, Rise, Sigma }
 
 fn Fit.heights(self) -> List<Int?> { @estimates.map(estimate => estimate?.height) }
@@ -103,11 +103,8 @@ test "heights and residuals are exact, with halves going up, however badly loops
 
 // ## Growth
 
-// A test's steps are counted, so this is the same on any machine.
 fn steps_to_fit(network: Network) -> Int {
-  before = runtime.read(:test_steps) else panic("this is a test")
-  expect Fit(network).residuals.size == network.edges.size
-  (runtime.read(:test_steps) else panic("this is a test")) - before
+  steps_for(() => { expect Fit(network).residuals.size == network.edges.size })
 }
 
 // Each day, a ring of four benchmarks is leveled again, through two new turning points a side.

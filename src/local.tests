@@ -1,6 +1,6 @@
-import runtime
 import ./fit { Fit }
 import ./samples { network_of }
+import ./steps { steps_for }
 import ./survey { Height, Rise, Sigma }
 
 // A published line of markers, whose first is fixed.
@@ -19,13 +19,6 @@ test "the largest LOOSEN reaches just 1,000 sections, whatever smaller ones are 
   }
 }
 
-// A test's steps are counted, so this is the same on any machine.
-fn steps_for(work: fn() -> Fit) -> Int {
-  before = runtime.read(:test_steps) else panic("this is a test")
-  expect work().loops.is_empty()
-  (runtime.read(:test_steps) else panic("this is a test")) - before
-}
-
 test "thousands of LOOSENs that overlap add little to a fit's work" {
   line = line_of(5_000)
 
@@ -36,5 +29,7 @@ test "thousands of LOOSENs that overlap add little to a fit's work" {
     changes.loosened[node.name] = (max_radius + slope * number).floor_mod(max_radius + 1)
   }
 
-  expect 2 * steps_for(() => Fit(narrow(line, changes))) < 3 * steps_for(() => Fit(line))
+  local_steps = steps_for(() => { expect Fit(narrow(line, changes)).loops.is_empty() })
+  plain_steps = steps_for(() => { expect Fit(line).loops.is_empty() })
+  expect 2 * local_steps < 3 * plain_steps
 }
