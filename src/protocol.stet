@@ -10,11 +10,6 @@ pub type RowCount = Int where 1 <= it <= max_rows
 
 pub type Request = query(Query) | command(Command) | fit(Method) | commit(title: Name)
 
-// Whether what's committed later could depend on it.
-pub fn Request.is_work(self) -> Bool {
-  self is :fit(_) | :command(:revise(_) | :savepoint(_) | :rollback(_))
-}
-
 // A request that only concerns the session.
 pub type Command =
   | revise(Revision)
@@ -27,14 +22,6 @@ pub type Command =
   | carry_on  // CONTINUE
   | abort
   | status
-
-// Even taking something back can need memory, to record how to undo that.
-pub fn Command.needs_memory(self) -> Bool {
-  match self {
-    :revise(_) | :savepoint(_) | :rollback(_) | :open(..) | :fetch(..) => true
-    :release(_) | :close(_) | :carry_on | :abort | :status => false
-  }
-}
 
 // A change to the session's draft.
 pub type Revision =
@@ -80,9 +67,9 @@ pub fn parse(line: [u8]) -> Request {
     "OPEN" => :command(parse_open(arguments))
     "FETCH" => :command(parse_fetch(arguments))
     "CLOSE" => :command(:close(only_name(arguments)))
-    "CONTINUE" => without(arguments, :command(:carry_on))
-    "ABORT" => without(arguments, :command(:abort))
-    "STATUS" => without(arguments, :command(:status))
+    "CONTINUE" => with_no_arguments(arguments, :command(:carry_on))
+    "ABORT" => with_no_arguments(arguments, :command(:abort))
+    "STATUS" => with_no_arguments(arguments, :command(:status))
     "FIT" => :fit(parse_method(arguments))
     "COMMIT" => :commit(only_name(arguments))
     "HEIGHT" => :query(:height(first_name(arguments), optional_number(arguments[1..])))
@@ -135,7 +122,7 @@ fn parse_method(arguments: [Str]) -> Method {
   }
 }
 
-fn without(arguments: [Str], take request: Request) -> Request {
+fn with_no_arguments(arguments: [Str], take request: Request) -> Request {
   if not arguments.is_empty() { fail Refusal(:bad_arguments) }
   request
 }

@@ -16,7 +16,8 @@ pub type Session {
   savepoints_before_fit: Size = 0,     // How many of the draft's savepoints are older than that.
   cursors: Map<Name, OpenCursor> = Map(),
 
-  // Some work was refused for memory, and the surveyor hasn't yet said that they've seen that.
+  // Work was refused for memory, and the surveyor hasn't yet said that they've seen that. So a
+  // COMMIT gets ERR incomplete. `talk.when_short` says which requests count.
   pub readonly is_incomplete: Bool = false,
 }
 

@@ -94,7 +94,7 @@ fn respond(edit session: Session, surveyor: Str, line: [u8]) -> Text
 
   request = protocol.parse(line)
   carry_out(edit session, surveyor, request) catch Refusal(refusal) {
-    if refusal.reason is :full and request.is_work() { session.mark_incomplete() }
+    if refusal.reason is :full and when_short(request) is :leaves_gap { session.mark_incomplete() }
     fail refusal
   }
 }
@@ -103,10 +103,14 @@ fn carry_out(edit session: Session, surveyor: Str, request: Request) -> Text {
   match request {
     :query(query) => queries.answer(database.state(), query)
     :command(command) => {
-      if command.needs_memory() and memory.spare_bytes() == 0 { fail Refusal(:full) }
+      if when_short(request) is not :goes_ahead and memory.spare_bytes() == 0 {
+        fail Refusal(:full)
+      }
+
       session.run(database.state(), command)
     }
     :fit(method) => {
+      // A fit looks at memory itself, once its turn has come.
       calculated = proposal.calculate(session.draft.changes, method)
       session.adopt(calculated)
       "OK {reports.summary(calculated.fit)}"
@@ -119,6 +123,20 @@ fn carry_out(edit session: Session, surveyor: Str, request: Request) -> Text {
       "OK {edition}"
     }
   }
+}
+
+// What becomes of a request while memory is short.
+type WhenShort =
+  | goes_ahead
+  | refused     // It gets ERR full, and no commit depends on it.
+  | leaves_gap  // It gets ERR full, and then COMMIT gets ERR incomplete until CONTINUE or ABORT.
+
+// Even taking something back can need memory, to record how to undo that.
+table when_short(request: Request) -> WhenShort {
+  :command(:revise(_) | :savepoint(_) | :rollback(_)) or :fit(_) => :leaves_gap
+  :command(:open(..) | :fetch(..))                               => :refused
+  :command(:release(_) | :close(_) | :carry_on | :abort | :status) => :goes_ahead
+  :query(_) or :commit(_)                                        => :goes_ahead
 }
 
 pub fn send_goodbye(socket: net.Conn, reason: listener.EndReason) {
