@@ -12,13 +12,20 @@ const max_cursors = 16
 
 pub type Session {
   pub readonly draft: Draft = Draft(),
-  proposal: Frozen<Proposal>? = none,  // The last fit, unless a rollback has taken it back.
-  savepoints_before_fit: Size = 0,     // How many of the draft's savepoints are older than that.
+  last_fit: LastFit? = none,  // There's none once a rollback has gone back past it.
   cursors: Map<Name, OpenCursor> = Map(),
 
   // Work was refused for memory, and the surveyor hasn't yet said that they've seen that. So a
   // COMMIT gets ERR incomplete. `talk.when_short` says which requests count.
   pub readonly is_incomplete: Bool = false,
+}
+
+type LastFit {
+  proposal: Frozen<Proposal>,
+
+  // How many of the draft's savepoints were set before the fit. Savepoints form a stack, so those
+  // are the first ones.
+  older_savepoints: Size,
 }
 
 // A cursor goes on reading its fit, even once that can't be committed.
@@ -48,8 +55,7 @@ pub fn Session.run(edit self, state: State, command: Command) -> Text {
 }
 
 pub fn Session.adopt(edit self, take proposal: Frozen<Proposal>) {
-  @proposal = proposal
-  @savepoints_before_fit = @draft.savepoint_count()
+  @last_fit = LastFit { proposal, older_savepoints: @draft.savepoint_count() }
   @cursors.clear()
 }
 
@@ -59,19 +65,27 @@ pub fn Session.mark_incomplete(edit self) { @is_incomplete = true }
 pub fn Session.current_proposal(self) -> Frozen<Proposal>? {
   claim if result is some(current) { current.changes == @draft.changes }
 
-  proposal = try @proposal
+  proposal = (try @last_fit).proposal
   if proposal.changes == @draft.changes { proposal } else { none }
 }
 
 // A fit from after the savepoint is forgotten, even if it's of the same draft.
 fn Session.roll_back(edit self, name: Name) {
   @draft.roll_back(name)
-  if @draft.savepoint_count() <= @savepoints_before_fit { @proposal = none }
+  last_fit = @last_fit else return
+
+  // The savepoint that was rolled back to stays, and is now the last one.
+  position = @draft.savepoint_count() - 1
+  is_older_than_fit = position < last_fit.older_savepoints
+  if is_older_than_fit { @last_fit = none }
 }
 
 fn Session.release(edit self, name: Name) {
   @draft.release(name)
-  @savepoints_before_fit = min(@savepoints_before_fit, @draft.savepoint_count())
+
+  // A savepoint that takes a released one's place in the stack will be newer than the fit.
+  edit last_fit = @last_fit else return
+  last_fit.older_savepoints = min(last_fit.older_savepoints, @draft.savepoint_count())
 }
 
 // Returns the number of rows. A cursor of the same name is replaced.
