@@ -2,7 +2,7 @@
 import ./forest { Forest, Place }
 import ./loops { Loop }
 import ./network { Edge, is_connected, Network }
-import ./refining { Difference, nearest, nearest_to_float }
+import ./refining { Difference, FineLength, nearest_micrometer, to_fine }
 import ./solver
 import ./survey { allowed_sigmas }
 
@@ -13,7 +13,7 @@ const min_redundancy = 1e-6
 pub data Estimate { height: Int, sigma: Int }
 
 pub data Residual {
-  amount: Int,  // The fitted rise minus the observed one.
+  amount: Int,  // The fitted rise minus the observed one, in micrometers.
   score: F64?,  // How many of its own standard deviations that is, if anything checks it.
 }
 
@@ -62,17 +62,21 @@ pub fn Fit.new(take network: Network) -> Fit {
   differences = network.edges.map(edge => difference_for(edge, forest.places, unknowns))
   links = differences.map(difference => difference.link())
   solution = solver.solve(unknown_count, links)
-  corrections = refining.refine(solution, differences)
+  corrections = refining.refine(solution, differences)  // These count in 2^-48 µm.
 
+  // A residual is reported to the micrometer, where the floats' error could tip a half the wrong
+  // way, so it comes from the refined corrections. Scores and sigma0 are only shown to two places,
+  // and the variances that scores need aren't refined, so those use the solver's own floats.
   var residuals = List<Residual>(), squares = 0.0
   for i, link in links {
-    amount = solution.values[link.to] - solution.values[link.from] - link.rise
+    refined = differences[i].residual(corrections)
+    unrefined = solution.values[link.to] - solution.values[link.from] - link.rise
     residuals.push(Residual {
-      amount: nearest(differences[i].residual(corrections)),
-      score: score_of(amount, link.weight, solution.link_variances[i]),
+      amount: nearest_micrometer(refined),
+      score: score_of(unrefined, link.weight, solution.link_variances[i]),
     })
 
-    squares += link.weight * amount * amount
+    squares += link.weight * unrefined * unrefined
   }
 
   estimates = List<Estimate?>.filled_by(network.nodes.size, node => {
@@ -111,19 +115,19 @@ fn difference_for(edge: Edge, places: [Place], unknowns: [Size]) -> Difference {
   }
 }
 
-fn estimate_at(place: Place, correction: i128, variance: F64) -> Estimate {
+fn estimate_at(place: Place, correction: FineLength, variance: F64) -> Estimate {
   if place.is_root { return Estimate { height: place.provisional, sigma: 0 } }
   Estimate {
-    height: place.provisional + nearest(correction),
-    sigma: nearest_to_float(variance.sqrt()),
+    height: place.provisional + nearest_micrometer(correction),
+    sigma: nearest_micrometer(to_fine(variance.sqrt())),
   }
 }
 
 // Baarda's standardized residual. It's rounded as it will be shown, so that what's shown is what's
 // judged.
-fn score_of(amount: F64, weight: F64, fitted_variance: F64) -> F64? {
+fn score_of(residual: F64, weight: F64, fitted_variance: F64) -> F64? {
   redundancy = 1.0 - fitted_variance * weight
   if redundancy < min_redundancy { return none }
-  score = amount.abs() * (weight / redundancy).sqrt()
+  score = residual.abs() * (weight / redundancy).sqrt()
   (score * 100.0).round() / 100.0
 }

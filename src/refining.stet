@@ -6,9 +6,11 @@
 import ./solver { Link, Solution }
 import ./survey { Sigma }
 
-// A fine length counts in 2^-48 of a micrometer.
+// A length that counts in 2^-48 of a micrometer.
+pub type FineLength = i128
+
 const fraction_bits = 48
-const one = 1 << fraction_bits
+const one = 1 << fraction_bits  // A micrometer, as a fine length.
 
 // The values have settled when a round moves none by this many micrometers. That takes one round
 // for an ordinary network, and three for the worst that have been tried.
@@ -22,50 +24,59 @@ pub fn Difference.link(self) -> Link {
   Link { from: @from, to: @to, rise: F64(@rise), weight: 1.0 / F64(@sigma * @sigma) }
 }
 
-// The fitted rise minus the observed one, as a fine length.
-pub fn Difference.residual(self, values: [i128]) -> i128 {
+// The fitted rise minus the observed one.
+pub fn Difference.residual(self, values: [FineLength]) -> FineLength {
   values[@to] - values[@from] - i128(@rise) * one
 }
 
-// Returns the solution's values as fine lengths. It has to be the solution of these differences.
-pub fn refine(solution: Solution, differences: [Difference]) -> List<i128> {
-  var values = solution.values.map(value => fine(value))
+// Returns the solution's values, refined. It has to be the solution of these differences.
+pub fn refine(solution: Solution, differences: [Difference]) -> List<FineLength> {
+  var values = solution.values.map(value => to_fine(value))
   for _ in 0..max_rounds {
     shifts = solution.shifts_under(pulls_on(values, differences))
-    for node, shift in shifts { values[node] += fine(shift) }
+    for node, shift in shifts { values[node] += to_fine(shift) }
     if shifts.all(shift => shift.abs() < settled_shift) { return values }
   }
 
   panic("each round leaves a tiny part of the last one's error")
 }
 
-// Sums the weighted residuals at each node, which cancel at the least squares values. The lightest
-// weight is 10^-12, so the remainder of each division is divided too.
-fn pulls_on(values: [i128], differences: [Difference]) -> List<F64> {
-  var sums = List.filled(values.size, (i128(0), i128(0)))
+// A weighted residual, or a sum of them. The lightest weight is 10^-12, which would leave few of a
+// fine length's bits, so the remainder of each division is divided too.
+data Pull {
+  whole: i128 = 0,     // In the units of a fine length.
+  fraction: i128 = 0,  // In 2^-48 of those.
+}
+
+fn Difference.pull(self, values: [FineLength]) -> Pull {
+  (residual, variance) = (@residual(values), @sigma * @sigma)
+  whole = residual / variance
+  Pull { whole, fraction: (residual - whole * variance) * one / variance }
+}
+
+// Sums the weighted residuals at each node, which cancel at the least squares values.
+fn pulls_on(values: [FineLength], differences: [Difference]) -> List<F64> {
+  var sums = List.filled(values.size, Pull {})
   for difference in differences {
-    (residual, variance) = (difference.residual(values), difference.sigma * difference.sigma)
-    pull = residual / variance
-    finer = (residual - pull * variance) * one / variance
+    pull = difference.pull(values)
     for (node, sign) in [(difference.from, 1), (difference.to, -1)] {
-      sums[node].0 += sign * pull
-      sums[node].1 += sign * finer
+      sums[node].whole += sign * pull.whole
+      sums[node].fraction += sign * pull.fraction
     }
   }
 
-  sums.map(((pull, finer)) => (F64(pull) + F64(finer) / F64(one)) / F64(one))
+  sums.map(sum => (F64(sum.whole) + F64(sum.fraction) / F64(one)) / F64(one))
 }
 
-fn fine(length: F64) -> i128 {
+// `length` is in micrometers.
+pub fn to_fine(length: F64) -> FineLength {
   whole = length.to_int() else panic("a fit is no larger than the sum of all rises")
   fraction = ((length - F64(whole)) * F64(one)).to_int() else panic("it's under 1")
   i128(whole) * one + fraction
 }
 
-// Rounds a fine length to micrometers, and a half up. Halves are common, as when a section is
-// leveled twice, so a margin of a millionth keeps the last bits from moving such a height back and
-// forth between editions.
-pub fn nearest(length: i128) -> Int { Int((length + one / 2 + one / 1_000_000).floor_div(one)) }
-
-// Rounds a float in the same way.
-pub fn nearest_to_float(length: F64) -> Int { nearest(fine(length)) }
+// A half goes up. Halves are common, as when a section is leveled twice, so a margin of a millionth
+// keeps the last bits from moving such a height back and forth between editions.
+pub fn nearest_micrometer(length: FineLength) -> Int {
+  Int((length + one / 2 + one / 1_000_000).floor_div(one))
+}
