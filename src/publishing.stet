@@ -118,7 +118,7 @@ pub fn publish(edit state: State, proposal: Proposal, edition: Edition) -> Int {
   claim if is_later {
     fails
       == (is_stale(old state, proposal)
-        or scope.has_conflict(old state, proposal.changes)
+        or scope.contradicts_published(old state, proposal.changes)
         or releases_a_hold(old state, proposal)
         or (writes_heights(old state, old state, proposal.fit)
           and writes_observations(old state, old state, proposal.changes)))
@@ -126,7 +126,7 @@ pub fn publish(edit state: State, proposal: Proposal, edition: Edition) -> Int {
 
   proof fresh_is_current(state, proposal)
   check_is_fresh(state, proposal)
-  scope.check_conflicts(state, proposal.changes)
+  scope.check_against_published(state, proposal.changes)
   check_releases_nothing(state, proposal)
   state.add_edition(edition)
   touched = put_readings(edit state, proposal.changes)
@@ -145,7 +145,7 @@ pub fn publish(edit state: State, proposal: Proposal, edition: Edition) -> Int {
 
 // Returns the markers at the ends of the observations that it has added, excluded or included.
 fn put_readings(edit state: State, changes: Changes) -> Set<Name> {
-  proved require not scope.has_conflict(state, changes)
+  proved require not scope.contradicts_published(state, changes)
   claim writes_observations(old state, state, changes)
   claim state.has_put_readings(old state)
   claim every id, staged in changes.observations {

@@ -51,7 +51,7 @@ fn gather(
     fail Refusal(:not_fixed, marker)
   }
 
-  check_conflicts(state, changes)
+  check_against_published(state, changes)
   found = find_connected(state, changes, method, max_size)
   nodes = nodes_for(state, changes, method, found.markers)
   Network { nodes, edges: edges_between(nodes, found.used) }
@@ -61,20 +61,13 @@ fn hold_on(state: State, changes: Changes, marker: Name) -> Height? {
   state.fixed_height(marker) else changes.holds.get(marker)
 }
 
-// Each change was checked as it was made, but another session may have committed since. A draft's
-// copy of a published observation can't differ from it, but a proof only knows that from here.
-pub fn check_conflicts(state: State, changes: Changes) {
-  claim fails == has_conflict(state, changes)
+// Refuses changes with `conflict`, `duplicate` or `already_fixed`, in that order. Each was checked
+// as it was made, but another session may have committed since.
+pub fn check_against_published(state: State, changes: Changes) {
+  claim fails == contradicts_published(state, changes)
 
   for id, staged in changes.observations { check_decision(state, id, staged) }
-
-  for id, staged in changes.observations {
-    published = state.readings.get(id) else continue
-    if staged.is_new() or staged.observation != published.observation {
-      fail Refusal(:duplicate, id)
-    }
-  }
-
+  for id, staged in changes.observations { check_id(state, id, staged) }
   for marker, height in changes.holds { check_hold(state, marker, height) }
 }
 
@@ -84,6 +77,13 @@ fn check_decision(state: State, id: Name, staged: Staged) {
   if published.edition > seen and published.is_excluded != staged.is_excluded {
     fail Refusal(:conflict, id)
   }
+}
+
+// A draft's copy of a published observation can't differ from it, but a proof only knows that from
+// here.
+fn check_id(state: State, id: Name, staged: Staged) {
+  published = state.readings.get(id) else return
+  if staged.is_new() or staged.observation != published.observation { fail Refusal(:duplicate, id) }
 }
 
 pub fn check_new_id(state: State, id: Name) {
@@ -278,19 +278,32 @@ pub spec fn stands_for(nodes: [Node], edge: Edge, observation: Observation) -> B
     and edge.sigma == observation.sigma
 }
 
-// The changes would reuse a published id, reverse a later decision, or move a fixed height.
-pub spec fn has_conflict(state: State, changes: Changes) -> Bool {
+pub spec fn contradicts_published(state: State, changes: Changes) -> Bool {
+  reverses_a_later_decision(state, changes)
+    or reuses_an_id(state, changes)
+    or moves_a_hold(state, changes)
+}
+
+spec fn reverses_a_later_decision(state: State, changes: Changes) -> Bool {
   any id, staged in changes.observations {
     state.readings.row(id) is some(reading)
-      and (staged.seen_edition is none
-        or reading.observation != staged.observation
-        or (staged.seen_edition is some(seen)
-          and reading.edition > seen
-          and reading.is_excluded != staged.is_excluded))
+      and staged.seen_edition is some(seen)
+      and reading.edition > seen
+      and reading.is_excluded != staged.is_excluded
   }
-    or any name, height in changes.holds {
-      state.markers.row(name)?.standing is some(:fixed(published)) and published != height
-    }
+}
+
+spec fn reuses_an_id(state: State, changes: Changes) -> Bool {
+  any id, staged in changes.observations {
+    state.readings.row(id) is some(reading)
+      and (staged.seen_edition is none or reading.observation != staged.observation)
+  }
+}
+
+spec fn moves_a_hold(state: State, changes: Changes) -> Bool {
+  any name, height in changes.holds {
+    state.markers.row(name)?.standing is some(:fixed(published)) and published != height
+  }
 }
 
 pub spec fn is_all_reached(

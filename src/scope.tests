@@ -49,12 +49,12 @@ test "a draft can't pass another measurement off as a published one" {
   observation = Observation { from: "A", to: "B", rise: 5, sigma: 1 }
   state.put_reading("ab", observation, false)
   changes.observations["ab"] = Staged { observation, is_excluded: true, seen_edition: 0 }
-  expect check_conflicts(state, changes) succeeds
+  expect check_against_published(state, changes) succeeds
 
   changes.observations["ab"] = Staged {
     observation: Observation { ..observation, rise: 6 },
     seen_edition: 0,
   }
 
-  expect check_conflicts(state, changes) fails Refusal { reason: :duplicate, .. }
+  expect check_against_published(state, changes) fails Refusal { reason: :duplicate, .. }
 }
