@@ -189,16 +189,21 @@ fn put_readings(edit state: State, changes: Changes) -> Set<Name> {
 // Writes the fit's markers that are touched or have a new standing. Returns whether there were any.
 fn put_markers(edit state: State, fit: Fit, touched: Set<Name>) -> Bool {
   proved require fit.network.nodes.all_distinct(node => node.name)
-  claim writes_heights(old state, state, fit)
+  claim fails == any node in fit.network.nodes { changes_fixed_height(old state, node) }
+  claim if succeeds { writes_heights(old state, state, fit) }
   claim state.has_put_markers(old state)
-  claim every node in fit.network.nodes {
-    if touched.has(node.name) {
-      state.markers.row(node.name)?.edition == state.edition_count()
+  claim if succeeds {
+    every node in fit.network.nodes {
+      if touched.has(node.name) {
+        state.markers.row(node.name)?.edition == state.edition_count()
+      }
     }
   }
 
-  claim result == any number, node in fit.network.nodes {
-    touched.has(node.name) or not has_height_of(old state, fit, number)
+  claim if succeeds {
+    result == any number, node in fit.network.nodes {
+      touched.has(node.name) or not has_height_of(old state, fit, number)
+    }
   }
 
   var has_changed = false
@@ -207,6 +212,10 @@ fn put_markers(edit state: State, fit: Fit, touched: Set<Name>) -> Bool {
       if touched.has(done.name) {
         state.markers.row(done.name)?.edition == state.edition_count()
       }
+    }
+
+    invariant every done in fit.network.nodes[..number] {
+      not changes_fixed_height(old state, done)
     }
 
     // The markers so far have the fit's heights, and no others have been written.
@@ -221,7 +230,15 @@ fn put_markers(edit state: State, fit: Fit, touched: Set<Name>) -> Bool {
     }
 
     standing = standing_in(fit, number)
-    if touched.has(node.name) or state.standing_of(node.name) != standing {
+    published = state.standing_of(node.name)
+
+    // **A fixed height is never overwritten.** A fit that would do so has been refused by now, but
+    // the proof of the store's rule can't see that the state is a later one than the fit read.
+    if published is some(:fixed(height)) and node.fixed != height {
+      fail Refusal(:stale, node.name)
+    }
+
+    if touched.has(node.name) or published != standing {
       state.put_marker(node.name, standing)
       has_changed = true
     }
@@ -232,18 +249,11 @@ fn put_markers(edit state: State, fit: Fit, touched: Set<Name>) -> Bool {
 
 // Nothing can join a network, leave it or change within it without marking one of its markers.
 fn check_is_fresh(state: State, proposal: Proposal) {
-  claim fails == (is_stale(state, proposal) or moves_a_hold(state, proposal))
+  claim fails == is_stale(state, proposal)
 
   for node in proposal.fit.network.nodes {
     marker = state.markers.get(node.name) else continue
-
-    // A new hold marks its marker too, so it's only a proof that needs the second test.
-    if marker.edition > proposal.base_edition
-        or (marker.standing is :fixed(height)
-          and node.fixed != height
-          and not proposal.method.leaves_out(node.name)) {
-      fail Refusal(:stale, node.name)
-    }
+    if marker.edition > proposal.base_edition { fail Refusal(:stale, node.name) }
   }
 }
 
@@ -266,12 +276,8 @@ spec fn is_stale(state: State, proposal: Proposal) -> Bool {
   any node in proposal.fit.network.nodes { state.is_marked(node.name, proposal.base_edition) }
 }
 
-spec fn moves_a_hold(state: State, proposal: Proposal) -> Bool {
-  any node in proposal.fit.network.nodes {
-    state.markers.row(node.name)?.standing is some(:fixed(height))
-      and node.fixed != height
-      and proposal.method != :without(node.name)
-  }
+spec fn changes_fixed_height(state: State, node: Node) -> Bool {
+  state.markers.row(node.name)?.standing is some(:fixed(height)) and node.fixed != height
 }
 
 spec fn releases_a_hold(state: State, proposal: Proposal) -> Bool {
