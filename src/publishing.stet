@@ -10,7 +10,7 @@ import ./proposal { Proposal }
 import ./refusal { Refusal }
 import ./scope
 import ./state { database, Edition, Reading, Standing, State }
-import ./survey { Name }
+import ./survey { Method, Name }
 import ./ties { heights_are_tied }
 
 // Returns the edition's number once it's on disk. It's isolated so that the session, and its draft,
@@ -22,52 +22,28 @@ pub fn commit(proposal: Frozen<Proposal>, title: Name, surveyor: Str) -> Int {
   }
 }
 
+// This is the only change to the store. Its claims carry those of `publish` over to what's saved.
+// They aren't in `State.rules`, which can't name the proposal.
 fn save(proposal: Frozen<Proposal>, title: Name, surveyor: Str) -> Int {
   database.change(rules.no_caller(), (state, tx) => {
-    // **A marker with no connection to a fixed one never has a published height.** This is the only
-    // change to the store. The rule isn't in `State.rules`, which can't name the fit's base.
-    claim if succeeds and (old state).follows(proposal.base) and heights_are_tied(old state) {
-      heights_are_tied(state)
-    }
-
-    // **A commit never reverses a decision that its surveyor hadn't seen.**
-    claim if succeeds { keeps_unseen_decisions(old state, state, proposal.changes) }
-
-    // **A local fit never moves a published height that wasn't loosened or fixed,** and only takes
-    // one away from a marker that's cut off.
-    claim if succeeds and (old state).follows(proposal.base) and proposal.is_local() {
-      leaves_heights_alone(old state, state, proposal)
-    }
-
-    // **Keeping a marker never fixes it.**
-    claim if succeeds and (old state).follows(proposal.base) {
-      fixes_only_holds(old state, state, proposal.changes)
-    }
-
-    // **A hold that a fit left out is neither published nor taken out of an edition.**
-    claim if succeeds and proposal.method is :without(marker) {
-      (old state).markers.row(marker)?.standing is not some(:fixed(_))
-        and state.markers.row(marker)?.standing is some(:fitted(_) | :untied)
-    }
-
-    claim if succeeds { state.editions.row(result)?.is_local == proposal.is_local() }
-
-    // What's saved is what `publish` wrote.
+    // What's saved is what was proposed, and undoes nothing that its surveyor hadn't seen.
     claim if succeeds {
       writes_heights(old state, state, proposal.fit)
         and writes_observations(old state, state, proposal.changes)
+        and state.editions.row(result)?.is_local == proposal.is_local()
+        and leaves_out_hold(old state, state, proposal.method)
+        and keeps_unseen_decisions(old state, state, proposal.changes)
+    }
+
+    // These need the condition that `publish` calls `is_later`, which a closure can't name.
+    claim if succeeds and (old state).follows(proposal.base) {
+      fixes_only_holds(old state, state, proposal.changes)
+        and (not proposal.is_local() or leaves_heights_alone(old state, state, proposal))
+        and (not heights_are_tied(old state) or heights_are_tied(state))
     }
 
     edition = Edition { title, surveyor, time: tx.now, is_local: proposal.is_local() }
-    number = publish(edit state, proposal, edition)
-    prove if (old state).follows(proposal.base) {
-      fixes_only_holds(old state, state, proposal.changes)
-        and (not proposal.is_local() or leaves_heights_alone(old state, state, proposal))
-    } by {
-      does_no_harm(old state, state, proposal)
-    }
-
-    number
+    publish(edit state, proposal, edition)
   }) catch error.Error(failure) {
     Log.line("can't save an edition: {failure}")
     fail Refusal(if failure.had_no_effect() { :not_saved } else { :outcome_unknown })
@@ -99,19 +75,29 @@ pub fn publish(edit state: State, proposal: Proposal, edition: Edition) -> Int {
       and state.editions.row(result) == edition
   }
 
+  // Afterward, the connected network's observations are just those included at its markers.
+  claim if succeeds and is_later { scope.has_edges_of(proposal.whole, state, Changes {}) }
+
+  // **A commit never reverses a decision that its surveyor hadn't seen.**
   claim if succeeds { keeps_unseen_decisions(old state, state, proposal.changes) }
 
-  // Afterward, the draft's holds are fixed, apart from one that was left out, and the connected
-  // network's observations are just those that are published and included at its markers.
+  // **It fixes just the draft's holds,** so never a marker that's only kept. A hold that the fit
+  // left out is neither published nor taken out of an edition.
   claim if succeeds and is_later {
     every name, height in proposal.changes.holds {
       proposal.method == :without(name) or state.markers.row(name)?.standing == :fixed(height)
     }
   }
 
-  claim if succeeds and is_later { scope.has_edges_of(proposal.whole, state, Changes {}) }
+  claim if succeeds and is_later { fixes_only_holds(old state, state, proposal.changes) }
+  claim if succeeds { leaves_out_hold(old state, state, proposal.method) }
 
-  // **Every published height is still connected to a fixed marker.**
+  // **A local fit never moves a published height that wasn't loosened or fixed.**
+  claim if succeeds and is_later and proposal.is_local() {
+    leaves_heights_alone(old state, state, proposal)
+  }
+
+  // **A marker with no connection to a fixed one never has a published height.**
   claim if succeeds and is_later and heights_are_tied(old state) { heights_are_tied(state) }
 
   // A commit is refused for just four reasons.
@@ -138,6 +124,12 @@ pub fn publish(edit state: State, proposal: Proposal, edition: Edition) -> Int {
   prove if is_later and heights_are_tied(old state) { heights_are_tied(state) } by {
     ties.network_is_tied(state, proposal.whole)
     ties.others_stay_tied(old state, state, proposal.whole)
+  }
+
+  prove if is_later and proposal.is_local() {
+    leaves_heights_alone(old state, state, proposal)
+  } by {
+    local_fit_leaves_heights_alone(old state, state, proposal)
   }
 
   state.latest_edition()
@@ -339,6 +331,8 @@ spec fn writes_observations(before: State, after: State, changes: Changes) -> Bo
   }
 }
 
+// A published height only moves if the draft loosened or fixed its marker, and is only taken away
+// from one that's cut off.
 spec fn leaves_heights_alone(before: State, after: State, proposal: Proposal) -> Bool {
   every name: Name {
     if before.markers.row(name)?.standing is some(:fitted(was)) {
@@ -355,6 +349,16 @@ spec fn leaves_heights_alone(before: State, after: State, proposal: Proposal) ->
   }
 }
 
+proof fn local_fit_leaves_heights_alone(before: State, after: State, proposal: Proposal) {
+  require proposal.is_local()
+  require scope.is_network_of(proposal.whole, before, proposal.changes, proposal.method)
+  require writes_heights(before, after, proposal.fit)
+  require scope.has_edges_of(proposal.whole, after, Changes {})
+  claim leaves_heights_alone(before, after, proposal)
+
+  ties.only_connected_are_tied(after, proposal.whole)
+}
+
 spec fn fixes_only_holds(before: State, after: State, changes: Changes) -> Bool {
   every name: Name {
     if after.markers.row(name)?.standing is some(:fixed(height)) {
@@ -363,14 +367,12 @@ spec fn fixes_only_holds(before: State, after: State, changes: Changes) -> Bool 
   }
 }
 
-proof fn does_no_harm(before: State, after: State, proposal: Proposal) {
-  require scope.is_network_of(proposal.whole, before, proposal.changes, proposal.method)
-  require writes_heights(before, after, proposal.fit)
-  require scope.has_edges_of(proposal.whole, after, Changes {})
-  claim fixes_only_holds(before, after, proposal.changes)
-  claim if proposal.is_local() { leaves_heights_alone(before, after, proposal) }
-
-  ties.only_connected_are_tied(after, proposal.whole)
+// A marker whose hold was left out wasn't fixed before, and is published without the hold.
+spec fn leaves_out_hold(before: State, after: State, method: Method) -> Bool {
+  if method is :without(marker) {
+    before.markers.row(marker)?.standing is not some(:fixed(_))
+      and after.markers.row(marker)?.standing is some(:fitted(_) | :untied)
+  }
 }
 
 // A published observation is as it was, unless the draft decided on it after its last change.
