@@ -1,48 +1,26 @@
 #!/usr/bin/env python3
 # Runs the largest networks that the limits allow through the built server, with other clients at
 # work beside them, and reads the results back after a kill.
-import os, random, socket, subprocess, threading, time
+import random, threading
 from concurrent.futures import ThreadPoolExecutor
+from harness import Client, running_server
 
-PORT = int(os.environ["PORT"])
-TOKEN = "token-for-this-test-only"
 MAX_DRAFT = 100_000
 MAX_NETWORK = 200_000
+GRID_SIDE = 316  # The largest square grid whose sections are within that limit.
+ROUGH_SECTIONS = MAX_DRAFT - 3  # With a hold and two more runs, they fill a draft.
+SPURS = 30
 
 
-def start_server():
-    server = subprocess.Popen(
-        [os.environ["PROGRAM"], "--listen", f"127.0.0.1:{PORT}"],
-        env={**os.environ, "TOKENS": f"ann:{TOKEN}"},
-        stdout=subprocess.PIPE,
-    )
-    assert server.stdout.readline().startswith(b"listening")
-    return server
-
-
-class Client:
-    def __init__(self):
-        self.socket = socket.create_connection(("127.0.0.1", PORT), timeout=300)
-        self.replies = self.socket.makefile()
-        assert self.ask(f"LOGIN {TOKEN}") == "OK ann"
-
-    def ask(self, line):
-        started = time.monotonic()
-        self.socket.sendall(f"{line}\n".encode())
-        reply = self.replies.readline().strip()
-        if time.monotonic() - started > 0.5:
-            print(f"{time.monotonic() - started:.1f}s {line[:20]}: {reply}", flush=True)
-        return reply
-
+class Surveyor(Client):
     def load(self, lines):
-        text = "".join(f"{line}\n" for line in lines).encode()
-        threading.Thread(target=self.socket.sendall, args=[text], daemon=True).start()
+        threading.Thread(target=self.send, args=[lines], daemon=True).start()
         for line in lines:
-            assert self.replies.readline() == "OK\n", line
+            assert self.read_line() == "OK", line
 
     def listing(self, line):
-        count = int(self.ask(line).removeprefix("OK "))
-        return [self.replies.readline().split() for _ in range(count)]
+        self.send([line])
+        return [row.split() for row in self.read_listing()]
 
     def report(self, kind):
         size = int(self.ask(f"OPEN c {kind}").removeprefix("OK "))
@@ -68,7 +46,7 @@ def in_drafts(lines):
 
 def one_long_loop():
     """Each of 200,000 sections is 1 too high, apart from the last, which closes the loop."""
-    client, size = Client(), MAX_NETWORK
+    client, size = Surveyor(), MAX_NETWORK
     sections = [
         f"OBS {name('s', i)} {name('L', i)} {name('L', (i + 1) % size)} {rise} 1000000"
         for i, rise in enumerate([6] * (size - 1) + [1 - 5 * (size - 1)])
@@ -106,7 +84,7 @@ def one_long_loop():
 
 def grid_with_a_blunder():
     """A mesh is the slowest shape that a survey can have. One reading in it is 5 cm out."""
-    client, side, rng = Client(), 316, random.Random(1)
+    client, side, rng = Surveyor(), GRID_SIDE, random.Random(1)
     truth = [rng.randrange(3_000_000_000) for _ in range(side * side)]
     pairs = [(i - 1, i) for i in range(side * side) if i % side]
     pairs += [(i - side, i) for i in range(side, side * side)]
@@ -147,7 +125,7 @@ def grid_with_a_blunder():
 
 def one_section_and_two_surveyors():
     """A section has 200,000 runs, and a colleague excludes the last of a full draft's inclusions."""
-    client, colleague, rng = Client(), Client(), random.Random(2)
+    client, colleague, rng = Surveyor(), Surveyor(), random.Random(2)
     runs = [(rng.randrange(1, 1000), name("r", i)) for i in range(MAX_NETWORK)]
     ends = [f"{name('R', 0)} {name('R', 1)}", f"{name('R', 1)} {name('R', 0)}"]
     for draft in in_drafts([f"OBS {id} {rng.choice(ends)} 0 {sigma}" for sigma, id in runs]):
@@ -168,7 +146,7 @@ def one_section_and_two_surveyors():
 def halves_beyond_a_rough_line():
     """The hardest heights to round. The most precise ring fails by 10 km a section, at the end of
     the roughest line, whose first two runs put every marker at a half."""
-    client, size = Client(), MAX_DRAFT - 3
+    client, size = Surveyor(), ROUGH_SECTIONS
     line = [f"OBS h{i} {name('H', i)} {name('H', i + 1)} 0 1000000" for i in range(size)]
     client.publish(line + ["FIX H 0"] + [f"OBS h.{i} H {name('H', 0)} {i} 1000000" for i in [0, 1]])
 
@@ -180,10 +158,10 @@ def halves_beyond_a_rough_line():
 
 def many_at_one_marker():
     """Each client adds a spur to the same network, and fits again for as long as it's stale."""
-    Client().publish(["FIX hub 1000"])
+    Surveyor().publish(["FIX hub 1000"])
 
     def add_spur(i):
-        client = Client()
+        client = Surveyor()
         client.load([f"OBS spur{i} hub end{i} {i} 10"])
         for _ in range(100):
             assert client.ask("FIT").startswith("OK")
@@ -191,47 +169,51 @@ def many_at_one_marker():
             if not reply.startswith("ERR stale"):
                 return reply
 
-    with ThreadPoolExecutor(30) as pool:
-        replies = set(pool.map(add_spur, range(30)))
-    assert len(replies) == 30 and all(reply.startswith("OK") for reply in replies)
+    with ThreadPoolExecutor(SPURS) as pool:
+        replies = set(pool.map(add_spur, range(SPURS)))
+    assert len(replies) == SPURS and all(reply.startswith("OK") for reply in replies)
 
 
 def campaign_sent_before_any_reading():
     """A simple client sends all of a campaign and then reads, even when each line is refused."""
-    client = Client()
+    client = Surveyor()
     ids = [name("c", i) for i in range(MAX_DRAFT)]
-    text = "".join(f"OBS {id} {name('C', 0)} {id} -10000000000 1000000\r\n" for id in ids).encode()
-    for replies in [["OK\n"] * MAX_DRAFT, [f"ERR duplicate {id}\n" for id in ids]]:
-        client.socket.sendall(text)
-        assert [client.replies.readline() for _ in ids] == replies
+    lines = [f"OBS {id} {name('C', 0)} {id} -10000000000 1000000" for id in ids]
+    for replies in [["OK"] * MAX_DRAFT, [f"ERR duplicate {id}" for id in ids]]:
+        client.send(lines, ending="\r\n")
+        assert client.read_lines(len(lines)) == replies
 
     assert client.ask("STATUS").startswith(f"OK observations={MAX_DRAFT} ")
 
 
+# How many markers each job publishes. They all run at once, on separate networks.
+MARKERS_PUBLISHED = {
+    one_long_loop: MAX_NETWORK,
+    grid_with_a_blunder: GRID_SIDE * GRID_SIDE,
+    one_section_and_two_surveyors: 2,  # The section's ends.
+    halves_beyond_a_rough_line: 1 + (ROUGH_SECTIONS + 1),  # H and the line, but not the ring.
+    many_at_one_marker: 1 + SPURS,  # The hub, and each spur's end.
+    campaign_sent_before_any_reading: 0,
+}
+
+
 def read_back():
-    client = Client()
+    client = Surveyor()
     rows = client.listing("MARKERS")
     while page := client.listing(f"MARKERS {rows[-1][0]}"):
         rows += page
     heights = {row[0]: row[1] for row in rows}
-    assert len(rows) == len(heights) == MAX_NETWORK + 316 * 316 + 2 + (MAX_DRAFT - 1) + 31
+    assert len(rows) == len(heights) == sum(MARKERS_PUBLISHED.values())
     assert heights[name("L", 7)] == "none"
-    assert all(heights[f"end{i}"] == str(1000 + i) for i in range(30))
+    assert all(heights[f"end{i}"] == str(1000 + i) for i in range(SPURS))
 
 
-server = start_server()
-try:
-    with ThreadPoolExecutor() as pool:
-        jobs = [one_long_loop, grid_with_a_blunder, one_section_and_two_surveyors]
-        jobs += [halves_beyond_a_rough_line, many_at_one_marker, campaign_sent_before_any_reading]
-        for job in [pool.submit(f) for f in jobs]:
-            job.result()
+with running_server(), ThreadPoolExecutor() as pool:
+    for job in [pool.submit(f) for f in MARKERS_PUBLISHED]:
+        job.result()
 
-    server.kill()
-    server.wait()
-    server = start_server()
+# That server has been killed, and this one starts on its data.
+with running_server() as server:
     read_back()
     server.terminate()
     assert server.wait(30) == 0
-finally:
-    server.kill()

@@ -1,56 +1,32 @@
 #!/usr/bin/env python3
 # Fills the memory of the built server. A request may then be refused, but no session may be lost.
-import os, random, socket, subprocess, tempfile, time
+import random, tempfile, time
 from concurrent.futures import ThreadPoolExecutor
 from contextlib import contextmanager
-
-PORT = int(os.environ["PORT"])
-TOKEN = "token-for-this-test-only"
+from harness import Client, running_server
 
 
 @contextmanager
 def small_server():
     with tempfile.TemporaryDirectory(dir=".") as data:
-        server = subprocess.Popen(
-            [os.environ["PROGRAM"], "--listen", f"127.0.0.1:{PORT}", "--data", data],
-            env={**os.environ, "TOKENS": f"ann:{TOKEN}", "STET_MEMORY": "200M"},
-            stdout=subprocess.PIPE,
-        )
-        try:
-            assert server.stdout.readline().startswith(b"listening")
+        with running_server("--data", data, STET_MEMORY="200M"):
             yield
-        finally:
-            server.kill()
-            server.wait()
 
 
-class Client:
-    def __init__(self):
-        self.socket = socket.create_connection(("127.0.0.1", PORT), timeout=300)
-        self.replies = self.socket.makefile()
-        assert self.ask(f"LOGIN {TOKEN}") == "OK ann"
-
-    def ask(self, line):
-        return self.ask_all([line])[0]
-
-    def ask_all(self, lines):
-        """Sends a thousand at a time, so that what's waiting to be read takes little memory."""
-        replies = []
-        for at in range(0, len(lines), 1000):
-            batch = lines[at : at + 1000]
-            self.socket.sendall("".join(f"{line}\n" for line in batch).encode())
-            replies += [self.replies.readline().strip() for _ in batch]
-        return replies
-
-    def send_then_read(self, lines):
-        """Reads nothing until all of them have been sent, and then a line for each."""
-        self.socket.settimeout(45)
-        self.socket.sendall("".join(f"{line}\n" for line in lines).encode())
-        return [self.replies.readline().strip() for _ in lines]
+def send_before_reading(client, lines):
+    """The server has to take all of them promptly, though none of its replies is being read."""
+    client.socket.settimeout(45)
+    client.send(lines)
 
 
-def line_of_sections(first, count):
-    return [f"OBS s{i:031} M{i:031} M{i + 1:031} 1 1" for i in range(first, first + count)]
+def send_then_read(client, lines):
+    send_before_reading(client, lines)
+    return client.read_lines(len(lines))
+
+
+def line_of_sections(first, count, rise=1, sigma=1):
+    numbers = range(first, first + count)
+    return [f"OBS s{i:031} M{i:031} M{i + 1:031} {rise} {sigma}" for i in numbers]
 
 
 def drafts_fill_it():
@@ -101,19 +77,29 @@ def a_gap_stops_a_commit():
     assert replies[2:] == ["OK", "OK 2", "OK 2000 fitted 2"]
 
 
+def check_replies(client, lines, replies):
+    """Each line has its reply, and the draft has its one hold and just what was accepted."""
+    for line, reply in zip(lines, replies, strict=True):
+        if line.startswith("HEIGHT"):
+            assert reply == f"ERR no_such_marker {line.split()[1]}"
+        else:
+            assert reply in ["OK", "ERR full", "ERR draft_full"]
+    counts = f"observations={replies.count('OK')} excluded=0 holds=1"
+    assert client.ask("STATUS") == f"OK {counts} fitted=no"
+
+
 def a_campaign_is_answered():
     client = Client()
     assert client.ask("FIX A 0") == "OK"
     others = fill_server()
-    campaign = [f"OBS s{i:031} M{i:031} M{i + 1:031} 1000000 500" for i in range(99_000)]
-    replies = client.send_then_read(campaign)
-    assert set(replies) <= {"OK", "ERR full"} and "ERR full" in replies
-    counts = f"observations={replies.count('OK')} excluded=0 holds=1"
-    assert client.ask("STATUS") == f"OK {counts} fitted=no"
+    campaign = line_of_sections(0, 99_000, rise=1_000_000, sigma=500)
+    replies = send_then_read(client, campaign)
+    check_replies(client, campaign, replies)
+    assert "ERR full" in replies and "ERR draft_full" not in replies
 
     # The runtime ends the largest sessions first, so those have to outlast it too.
     for other in others:
-        assert all(reply.startswith(("OK", "ERR")) for reply in other.send_then_read(campaign))
+        assert all(reply.startswith(("OK", "ERR")) for reply in send_then_read(other, campaign))
     empty_server(others)
 
 
@@ -128,16 +114,6 @@ def largest_campaign(rng):
     return lines
 
 
-def check_replies(client, lines, replies):
-    for line, reply in zip(lines, replies, strict=True):
-        if line.startswith("HEIGHT"):
-            assert reply == f"ERR no_such_marker {line.split()[1]}"
-        else:
-            assert reply in ["OK", "ERR full", "ERR draft_full"]
-    counts = f"observations={replies.count('OK')} excluded=0 holds=1"
-    assert client.ask("STATUS") == f"OK {counts} fitted=no"
-
-
 def the_largest_campaigns_are_answered():
     """Together they're more than the memory that's left."""
     clients, rng = [Client() for _ in range(5)], random.Random(3)
@@ -145,7 +121,7 @@ def the_largest_campaigns_are_answered():
     campaigns = [largest_campaign(rng) for _ in clients]
     others = fill_server()
     with ThreadPoolExecutor(len(clients)) as pool:
-        replies = list(pool.map(Client.send_then_read, clients, campaigns))
+        replies = list(pool.map(send_then_read, clients, campaigns))
     for result in zip(clients, campaigns, replies):
         check_replies(*result)
     empty_server(others)
@@ -158,11 +134,10 @@ def a_campaign_waits_behind_listings():
     assert client.ask("FIX A 0") == "OK"
     others = fill_server()
     campaign = largest_campaign(random.Random(4))
-    client.socket.settimeout(45)
-    client.socket.sendall("".join(f"{line}\n" for line in ["MARKERS"] * 200 + campaign).encode())
-    listings = [[client.replies.readline() for _ in range(1001)] for _ in range(200)]
-    assert all(listing == listings[0] and listing[0] == "OK 1000\n" for listing in listings)
-    check_replies(client, campaign, [client.replies.readline().strip() for _ in campaign])
+    send_before_reading(client, ["MARKERS"] * 200 + campaign)
+    listings = [client.read_listing() for _ in range(200)]
+    assert all(listing == listings[0] and len(listing) == 1000 for listing in listings)
+    check_replies(client, campaign, client.read_lines(len(campaign)))
     empty_server(others)
 
 
@@ -171,10 +146,10 @@ def paused_clients_leave_memory_alone():
     colleague, paused = Client(), [Client() for _ in range(12)]
     assert colleague.ask_all(line_of_sections(0, 2_000) + ["FIT", "COMMIT line"])[-1] == "OK 1"
     for client in paused:
-        client.socket.sendall(b"MARKERS\n" * (2 << 20))
+        client.send(["MARKERS"] * (2 << 20))
     replies = colleague.ask_all(line_of_sections(2_000, 20_000) + ["FIT", "COMMIT more"])
     assert all(reply.startswith("OK") for reply in replies)
-    assert all(client.replies.readline() == "OK 1000\n" for client in paused)
+    assert all(client.read_line() == "OK 1000" for client in paused)
 
 
 def some_work(rng, first):
