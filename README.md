@@ -1,17 +1,50 @@
 # Height network adjustment sessions
 
-A survey server that fits new leveling observations into a network of markers, finds the loops that
-fail to close, and previews the changes to published heights before they're committed.
+This is a server for a mapping agency that publishes the heights of permanent markers. Surveyors
+measure the differences in height between markers, and those measurements never agree perfectly. The
+server finds the heights that agree with them best, points out the measurements that look wrong, and
+shows what would change before anything is published.
+
+## Terms
+- An **observation** is one measurement of the **rise** from one marker to another. Its **sigma** is
+  its standard deviation. A **campaign** is a batch of new observations.
+- A **section** is a pair of markers that included observations join directly, in either direction.
+  Each of those observations is a **run** of that section.
+- A **hold** says that a marker is **fixed** at a trusted height. A marker that no chain of
+  observations connects to a fixed one is **untied**, and has no height.
+- A **fit** works out the other heights by weighted least squares.
+- A **loop** is a chain of observations, its **legs**, that ends where it began, so its rises should
+  add up to 0. It **fails** if they miss that by more than the sigmas allow.
+- A **session** is one surveyor's connection. Its **draft** is their private work: new observations,
+  holds, and decisions to exclude an observation from fits or to include it again.
+- A commit publishes a draft and its fit as a numbered **edition**. Every edition can still be read
+  after later ones. A fit is **stale** once another edition has changed its network.
+
+## Running the server
+Build the server, and start it with a folder for its data.
 
     stet build
     TOKENS=ann:a-long-random-secret tmp/main --listen 127.0.0.1:7000 --data data
 
-`TOKENS` is a comma-separated list of surveyors and their tokens. The protocol is lines of text over
-TCP, with no encryption, so keep it on a trusted network or behind a tunnel.
+It prints `listening on 127.0.0.1:7000` when it's ready. `TOKENS` is a comma-separated list of
+surveyors and their tokens. The protocol is lines of text over TCP, with no encryption, so keep it
+on a trusted network or behind a tunnel.
+
+A first start also prints two warnings. You can ignore both while you try the server out.
+- **The data folder has no store,** so the server makes an empty one. From then on, start it with
+  `DATA_THERE=1`. It will then refuse to start if its data is missing, as after a mistyped path.
+- **The server doesn't know of any backup,** which it says at every start. `stet deploy backup`
+  writes a tool that copies a running store. Set `BACKUP_SENT` to the folder where that tool leaves
+  its receipt, or to `none` if this data needs no backup.
 
 ## A session
-Connect with a tool such as `nc 127.0.0.1 7000`, and type the lines that begin with `>`. All lengths
-are whole micrometers. Here `ad` was misread by a centimeter.
+Connect with a tool such as `nc 127.0.0.1 7000`, and type what follows each `>`. The other lines are
+the replies. All lengths are whole micrometers. The three examples go on from one another, and only
+an edition's time will differ for you.
+
+This one fixes marker A at 50 m and loads six observations, of which `ad` was misread by a
+centimeter. The fit's reports, which are read through named cursors, point to it. So the surveyor
+excludes it, fits again and publishes the first edition.
 
     > LOGIN a-long-random-secret
     OK ann
@@ -200,8 +233,7 @@ to a campaign before you commit it.
 - A loop's error is the sum of its rises, with those marked `-` subtracted. Its tolerance is three
   standard deviations. If its start and end differ, it's a line between two held markers, and the
   difference of their heights is subtracted too.
-- The included observations that directly join two markers, in either direction, are the runs of
-  that section, whether they're published or in the draft. They're ranked by sigma, smallest first,
+- A section's runs, whether they're published or in the draft, are ranked by sigma, smallest first,
   and then by id. Each run but the first has a loop of two legs, with the run ranked just before it.
   Every other loop or line uses only first runs.
 - The listed loops are short ones from which all others can be put together. **Only those are
@@ -248,109 +280,107 @@ So send what was refused again, fit, and then `CONTINUE`. A cursor's `ERR full` 
   gives their numbers out again. Stop the server before you move or replace its folder.
 
 ## How sure it is
-The proofs cover which markers get heights, the loops' errors and what a commit may change. That a
-fitted height is the least squares one is only tested.
+The proofs cover which markers get heights, the loops' errors and what a commit may change. **That a
+fitted height is the least squares one is only tested.** To run every proof and test, use
+`stet prove --thorough` and then `stet test --thorough --scripts`.
 
-### Proved
-**Of every fit that finishes**
-- Its network is the markers that the draft or `FIT WITHOUT` mentions and all that's connected to
-  them, and no others. A plain fit uses each of their observations once, leaves out just the
-  excluded ones, and holds just the markers that are fixed, in an edition or in the draft.
-- `FIT WITHOUT` does the same, but doesn't hold the marker that you name. In the rest of this list,
-  that marker doesn't count as fixed.
-- A local fit keeps just the markers, and uses just the observations, that "A local fit" says. That
-  includes how far each `LOOSEN` reaches.
-- A marker gets a height just when a chain of observations connects it to a fixed marker. A kept one
-  doesn't count as that.
-- A fixed marker gets exactly the height that it's held at, and a kept one its published height.
-- Each listed loop's error is the exact sum of its observations, less the held difference for a
-  line.
-- No loop is found twice, or can be put together from the others. That there are enough of them is
-  only tested.
-- A line, or a loop of more than two legs, uses only runs that have their section's smallest sigma.
-  That ties go by id, and which runs are paired in the loops of two legs, are only tested.
-- `MOVES` has a row for just those markers whose published height would change.
+### The rules that must always hold
+NOTES.md gives each rule in full, under the same number. A † marks a proof that takes one more thing
+on trust, which is explained below. "The model" is a slow, plain version of the rules, which fits
+and commits are compared with while two surveyors work at random.
 
-**Of a commit** (see "Where the proofs stop" for the †)
-- It only succeeds if all the markers of the fit's network, their holds and every observation that
-  touches them are as they were when the fit was calculated. †
-- Committing a local fit only moves a published height if the draft loosened or fixed its marker,
-  and only takes one away if the marker is no longer connected to a fixed one. †
-- It fixes no marker but those that the draft holds. †
-- Committing a `FIT WITHOUT` never fixes that marker, and is refused if an edition has fixed it.
-- It writes all of the fit's heights and all of the draft's observations and exclusions, as the next
-  edition, and changes no other marker or observation.
-- It only excludes or includes a published observation if no edition has changed that observation
-  since you sent your `EXCLUDE` or `INCLUDE`.
-- Afterward, the draft's holds are fixed, apart from one that was left out. The observations that
-  are included at the network's markers are exactly those that a plain fit used, or that a local fit
-  chose from. †
-- Once it reaches the store, it's refused exactly when a later edition has touched one of the
-  network's markers, it would reuse an id, reverse a later decision, move a fixed height or release
-  one, or it would change nothing. † The store may still fail to save it.
+1. **A marker with no connection to a fixed one has no height: proved.** In a fit, a marker gets a
+   height just when a chain of observations connects it to a fixed marker. Each published height
+   stays connected through every commit. †
+2. **Fixed heights never move: proved.** A fit gives a fixed marker exactly the height that it's
+   held at, and no change to the saved data moves or releases one. A `FIT WITHOUT` can't be
+   committed if an edition has fixed its marker.
+3. **A loop's error is an exact sum: proved.** For a line, the difference of its held heights is
+   subtracted. Tolerances and verdicts are only tested, against the model.
+4. **There are just enough loops: partly proved.** It's proved that no loop is found twice, or can
+   be put together from the others. That there are enough of them is only tested, against the model.
+5. **A rough run never stands in for a precise one: proved.** A line, or a loop of more than two
+   legs, uses only runs that have their section's smallest sigma. That ties go by id, and which runs
+   are paired in the loops of two legs, are only tested.
+6. **What's published is the least squares fit that was previewed: partly proved.**
+   - It's proved that a fit's network is the markers that the draft or `FIT WITHOUT` mentions and
+     all that's connected to them, and no others. A plain fit uses each of their observations once,
+     leaves out just the excluded ones, and holds just the fixed markers.
+   - It's proved that `MOVES` has a row for just those markers whose published height would change,
+     and that a commit writes all of the fit's heights and the draft's observations and exclusions,
+     and changes no other marker or observation. Afterward, the observations that are included at
+     the network's markers are exactly those that a plain fit used, or a local fit chose from. †
+   - It's only tested that the heights are the least squares ones, that the preview's figures are
+     what's published, and that local editions make no difference to a later plain fit.
+7. **A local fit leaves kept heights alone: proved.** It keeps just the markers, and uses just the
+   observations, that "A local fit" says, and gives each kept marker its published height. Its
+   commit only moves a published height if the draft loosened or fixed the marker, only takes one
+   away if the marker is cut off, and fixes no marker but those that the draft holds. † That its
+   reports are those of a plain fit with the kept markers fixed, and that `HEIGHTS` lists the right
+   markers, are only tested.
+8. **A hold that's left out has no effect on that fit: partly proved.** It's proved that the fit
+   holds all of its network's fixed markers but that one, that no fit changes the draft, and that
+   committing it never fixes that marker. That its figures are those of a server where the marker
+   was never fixed is only tested.
+9. **Only the last fit can be committed: partly proved.** It's proved that `COMMIT` publishes a fit
+   of your draft as it is now. It's only tested that this is your last fit, of the sort that you
+   asked for, and not one that you rolled back past, and that a cursor shows that same fit.
+10. **A stale fit is never published: proved.** A commit only succeeds if all the markers of the
+    fit's network, their holds and every observation that touches them are as they were when the fit
+    was calculated. †
+11. **A commit never reverses a colleague's later decision: proved.** It only excludes or includes a
+    published observation if no edition has changed that observation since you sent your `EXCLUDE`
+    or `INCLUDE`. That `FIT` gets `ERR conflict` just when it should is only tested.
+12. **An edition is saved whole, and never lost or rewritten: partly proved.** It's proved that no
+    change alters a measurement or rewrites an earlier edition's records. That an old edition reads
+    as it did, and that editions outlast crashes, power failures and a bad disk, are only tested.
+13. **Nobody sees your work until you commit it: partly proved.** It's proved that no request but
+    `COMMIT` writes to the store, and that this commits only its own session's draft. The compiler
+    checks that a request uses no port but the store, the queue of fits, tasks, the clock, the log
+    and random numbers. That no reply depends on another session's work is only tested, without
+    comparing timing or filling the server.
+14. **A rollback restores exactly the draft that there was at its savepoint: proved.**
+15. **Nothing is published after work is refused for memory: proved.** Once an edit, a `SAVEPOINT`,
+    a `ROLLBACK` or a fit has got `ERR full`, the session commits nothing until `CONTINUE` or
+    `ABORT`. That nothing else has this effect, and that either of those ends it, are only tested.
+16. **A pause or a large campaign never costs you your draft: only tested.** Eight hours are only
+    simulated, and slow/pause.py waits for 75 s. test/memory.py fills a small server, and then sends
+    it the largest campaigns before reading.
 
-**Of the saved data, through every change**
-- Each published height is connected to a fixed marker. †
-- A fixed height never moves, a measurement is never altered, and an earlier edition's records are
-  never rewritten.
-- An edition that changes a marker, or an observation at it, counts as having touched that marker.
-
-**Of a session**
-- A rollback restores exactly the draft that there was at that savepoint. It doesn't bring back an
-  earlier fit.
-- A refused edit, savepoint or cursor command leaves the draft, the fit and the cursors alone.
-- No fit of any sort changes the draft.
-- Once an edit, a `SAVEPOINT`, a `ROLLBACK` or a fit has got `ERR full`, the session commits nothing
-  until `CONTINUE` or `ABORT`. That nothing else has this effect, and that either of those ends it,
-  are only tested.
-- No request but `COMMIT` writes to the store, and that commits only its own session's draft. The
-  compiler also checks that a request uses no port but the store, the queue of fits, tasks, the
-  clock, the log and random numbers.
-
-### Where the proofs stop
-- They take on trust the store's tables and index, and that it saves a change whole or not at all.
-- † These also take on trust that nothing but other commits changes the saved data between a fit and
-  its commit. Nothing checks, as the server starts or runs, that saved heights are still connected.
-- `COMMIT` is proved to publish a fit of your draft as it is now. **That it's your last fit, of the
-  sort that you asked for, and not one that you rolled back past, is only tested.** So is that a
-  cursor shows that same fit.
+### What the proofs take on trust
+- They trust the store's tables and index, and that it saves a change whole or not at all.
+- † These also trust that nothing but other commits changes the saved data between a fit and its
+  commit. Nothing checks, as the server starts or runs, that saved heights are still connected.
 - Reading a request, passing it to the right part of the session and writing its reply are only
   tested. The proofs say nothing of a request that panics, or runs out of time or memory.
 
-### Checked at run time
-Each loop's legs join end to end. A fit's heights are refined until none moves by a ten-millionth of
-a micrometer, and a fit that never got there would get `ERR internal_error`. The rules on saved
-data, apart from connection, are checked on every save as well as proved.
+### Beyond those rules
+It's also **proved** that:
+- A refused edit, savepoint or cursor command leaves the draft, the fit and the cursors alone.
+- An edition that changes a marker, or an observation at it, counts as having touched that marker.
+- After a commit, the draft's holds are fixed, apart from one that was left out. †
+- Once a commit reaches the store, it's refused exactly when a later edition has touched one of the
+  network's markers, it would reuse an id, reverse a later decision, move a fixed height or release
+  one, or it would change nothing. † The store may still fail to save it.
 
-### Only tested
-- That the heights are the least squares ones, that there's a loop for each observation beyond those
-  that the heights need, that each run is paired with the one before it, that each loop's tolerance
-  and verdict are right, that a fit isn't refused without cause, and that the preview's figures are
-  what's published. These are compared with a plain model, while two surveyors work at random.
-- That halves go up in heights and residuals, on networks whose exact answers are known, up to the
-  largest sizes, errors and ratios of sigmas. Sigmas and scores aren't refined, so one that's just
-  at a half may be rounded either way.
-- That a local fit's reports are those of a plain fit with its kept markers fixed, that `HEIGHTS`
-  lists the right markers, and that a plain fit gives exactly the same heights after local editions
-  as without them. These use the same model.
-- That the heights, sigmas, loops, residuals and scores of `FIT WITHOUT` are those of a plain fit on
-  a server where its marker was never fixed. This uses the same model.
-- That `FIT` gets `ERR conflict` just when it should, through drops and rollbacks, and that deciding
-  again leaves a fit current if no edition has come between. These use the same model.
-- That a fit's work grows in step with repeated runs between the same benchmarks, and that
-  `LOOSEN`s that overlap add little to it.
-- That an old edition reads as it did when it was new.
-- That no reply depends on another session's work. The same requests are sent to two servers, and
-  only one has private work going on. That doesn't compare timing, or fill the server.
-- That sessions outlast a lack of memory. test/memory.py fills a small server, with sessions that
-  take turns, and then sends it the largest campaigns before reading.
-- That sessions outlast a pause. Eight hours are only simulated, and slow/pause.py waits 75 s.
-- Scores, sigmas, that a cursor gives each row once, sign-in, races between sessions and recovery
-  from crashes. test/largest.py runs the largest networks.
+Some things are **checked at run time.** Each loop's legs have to join end to end. A fit's heights
+are refined until none moves by a ten-millionth of a micrometer, and a fit that never got there
+would get `ERR internal_error`. Every save checks that it moves no fixed height, alters no
+measurement, rewrites no edition and marks what it touches, though those are proved too.
+
+The rest is **only tested,** including sign-in, races between sessions, sigmas and scores, and that:
+- A fit isn't refused without cause, and a cursor gives each row once.
+- Halves go up in heights and residuals, up to the largest sizes, errors and ratios of sigmas.
+  Sigmas and scores aren't refined, so one that's just at a half may be rounded either way.
+- A fit's work grows in step with repeated runs between the same benchmarks, and `LOOSEN`s that
+  overlap add little to it.
 
 ## The code
+The program's modules are in src/.
 - **main**, **talk** and **protocol** start the server, serve a connection and parse its lines.
-  **memory** says when the server is too full for more work.
+  **memory** says when the server is too full for more work, and a table in **talk** says what then
+  becomes of each request. **survey** has the values that surveyors send, and **refusal** has the
+  reasons for refusing them.
 - **wire** reads and writes for a session. Its **backlog** holds what's sent ahead, and its
   **inbox** cuts that into lines.
 - **session** and **draft** hold a surveyor's private work, and **reports** has the cursors.
@@ -359,3 +389,10 @@ data, apart from connection, are checked on every save as well as proved.
   **refining** (least squares), and **loops**.
 - **publishing** commits it to **state**, which has the stored tables and their rules, and
   **queries** reads those. **ties** proves that a commit leaves every height connected.
+
+A module's own tests are beside it, in a .tests file of the same name. The others are these:
+- src/scenes/ runs the whole server on a simulated network, disk and clock, with a file for each
+  subject. src/main.tests has their helpers.
+- src/model.tests is the model, and src/publishing.tests compares the program with it.
+- test/largest.py and test/memory.py run the built server with the largest networks and with too
+  little memory. slow/pause.py is run by hand. All three use test/harness.py.
