@@ -133,10 +133,12 @@ type WhenShort =
 
 // Even taking something back can need memory, to record how to undo that.
 table when_short(request: Request) -> WhenShort {
-  :command(:revise(_) | :savepoint(_) | :rollback(_)) or :fit(_) => :leaves_gap
-  :command(:open(..) | :fetch(..))                               => :refused
-  :command(:release(_) | :close(_) | :carry_on | :abort | :status) => :goes_ahead
-  :query(_) or :commit(_)                                        => :goes_ahead
+  :command(:savepoint(_) | :rollback(_)) => :leaves_gap
+  :command(:revise(_)) or :fit(_)        => :leaves_gap
+  :command(:open(..) | :fetch(..))       => :refused
+  :command(:release(_) | :close(_))      => :goes_ahead
+  :command(:carry_on | :abort | :status) => :goes_ahead
+  :query(_) or :commit(_)                => :goes_ahead
 }
 
 pub fn send_goodbye(socket: net.Conn, reason: listener.EndReason) {
