@@ -230,7 +230,7 @@ fn put_markers(edit state: State, fit: Fit, touched: Set<Name>) -> Bool {
       fail Refusal(:stale, node.name)
     }
 
-    if touched.has(node.name) or published != standing {
+    if published != standing or touched.has(node.name) {
       state.put_marker(node.name, standing)
       has_changed = true
     }
